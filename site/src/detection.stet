@@ -1,0 +1,120 @@
+// Finds the peaks in a meter's readings, which have to be in time order.
+import ./recording { Peak, Reading, Recording, Train, loudest }
+import ./units { Decibels, Level, minute, second }
+
+// How far a sound has to rise above the background to be a peak.
+pub type Rise = Decibels where 3 <= it <= 30, "Give a rise from 3 to 30 dB."
+
+pub const usual_rise: Rise = 6.0
+
+// A shorter dip doesn't end a peak, so that a crow's calls make one peak and not five.
+const longest_dip = 2 * second
+
+// Nor does a shorter loss of readings, if the sound is loud on both sides of it.
+const longest_dropout = 10 * second
+
+const context = 6 * second
+const most_outline_points = 300
+
+// The positions of a peak's first and last readings.
+data Run { first: Size, last: Size }
+
+pub fn make_recording(readings: [Reading], trains: [Train], rise: Rise = usual_rise) -> Recording {
+  require readings.size >= 2
+
+  Recording {
+    start: readings[0].at,
+    end: readings[readings.size - 1].at,
+    outline: outline(readings),
+    peaks: find_peaks(readings, rise),
+    trains: trains.sorted_by(train => train.at),
+  }
+}
+
+fn find_peaks(readings: [Reading], rise: Rise) -> List<Peak> {
+  backgrounds = backgrounds_by_minute(readings)
+  longest_step = longest_normal_step(readings)
+
+  find_runs(readings, backgrounds, rise).map(run => {
+    inside = readings[run.first..run.last + 1]
+    at = loudest(inside).at
+    (start, end) = (readings[run.first].at, readings[run.last].at)
+
+    Peak {
+      at,
+      readings: inside,
+      background: backgrounds[at / minute],
+      has_gap: has_gap(readings, run, longest_step),
+      before: between(readings, start - context, start),
+      after: between(readings, end + 1, end + 1 + context),
+    }
+  })
+}
+
+fn find_runs(readings: [Reading], backgrounds: Map<Int, Level>, rise: Rise) -> List<Run> {
+  var runs = List<Run>()
+  for i, reading in readings {
+    if reading.level - backgrounds[reading.at / minute] < rise { continue }
+    if runs.last() is some(run) and continues(readings, run, i) {
+      runs[runs.size - 1].last = i
+    } else {
+      runs.push(Run { first: i, last: i })
+    }
+  }
+
+  runs
+}
+
+fn continues(readings: [Reading], run: Run, next: Size) -> Bool {
+  pause = readings[next].at - readings[run.last].at
+  pause <= if next == run.last + 1 { longest_dropout } else { longest_dip }
+}
+
+// The background is L90, the level that's exceeded nine tenths of the time. For each minute that
+// has readings, it's taken over that minute and the one on each side.
+fn backgrounds_by_minute(readings: [Reading]) -> Map<Int, Level> {
+  var backgrounds = Map<Int, Level>()
+  for reading in readings {
+    number = reading.at / minute
+    if backgrounds.has(number) { continue }
+    around = between(readings, (number - 1) * minute, (number + 2) * minute)
+    backgrounds[number] = percentile(around, 10) else panic("this minute has a reading")
+  }
+
+  backgrounds
+}
+
+// Any longer step between two readings is a gap. A fast meter's clock gets half a second's grace.
+fn longest_normal_step(readings: [Reading]) -> Int {
+  steps = List.filled_by(readings.size - 1, i => readings[i + 1].at - readings[i].at).sorted()
+  max(steps[(steps.size - 1) / 2] * 3 / 2, second / 2)
+}
+
+fn has_gap(readings: [Reading], run: Run, longest_step: Int) -> Bool {
+  if run.first == 0 or run.last == readings.size - 1 { return true }
+  for i in run.first..=run.last + 1 {
+    if readings[i].at - readings[i - 1].at > longest_step { return true }
+  }
+
+  false
+}
+
+fn outline(readings: [Reading]) -> List<Level?> {
+  start = readings[0].at
+  length = readings[readings.size - 1].at + 1 - start
+  points = (length / longest_dropout).clamp(1, most_outline_points)
+
+  List.filled_by(points, i => {
+    stretch = between(readings, start + length * i / points, start + length * (i + 1) / points)
+    percentile(stretch, 50)
+  })
+}
+
+// The readings from one time up to, but not at, another.
+fn between(readings: [Reading], from: Int, to: Int) -> [Reading] {
+  readings[readings.partition_point(it => it.at < from)..readings.partition_point(it => it.at < to)]
+}
+
+fn percentile(readings: [Reading], percent: Int) -> Level? {
+  readings.map(reading => reading.level).sorted().get(readings.size * percent / 100)
+}

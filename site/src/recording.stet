@@ -1,0 +1,63 @@
+// What was measured at a site. A review never changes any of it.
+import ./units { Level, Time, WindSpeed }
+
+pub data Reading { at: Time, level: Level, wind: WindSpeed? = none }
+
+// Up trains run toward Tokyo.
+pub table Direction | label: Str {
+  up                | "Up"
+  down              | "Down"
+}
+
+// `at` is when the train is timed to pass the site. A train is known by its position in the
+// recording's list, since two may share a name or a time.
+pub data Train { name: Text, at: Time, direction: Direction? = none }
+
+// A stretch of readings that stands out from the background.
+pub data Peak {
+  // When it was loudest.
+  at: Time,
+  readings: List<Reading>,
+  background: Level,
+  // Whether readings are missing in it or at its edge, so that its loudest moment may be lost.
+  has_gap: Bool = false,
+  // The few seconds on either side, which are only drawn.
+  before: List<Reading> = [],
+  after: List<Reading> = [],
+} where readings.size > 0
+
+pub fn Peak.start(self) -> Time { @readings[0].at }
+pub fn Peak.end(self) -> Time { @readings[@readings.size - 1].at }
+
+pub data Recording {
+  start: Time,
+  end: Time,
+  // The usual level in each of a number of equal stretches, or none where there are no readings.
+  outline: List<Level?> = [],
+  peaks: List<Peak>,
+  trains: List<Train>,
+} where is_in_time_order(peaks)
+
+pub fn is_in_time_order(peaks: [Peak]) -> Bool {
+  claim result == every i in 1..peaks.size { peaks[i - 1].at < peaks[i].at }
+
+  for i in 1..peaks.size {
+    if peaks[i - 1].at >= peaks[i].at { return false }
+  }
+
+  true
+}
+
+// The earliest of the loudest readings.
+pub fn loudest(readings: [Reading]) -> Reading {
+  require not readings.is_empty()
+  claim readings.has(result)
+  claim every reading in readings { reading.level <= result.level }
+
+  var best = readings[0]
+  for reading in readings {
+    if reading.level > best.level { best = reading }
+  }
+
+  best
+}
