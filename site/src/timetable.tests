@@ -1,0 +1,31 @@
+import ./fixtures { peak_from, trains_at }
+
+test "the likely train is the nearest within a minute, or the earlier of two" {
+  trains = trains_at([100, 140, 400])
+  expect likely_train(trains, 121 * second) == 1
+  expect likely_train(trains, 120 * second) == 0
+  expect likely_train(trains, 460 * second) == 2
+  expect likely_train(trains, 460 * second + 1) is none
+  expect likely_train([], 0) is none
+}
+
+test "trains overlap if they're timed close together" {
+  peak = peak_from(99, [60.0, 70.0, 60.0])
+  expect overlapping(trains_at([100, 110, 300]), peak, 0, 10) == [0, 1]
+  expect overlapping(trains_at([100, 111, 300]), peak, 0, 10) == []
+  expect overlapping(trains_at([100, 100]), peak, 1, 5) == [0, 1]
+}
+
+test "two trains during one peak overlap, whatever it's matched to" {
+  peak = peak_from(100, List.filled(31, 70.0))
+  trains = trains_at([100, 130, 500])
+  expect overlapping(trains, peak, none, 5) == [0, 1]
+  expect overlapping(trains, peak, 0, 5) == [0, 1]
+  expect overlapping(trains, peak, 2, 5) == [0, 1, 2]
+}
+
+test "a train isn't close to itself" {
+  trains = trains_at([100, 110, 121])
+  expect close_to(trains, 1, 10) == [0]
+  expect close_to(trains, 2, 10) == []
+}
