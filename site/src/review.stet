@@ -1,0 +1,164 @@
+// What the engineer has decided about each peak of a recording. A peak is known by its position.
+import ./recording { Peak, Recording }
+import ./rule { Rule }
+import ./timetable
+
+pub table Reason | label: Str {
+  road           | "Truck or traffic"
+  bird           | "Crow or bird"
+  gust           | "Wind gust"
+  overlap        | "Overlapping trains"
+  duplicate      | "Same train again"
+  no_train       | "No train"
+  other          | "Other"
+}
+
+// "Other" is no reason by itself.
+pub data Rejection { reason: Reason, note: Text = "" } where reason != :other or not note.is_blank()
+
+pub type Verdict = waiting | accepted | rejected(Rejection)
+
+// The positions of the first and last readings that are kept, among a peak's own.
+pub data Trim { first: Size, last: Size } where first <= last
+
+pub data Decision { train: Size?, trim: Trim, verdict: Verdict = :waiting }
+
+pub type Refusal = no_train | train_taken
+
+pub type Review { pub readonly decisions: List<Decision>, pub rule: Rule }
+  // An accepted pass has a train, and each train supplies at most one.
+  claim every decision in @decisions { decision.verdict != :accepted or decision.train is not none }
+  claim every a in 0..@decisions.size {
+    if @decisions[a].verdict == :accepted {
+      every b in 0..a {
+        @decisions[b].verdict != :accepted or @decisions[b].train != @decisions[a].train
+      }
+    }
+  }
+
+pub fn untrimmed(peak: Peak) -> Trim { Trim { first: 0, last: peak.readings.size - 1 } }
+
+// Every peak starts out waiting, with its likely train.
+pub fn Review.new(recording: Recording, take rule: Rule) -> Review {
+  claim result.fits(recording)
+  claim every decision in result.decisions { decision.verdict == :waiting }
+
+  decisions = recording.peaks.map(peak => Decision {
+    train: timetable.likely_train(recording.trains, peak.at),
+    trim: untrimmed(peak),
+  })
+
+  Review { decisions, rule }
+}
+
+// Whether this could be a review of that recording. One that was saved may have been tampered with.
+pub fn Review.fits(self, recording: Recording) -> Bool {
+  claim result
+    == (@decisions.size == recording.peaks.size and every i in 0..@decisions.size {
+      @decisions[i].fits(recording.peaks[i], recording.trains.size)
+    })
+
+  if @decisions.size != recording.peaks.size { return false }
+  for i, decision in @decisions {
+    if not decision.fits(recording.peaks[i], recording.trains.size) { return false }
+  }
+
+  true
+}
+
+pub fn Decision.fits(self, peak: Peak, train_count: Size) -> Bool {
+  @trim.last < peak.readings.size and not (@train is some(train) and train >= train_count)
+}
+
+// The accepted pass that a train supplies.
+pub fn Review.pass_of(self, train: Size) -> Size? {
+  @decisions.find_where(decision => decision.verdict == :accepted and decision.train == train)
+}
+
+// The other peak that already has this peak's train, and so stands in the way of accepting it.
+pub fn Review.rival_of(self, peak: Size) -> Size? {
+  require peak < @decisions.size
+
+  holder = try @pass_of(try @decisions[peak].train)
+  if holder == peak { none } else { holder }
+}
+
+spec fn changes_only(before: Review, after: Review, peak: Size, decision: Decision) -> Bool {
+  after.rule == before.rule
+    and after.decisions.size == before.decisions.size
+    and every i in 0..before.decisions.size {
+      after.decisions[i] == if i == peak { decision } else { before.decisions[i] }
+    }
+}
+
+pub fn Review.accept(edit self, peak: Size) {
+  require peak < @decisions.size
+  spec before = old @decisions[peak]
+  claim succeeds
+    == (before.train is not none and every i, other in old @decisions {
+      i == peak or other.verdict != :accepted or other.train != before.train
+    })
+
+  claim if fails { identical(self, old self) }
+  claim if succeeds {
+    changes_only(old self, self, peak, Decision { ..before, verdict: :accepted })
+  }
+
+  if @decisions[peak].train is none { fail Refusal.no_train }
+  if @rival_of(peak) is not none { fail Refusal.train_taken }
+  @decisions[peak].verdict = :accepted
+}
+
+// Accepts a peak in place of the one that its train has supplied, which is rejected.
+pub fn Review.accept_instead(edit self, peak: Size) {
+  require peak < @decisions.size
+
+  if @rival_of(peak) is some(rival) { @reject(rival, Rejection { reason: :duplicate }) }
+  @accept(peak)
+}
+
+pub fn Review.reject(edit self, peak: Size, rejection: Rejection) {
+  require peak < @decisions.size
+  spec before = old @decisions[peak]
+  claim changes_only(old self, self, peak, Decision { ..before, verdict: :rejected(rejection) })
+
+  @decisions[peak].verdict = :rejected(rejection)
+}
+
+pub fn Review.reopen(edit self, peak: Size) {
+  require peak < @decisions.size
+  claim changes_only(old self, self, peak, Decision { ..old @decisions[peak], verdict: :waiting })
+
+  @decisions[peak].verdict = :waiting
+}
+
+// A verdict was given for one train, so a peak that gets another has to be decided again.
+pub fn Review.rematch(edit self, peak: Size, train: Size?) {
+  require peak < @decisions.size
+  spec before = old @decisions[peak]
+  claim if train == before.train {
+    identical(self, old self)
+  } else {
+    changes_only(old self, self, peak, Decision { train, trim: before.trim, verdict: :waiting })
+  }
+
+  if train == @decisions[peak].train { return }
+  @decisions[peak].verdict = :waiting
+  @decisions[peak].train = train
+}
+
+pub fn Review.trim(edit self, peak: Size, trim: Trim) {
+  require peak < @decisions.size
+  claim changes_only(old self, self, peak, Decision { ..old @decisions[peak], trim })
+
+  @decisions[peak].trim = trim
+}
+
+// The first peak after this one that's waiting, or else the first of all.
+pub fn Review.next_waiting(self, after: Size) -> Size? {
+  for i in after + 1..@decisions.size {
+    if @decisions[i].verdict == :waiting { return i }
+  }
+
+  @decisions.find_where(decision => decision.verdict == :waiting)
+}
