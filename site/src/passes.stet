@@ -1,0 +1,132 @@
+// Measures each peak as it has been trimmed and matched, and checks it against the rule.
+import ./recording { Peak, Reading, Recording, Train, loudest }
+import ./review { Decision, Review, Trim, Verdict }
+import ./rule { Rule }
+import ./timetable
+import ./units { Decibels, Level, Time, WindSpeed }
+
+pub table Flag | label: Str {
+  overlap      | "Overlap"
+  windy        | "Windy"
+  faint        | "Faint"
+  gap          | "Gap"
+}
+
+// A peak as it now stands. It may turn out to be a truck and not a train's pass.
+pub data Pass {
+  key peak: Size,
+  at: Time,
+  train: Size?,
+  verdict: Verdict,
+  level: Level,
+  background: Level,
+  // The strongest in the kept readings, if any was recorded.
+  wind: WindSpeed?,
+  overlapping: List<Size>,
+  is_windy: Bool,
+  is_faint: Bool,
+  has_gap: Bool,
+  meets_rule: Bool,
+}
+
+pub fn Pass.margin(self) -> Decibels { @level - @background }
+
+pub fn Pass.is_valid(self) -> Bool { @verdict == :accepted and @meets_rule }
+
+pub fn Pass.has_flag(self, flag: Flag) -> Bool {
+  match flag {
+    :overlap => not @overlapping.is_empty()
+    :windy => @is_windy
+    :faint => @is_faint
+    :gap => @has_gap
+  }
+}
+
+pub fn Pass.flags(self) -> List<Flag> {
+  claim every flag: Flag { result.has(flag) == @has_flag(flag) }
+
+  Flag.all.filter(flag => @has_flag(flag))
+}
+
+pub fn kept(peak: Peak, trim: Trim) -> [Reading] {
+  require trim.last < peak.readings.size
+
+  peak.readings[trim.first..trim.last + 1]
+}
+
+fn strongest_wind(readings: [Reading]) -> WindSpeed? {
+  claim every reading in readings {
+    if reading.wind is some(wind) { result is some(strongest) and wind <= strongest }
+  }
+
+  claim result is none or any reading in readings { reading.wind == result }
+
+  var strongest: WindSpeed? = none
+  for reading in readings {
+    wind = reading.wind else continue
+    if strongest is some(most) and most >= wind { continue }
+    strongest = wind
+  }
+
+  strongest
+}
+
+pub fn assess(position: Size, peak: Peak, decision: Decision, trains: [Train], rule: Rule) -> Pass {
+  require decision.trim.last < peak.readings.size
+  spec readings = peak.readings[decision.trim.first..decision.trim.last + 1]
+
+  // The level is that of the loudest reading that's kept.
+  claim any reading in readings { reading.level == result.level }
+  claim every reading in readings { reading.level <= result.level }
+
+  // Neither the verdict nor the trim has a say in which trains are flagged.
+  claim result.overlapping
+    == timetable.overlapping(trains, peak, decision.train, rule.overlap_seconds)
+
+  spec is_calm = every reading in readings {
+    if reading.wind is some(wind) { wind <= rule.most_wind }
+  }
+
+  spec stands_out = result.level - peak.background >= rule.least_margin
+  spec is_alone = result.overlapping.is_empty()
+  claim result.is_valid()
+    == (decision.verdict == :accepted
+      and is_calm
+      and stands_out
+      and not peak.has_gap
+      and (is_alone or rule.counts_overlaps))
+
+  level = loudest(kept(peak, decision.trim)).level
+  wind = strongest_wind(kept(peak, decision.trim))
+  overlapping = timetable.overlapping(trains, peak, decision.train, rule.overlap_seconds)
+  is_windy = wind is some(speed) and speed > rule.most_wind
+  is_faint = level - peak.background < rule.least_margin
+  is_mixed = not overlapping.is_empty() and not rule.counts_overlaps
+
+  Pass {
+    peak: position,
+    at: peak.at,
+    train: decision.train,
+    verdict: decision.verdict,
+    level,
+    background: peak.background,
+    wind,
+    overlapping,
+    is_windy,
+    is_faint,
+    has_gap: peak.has_gap,
+    meets_rule: not (is_windy or is_faint or is_mixed or peak.has_gap),
+  }
+}
+
+pub fn assess_all(recording: Recording, review: Review) -> List<Pass> {
+  require review.fits(recording)
+  claim result.size == recording.peaks.size
+  claim every i in 0..result.size {
+    result[i] == assess(i, recording.peaks[i], review.decisions[i], recording.trains, review.rule)
+  }
+
+  List.filled_by(recording.peaks.size, i => {
+    assess(i, recording.peaks[i], review.decisions[i], recording.trains, review.rule)
+  })
+}
