@@ -1,0 +1,123 @@
+// What's proved about the whole way from a recording and its review to the site's result.
+import ./outcome { conclude }
+import ./passes { Pass, assess_all }
+import ./recording { Recording }
+import ./review { Rejection, Review }
+
+spec fn valid(passes: [Pass]) -> [Pass] { passes.filter(pass => pass.is_valid()) }
+
+spec fn is_orderly(passes: [Pass]) -> Bool {
+  every later in 0..passes.size {
+    every earlier in 0..later {
+      passes[earlier].at < passes[later].at and passes[earlier].train != passes[later].train
+    }
+  }
+}
+
+// The result never rests on a peak that wasn't accepted, or on one train twice, and the passes that
+// count are in time order, with those in reserve after them.
+pub proof fn evidence_is_sound(recording: Recording, review: Review) {
+  require review.fits(recording)
+  claim if conclude(assess_all(recording, review), review.rule) returns found {
+    is_orderly(found.counted + found.reserve) and every pass in found.counted {
+      review.decisions[pass.peak].verdict == :accepted and pass.train is not none
+    }
+  }
+
+  spec passes = assess_all(recording, review)
+  passes_follow_the_review(recording, review)
+  valid_passes_are_orderly(passes)
+}
+
+// When a counted pass is rejected, the others stay, and the first in reserve joins them. If there's
+// none in reserve, the result is withdrawn.
+pub proof fn rejecting_brings_in_the_next(
+  recording: Recording,
+  review: Review,
+  changed: Review,
+  peak: Size,
+  rejection: Rejection,
+) {
+  require review.fits(recording), peak < review.decisions.size
+  require changed == after_rejecting(review, peak, rejection)
+  claim changed.fits(recording)
+  claim if conclude(assess_all(recording, review), review.rule) returns before {
+    if conclude(assess_all(recording, changed), changed.rule) returns after {
+      every place, pass in before.counted {
+        if pass.peak == peak {
+          after.counted
+              == before.counted[..place]
+                + before.counted[place + 1..]
+                + before.reserve[..min(1, before.reserve.size)]
+            and (after.finding is :too_few) == before.reserve.is_empty()
+        }
+      }
+    }
+  }
+
+  prove changed.fits(recording)
+
+  spec earlier = assess_all(recording, review)
+  spec later = assess_all(recording, changed)
+  passes_follow_the_review(recording, review)
+  passes_follow_the_review(recording, changed)
+  prove every i in 0..earlier.size { i == peak or later[i] == earlier[i] }
+  prove every place, pass in valid(earlier) {
+    if pass.peak == peak {
+      valid(later) == valid(earlier)[..place] + valid(earlier)[place + 1..]
+    }
+  } by {
+    only_that_pass_leaves(earlier, later, peak, place)
+  }
+}
+
+fn after_rejecting(take review: Review, peak: Size, rejection: Rejection) -> Review {
+  require peak < review.decisions.size
+
+  review.reject(peak, rejection)
+  review
+}
+
+proof fn passes_follow_the_review(recording: Recording, review: Review) {
+  require review.fits(recording)
+  claim every i, pass in assess_all(recording, review) {
+    pass.peak == i
+      and pass.at == recording.peaks[i].at
+      and pass.train == review.decisions[i].train
+      and pass.verdict == review.decisions[i].verdict
+  }
+}
+
+proof fn valid_passes_are_orderly(passes: [Pass]) {
+  require every later in 0..passes.size {
+    every earlier in 0..later {
+      passes[earlier].at < passes[later].at
+        and if passes[earlier].is_valid() and passes[later].is_valid() {
+          passes[earlier].train != passes[later].train
+        }
+    }
+  }
+
+  claim is_orderly(valid(passes))
+}
+
+proof fn only_that_pass_leaves(earlier: [Pass], later: [Pass], peak: Size, place: Size) {
+  require peak < earlier.size, later.size == earlier.size, not later[peak].is_valid()
+  require every i in 0..earlier.size {
+    earlier[i].peak == i and (i == peak or later[i] == earlier[i])
+  }
+
+  require place < valid(earlier).size
+  claim if valid(earlier)[place].peak == peak {
+    valid(later) == valid(earlier)[..place] + valid(earlier)[place + 1..]
+  }
+
+  spec head = earlier[..peak]
+  spec tail = earlier[peak + 1..]
+  prove earlier == head + [earlier[peak]] + tail
+  prove later == head + [later[peak]] + tail
+  prove valid(later) == valid(head) + valid(tail)
+  prove valid(earlier) == valid(head) + valid([earlier[peak]]) + valid(tail)
+  prove every pass in valid(head) { pass.peak != peak }
+  prove every pass in valid(tail) { pass.peak != peak }
+}
