@@ -85,7 +85,7 @@ fn backgrounds_by_minute(readings: [Reading]) -> Map<Int, Level> {
 }
 
 // Any longer step between two readings is a gap. A fast meter's clock gets half a second's grace.
-fn longest_normal_step(readings: [Reading]) -> Int {
+pub fn longest_normal_step(readings: [Reading]) -> Int {
   steps = List.filled_by(readings.size - 1, i => readings[i + 1].at - readings[i].at).sorted()
   max(steps[(steps.size - 1) / 2] * 3 / 2, second / 2)
 }

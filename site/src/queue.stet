@@ -1,0 +1,77 @@
+// The list of peaks, in time order.
+import ./badges { FlagBadge }
+import ./desk
+import ./passes { Pass }
+import ./units { clock }
+
+table Filter | label: Str  | when_empty: Str {
+  everything | "All"       | "No peaks were found."
+  waiting    | "To review" | "Every peak has been reviewed."
+  flagged    | "Flagged"   | "No peak is flagged."
+}
+
+fn Filter.keeps(self, pass: Pass) -> Bool {
+  match self {
+    :everything => true
+    :waiting => pass.verdict == :waiting
+    :flagged => not pass.flags().is_empty()
+  }
+}
+
+pub view Queue() {
+  var filter = Filter.everything
+  live shown = desk.all_passes.filter(pass => @filter.keeps(pass))
+  live selected_peak = desk.selected?.peak
+
+  task follow_selection {
+    restart on @selected_peak, @filter
+
+    Window.reveal_row("queue", "{@selected_peak else return}")
+  }
+
+  <section class="queue" aria-label="Queue">
+    <div class="segmented" role="group" aria-label="Show">
+      for choice in Filter.all {
+        <button
+          class="small"
+          aria-label={choice.label}
+          aria-pressed={@filter == choice}
+          on.click={@filter = choice}
+        >
+          "{choice.label} " <small>"{desk.all_passes.count(pass => choice.keeps(pass))}"</small>
+        </button>
+      }
+    </div>
+    if @shown.is_empty() { <p class="nothing">{@filter.when_empty}</p> }
+    <ol id="queue">
+      for pass in @shown row_height 54 {
+        <li><Row pass={pass} is_selected={pass.peak == @selected_peak}/></li>
+      }
+    </ol>
+  </section>
+}
+
+view Row(pass: Pass, is_selected: Bool) {
+  live standing = desk.result.standing(pass)
+
+  <button
+    class="plain peak-row"
+    data-standing={@standing}
+    aria-current={is_selected}
+    on.click={desk.select(pass.peak)}
+  >
+    <span class="name" class.muted={pass.train is none}>{desk.train_name(pass.train)}</span>
+    <span class="level">"{pass.level}"</span>
+    <span class="detail">
+      <time>{clock(pass.at)}</time>
+      if pass.verdict is :rejected(rejection) {
+        <span class="verdict">{rejection.reason.label}</span>
+      } else if @standing != :waiting {
+        <span class="verdict">{@standing.label}</span>
+      }
+    </span>
+    <span class="flags">
+      for flag in pass.flags() { <FlagBadge flag={flag}/> }
+    </span>
+  </button>
+}
