@@ -1,0 +1,89 @@
+// Reads a sound level meter's file.
+import time
+import ./recording { Reading }
+import ./sheet { Column, Problem, Sheet }
+import ./stamps { Stamp }
+import ./units { Decibels, Level, MetersPerSecond, Time, WindSpeed, day, hour, minute }
+
+// The readings are in time order. `date` is that of the first, and `blanks` counts the rows that
+// had no level.
+pub data MeterLog { date: time.Date?, readings: List<Reading>, blanks: Int }
+  where readings.size >= 2
+
+pub fn MeterLog.start(self) -> Time { @readings[0].at }
+pub fn MeterLog.end(self) -> Time { @readings[@readings.size - 1].at }
+
+// An anemometer is often logged less often than the meter, so each speed stands for this long.
+const wind_lasts = minute
+
+pub fn read(text: Str) -> MeterLog {
+  var rows = Sheet(text, [:time, :level])
+  var readings = List<Reading>(), blanks = 0
+  var first: Stamp? = none
+  var previous: Time? = none
+  var wind: (Time, WindSpeed)? = none
+  while rows.next() {
+    stamp = rows.stamp()
+    if first is none { first = stamp }
+    at = place(rows, stamp, first else stamp, previous)
+    previous = at
+    if wind_in(rows) is some(speed) { wind = (at, speed) }
+    if wind is some((since, _)) and at - since > wind_lasts { wind = none }
+    if level_in(rows) is some(level) {
+      readings.push(Reading { at, level, wind: wind?.1 })
+    } else {
+      blanks += 1
+    }
+  }
+
+  if readings.size < 2 {
+    fail Problem { message: "The file needs at least two readings." }
+  }
+
+  MeterLog { date: first?.date, readings, blanks }
+}
+
+// Finds a row's time, counted from the midnight before the first row.
+fn place(rows: Sheet, stamp: Stamp, first: Stamp, previous: Time?) -> Time {
+  var at = stamp.after_midnight
+  if first.date is some(first_date) and stamp.date is some(date) {
+    at += time.days_between(first_date, date) * day
+  } else if previous is some(before) and before - at > 12 * hour {
+    at += day
+  }
+
+  if previous is some(before) and at <= before {
+    fail rows.problem("the time isn't later than the one before it.")
+  }
+
+  if at - first.after_midnight > day or at >= 2 * day {
+    fail rows.problem("a survey can cover up to 24 hours. Load each day by itself.")
+  }
+
+  at
+}
+
+fn level_in(rows: Sheet) -> Level? {
+  if is_missing(rows.cell(:level)) { return none }
+  to_level(rows.cell(:level))
+    else fail rows.unreadable(rows.cell(:level), "a level from 0 to 160 dB")
+}
+
+fn wind_in(rows: Sheet) -> WindSpeed? {
+  if is_missing(rows.cell(:wind)) { return none }
+  to_speed(rows.cell(:wind))
+    else fail rows.unreadable(rows.cell(:wind), "a speed from 0 to 100 m/s")
+}
+
+// Meters write "--.-" when they have no value.
+fn is_missing(cell: Str) -> Bool { cell.bytes.all(byte => byte is '-' | '.') }
+
+fn to_number(cell: Str) -> F64? { cell.replace(",", ".").to_float() }
+
+fn to_level(cell: Str) -> Level? {
+  Level.of(try Decibels.from_float(try to_number(cell), :half_up))
+}
+
+fn to_speed(cell: Str) -> WindSpeed? {
+  WindSpeed.of(try MetersPerSecond.from_float(try to_number(cell), :half_up))
+}

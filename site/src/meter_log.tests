@@ -1,0 +1,65 @@
+import ./units { second }
+
+fn problem_in(text: Str) -> Text {
+  _ = read(text) catch problem { return problem.message }
+  "none"
+}
+
+test "columns are found by name, whatever their order, language and separator" {
+  text = each(
+    "time,level,wind\n9:00:00,45.04,2\n9:00:01,72.35,2.5\n",
+    "\u{feff}Wind speed (m/s);Note;LAS [dB];Time\r\n2;a;45,0;9:00:00\r\n;;;\r\n2,5;;72,4;9:00:01",
+    "時刻\t騒音レベル（dB）\t風速\n9:00:00\t 45 \t2\n9:00:01\t72.4\t2.5\n",
+  )
+
+  expect read(text).readings == [
+    Reading { at: 9 * hour, level: 45.0, wind: 2.0 },
+    Reading { at: 9 * hour + second, level: 72.4, wind: 2.5 },
+  ]
+}
+
+test "wind in other units isn't read" {
+  expect read("time,level,Wind (km/h)\n9:00,45,20\n9:01,45,20").readings.all(it => it.wind is none)
+}
+
+test "a wind speed stands for a minute" {
+  log = read("time,level,wind\n9:00,45,\n9:01,45,6\n9:02,45,\n9:02:01,45,")
+  expect log.readings.map(it => it.wind) == [none, 6.0, 6.0, none]
+}
+
+test "a row with no level is counted and left out" {
+  log = read("time,level\n9:00,45\n9:01,--.-\n9:02,\n9:03,46")
+  expect (log.readings.size, log.blanks) == (2, 2)
+}
+
+test "a recording can run past midnight" {
+  text = each(
+    "time,level\n23:59,45\n0:00,45\n0:01,45",
+    "time,level\n23:59,45\n24:00,45\n24:01,45",
+    "date,time,level\n2026/12/31,23:59,45\n2027/1/1,0:00,45\n2027/1/1,0:01,45",
+  )
+
+  expect read(text).readings.map(it => it.at) == [day - minute, day, day + minute]
+}
+
+test "a bad file is refused with its line and its reason" {
+  expect problem_in("") == "The file is empty."
+  expect problem_in("train,time\nNozomi 1,9:00") == "The first row has no column named “level”."
+  expect problem_in("time,level\n9:00,45") == "The file needs at least two readings."
+  expect problem_in("time,level\n9:00,\"45") == "Line 2 isn't valid CSV."
+  expect problem_in("time,level\n9:00,45\n\n9:01,loud")
+    == "Line 4: “loud” isn't a level from 0 to 160 dB."
+  expect problem_in("time,level\n9:00,999.9").starts_with("Line 2: “999.9” isn't a level")
+  expect problem_in("time,level\n9:00,NaN").starts_with("Line 2: “NaN” isn't a level")
+  expect problem_in("time,level,wind\n9:00,45,-1").starts_with("Line 2: “-1” isn't a speed")
+  expect problem_in("time,level\nnoon,45").starts_with("Line 2: “noon” isn't a time")
+  expect problem_in("time,level\n9:00,45\n9:00,46").starts_with("Line 3: the time isn't later")
+  expect problem_in("time,level\n9:00,45\n8:59,46").starts_with("Line 3: the time isn't later")
+  expect problem_in("time,level\n2026-11-12 9:00,45\n2026-11-13 9:01,46").contains("24 hours")
+}
+
+test "no file makes the reader panic" (cells: List<(u8, u8, Text)>) {
+  rows = cells.map(((hours, minutes, level)) => "{hours % 50}:{minutes % 61},{hours}{level}")
+  log = read("time,level\n{rows.join("\n")}") catch _ { return }
+  for i in 1..log.readings.size { expect log.readings[i - 1].at < log.readings[i].at }
+}

@@ -1,0 +1,79 @@
+// Reads the rows of a CSV file, and finds its columns by their names in English or Japanese.
+import csv
+import ./stamps { Stamp }
+
+// What's wrong with a file, in words for the person who chose it.
+pub data Problem { message: Text }
+
+// The names are as `simplify` leaves them, with the most wanted first.
+pub table Column | title: Str | names: Str {
+  date      | "date"      | "date 日付"
+  time      | "time"      | "time timestamp datetime starttime 時刻 日時 通過時刻"
+  level     | "level"     | "level soundlevel las lasmax lamax la lp spl db dba 騒音レベル 騒音"
+  wind      | "wind"      | "wind windspeed 風速"
+  train     | "train"     | "train trainname name service 列車 列車名"
+  direction | "direction" | "direction 方向 上下"
+}
+
+pub type Sheet { reader: csv.Reader, positions: List<Size?> }
+
+pub fn Sheet.new(text: Str, required: [Column]) -> Sheet {
+  var sheet = Sheet { reader: csv.reader(text, csv.guess_separator(text)), positions: [] }
+  if not sheet.next() { fail Problem { message: "The file is empty." } }
+
+  headings = sheet.reader.row.map(simplify)
+  sheet.positions = Column.all.map(column => column.position_in(headings))
+  for column in required {
+    if sheet.positions[Int(column)] is none {
+      fail Problem { message: "The first row has no column named “{column.title}”." }
+    }
+  }
+
+  sheet
+}
+
+// Only the units that the page works in are dropped, so that "Wind (km/h)" isn't taken for m/s.
+fn simplify(heading: Str) -> Text {
+  var simple = heading.lower_ascii()
+  for mark in [" ", "_", "-", "/", ",", "(", ")", "[", "]", "（", "）"] { simple = simple.replace(mark, "") }
+  for unit in ["dba", "db", "ms"] {
+    if simple.strip_suffix(unit) is some(name) and not name.is_empty() { return name }
+  }
+
+  simple
+}
+
+fn Column.position_in(self, headings: [Text]) -> Size? {
+  for name in @names.split(' ') {
+    if headings.find_where(heading => heading == name) is some(position) { return position }
+  }
+
+  none
+}
+
+// Moves to the next row that has anything in it, and returns false if there's none.
+pub fn Sheet.next(edit self) -> Bool {
+  loop {
+    has_row = @reader.next() catch error { fail Problem { message: "Line {error.line} isn't valid CSV." } }
+    if not has_row { return false }
+    if @reader.row.any(cell => not cell.is_blank()) { return true }
+  }
+}
+
+// It's empty if the file or the row has no such column.
+pub fn Sheet.cell(self, column: Column) -> Str {
+  (@reader.row.get(@positions[Int(column)] else return "") else "").trim()
+}
+
+pub fn Sheet.problem(self, message: Str) -> Problem {
+  Problem { message: "Line {@reader.line}: {message}" }
+}
+
+pub fn Sheet.unreadable(self, text: Str, wanted: Str) -> Problem {
+  @problem("“{text.first_bytes(40)}” isn't {wanted}.")
+}
+
+pub fn Sheet.stamp(self) -> Stamp {
+  text = if @cell(:date).is_empty() { "{@cell(:time)}" } else { "{@cell(:date)} {@cell(:time)}" }
+  stamps.parse(text) else fail @unreadable(text, "a time such as 09:14:02 or 2026-11-12 09:14:02")
+}
