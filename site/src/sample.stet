@@ -1,7 +1,7 @@
 // A made-up morning beside the line, with one of each kind of trouble that a real one has.
 import random
 import ./recording { Direction, Reading, Train }
-import ./units { Decibels, MetersPerSecond, hour, minute, second }
+import ./units { Decibels, MetersPerSecond, clock, clock_with_tenths, hour, minute, second }
 
 pub const site = "Sample: Kakegawa, 25 m"
 
@@ -93,6 +93,16 @@ pub fn readings() -> List<Reading> {
   }
 
   found
+}
+
+pub fn trains_file() -> Text {
+  rows = trains().map(train => "{train.name},{clock(train.at)},{train.direction?.name else ""}\n")
+  "train,time,direction\n{rows.join("")}"
+}
+
+pub fn readings_file() -> Text {
+  rows = readings().map(it => "{clock_with_tenths(it.at)},{it.level},{it.wind?.text() else ""}\n")
+  "time,level,wind\n{rows.join("")}"
 }
 
 fn tenths(value: F64) -> Int { (value * 10.0).round().to_int_clamped(0, 1000) }

@@ -1,7 +1,9 @@
 import ./detection
+import ./meter_log
 import ./passes { Flag, assess_all }
 import ./review { Review }
 import ./rule { Rule }
+import ./train_times
 
 test "the sample has a peak for each sound, and one pass with each flag" {
   recording = detection.make_recording(readings(), trains())
@@ -18,4 +20,10 @@ test "the sample has a peak for each sound, and one pass with each flag" {
   })
 
   expect flagged == [["Nozomi 317"], ["Nozomi 208"], ["Kodama 706"], ["Hikari 636"]]
+}
+
+test "the sample's files read back as the sample" {
+  log = meter_log.read(readings_file())
+  expect log.readings == readings()
+  expect train_times.place(train_times.read(trains_file()), log) == trains()
 }

@@ -6,13 +6,13 @@ import ./stamps { Stamp }
 pub data Problem { message: Text }
 
 // The names are as `simplify` leaves them, with the most wanted first.
-pub table Column | title: Str | names: Str {
-  date      | "date"      | "date 日付"
-  time      | "time"      | "time timestamp datetime starttime 時刻 日時 通過時刻"
-  level     | "level"     | "level soundlevel las lasmax lamax la lp spl db dba 騒音レベル 騒音"
-  wind      | "wind"      | "wind windspeed 風速"
-  train     | "train"     | "train trainname name service 列車 列車名"
-  direction | "direction" | "direction 方向 上下"
+pub table Column | title: Str  | names: Str {
+  date           | "date"      | "date 日付"
+  time           | "time"      | "time timestamp datetime starttime 時刻 日時 通過時刻"
+  level          | "level"     | "level soundlevel las lasmax lamax la lp spl db dba 騒音レベル 騒音"
+  wind           | "wind"      | "wind windspeed 風速"
+  train          | "train"     | "train trainname name service 列車 列車名"
+  direction      | "direction" | "direction 方向 上下"
 }
 
 pub type Sheet { reader: csv.Reader, positions: List<Size?> }
@@ -35,7 +35,10 @@ pub fn Sheet.new(text: Str, required: [Column]) -> Sheet {
 // Only the units that the page works in are dropped, so that "Wind (km/h)" isn't taken for m/s.
 fn simplify(heading: Str) -> Text {
   var simple = heading.lower_ascii()
-  for mark in [" ", "_", "-", "/", ",", "(", ")", "[", "]", "（", "）"] { simple = simple.replace(mark, "") }
+  for mark in [" ", "_", "-", "/", ",", "(", ")", "[", "]", "（", "）"] {
+    simple = simple.replace(mark, "")
+  }
+
   for unit in ["dba", "db", "ms"] {
     if simple.strip_suffix(unit) is some(name) and not name.is_empty() { return name }
   }
@@ -54,7 +57,10 @@ fn Column.position_in(self, headings: [Text]) -> Size? {
 // Moves to the next row that has anything in it, and returns false if there's none.
 pub fn Sheet.next(edit self) -> Bool {
   loop {
-    has_row = @reader.next() catch error { fail Problem { message: "Line {error.line} isn't valid CSV." } }
+    has_row = @reader.next() catch error {
+      fail Problem { message: "Line {error.line} isn't valid CSV." }
+    }
+
     if not has_row { return false }
     if @reader.row.any(cell => not cell.is_blank()) { return true }
   }

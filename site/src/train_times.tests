@@ -1,0 +1,44 @@
+import ./meter_log
+import ./units { minute }
+
+const morning = "time,level\n2026-11-12 9:00,45\n2026-11-12 10:00,45"
+
+fn trains_in(text: Str, readings: Str = morning) -> List<Train> {
+  place(read(text), meter_log.read(readings))
+}
+
+fn problem_in(text: Str, readings: Str = morning) -> Text {
+  _ = trains_in(text, readings: readings) catch problem { return problem.message }
+  "none"
+}
+
+test "a train has a name, a time and perhaps a direction" {
+  expect trains_in("列車,時刻,上下\nのぞみ1号,9:05,下り\nHikari 2,9:10,UP\nKodama 3,9:15") == [
+    Train { name: "のぞみ1号", at: 545 * minute, direction: :down },
+    Train { name: "Hikari 2", at: 550 * minute, direction: :up },
+    Train { name: "Kodama 3", at: 555 * minute },
+  ]
+}
+
+test "trains on other days, far-off trains and repeated rows are left out" {
+  text =
+    "train,time\nA,2026-11-11 9:30\nB,2026-11-12 9:30\nB,9:30\nC,7:59\nD,8:00\nE,2026-11-13 9:30"
+  expect trains_in(text).map(train => train.name) == ["B", "D"]
+}
+
+test "a train after midnight is on the recording's second day" {
+  trains = trains_in("train,time\nA,0:10\nB,23:50", readings: "time,level\n23:30,45\n0:30,45")
+  expect trains.map(train => train.at) == [day + 10 * minute, day - 10 * minute]
+}
+
+test "a bad file is refused with its reason" {
+  expect problem_in("train,time") == "The file lists no trains."
+  expect problem_in("train,time\n,9:30") == "Line 2: the train has no name."
+  expect problem_in("train,time,direction\nA,9:30,west") == "Line 2: “west” isn't “up” or “down”."
+  expect problem_in("train,time\nA,2026-11-13 9:30")
+    == "No train is timed during the readings, which run from 09:00:00 on 2026-11-12 to 10:00:00."
+  expect problem_in(
+    "train,time\nA,2026-11-12 9:30\nA,2026-11-13 9:30",
+    readings: "time,level\n9:00,45\n10:00,45",
+  ).contains("several dates")
+}
