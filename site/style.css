@@ -22,3 +22,10 @@
 
 .workbench { display: grid; grid-template-columns: 18rem minmax(0, 1fr) 21rem; flex: 1; min-height: 0; }
 .workbench > * + * { border-inline-start: 1px solid var(--border); }
+
+.bar > button { border-color: transparent; background: transparent; box-shadow: none; color: inherit; white-space: nowrap; }
+.bar > button:hover:enabled { background: #ffffff22; }
+.bar :focus-visible { outline-color: white; }
+.bar .end { margin-inline-start: auto; }
+.bar > .survey-menu { min-width: 0; flex-shrink: 1; background: #ffffff18; }
+.survey-menu span { overflow: hidden; text-overflow: ellipsis; }

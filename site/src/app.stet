@@ -2,20 +2,38 @@
 // passes.
 import icons { Icon }
 import site
+import widgets/dialog
+import widgets/toasts
 import ./desk
+import ./library
+import ./load_dialog { LoadDialog }
 import ./peak_panel { PeakPanel }
 import ./queue { Queue }
+import ./survey_menu { SurveyMenu }
 
 const config = site.Config { base: "./" }
 
 view Page() {
+  var is_loading_files = false
+
   <div class="app">
     <header class="bar">
       <h1><Icon name={icons.train_front}/>"Pass Review"</h1>
+      <SurveyMenu/>
+      <button class="end" on.click={@is_loading_files = true}>
+        <Icon name={icons.folder_open}/><span>"Load files"</span>
+      </button>
     </header>
-    <main class="workbench">
-      <Queue/>
-      if desk.selected is some(pass) { <PeakPanel pass={pass}/> }
-    </main>
+    if library.is_ready {
+      <main class="workbench" key={library.open_id}>
+        <Queue/>
+        if desk.selected is some(pass) { <PeakPanel pass={pass}/> }
+      </main>
+    } else {
+      <main class="empty" aria-busy="true">"Opening the survey…"</main>
+    }
+    if @is_loading_files { <LoadDialog on.close={@is_loading_files = false}/> }
+    <dialog.ConfirmDialog/>
+    <toasts.ToastList/>
   </div>
 }

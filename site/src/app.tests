@@ -1,9 +1,10 @@
-import test_tabs { css, open_tab }
+import test_tabs { css }
+import ./test_survey { open_page }
 
 with test_tabs
 
 test "the sample opens at its first peak, and the queue picks another" {
-  tab = open_tab("/")
+  tab = open_page()
   expect tab.texts(css(".peak h2")) == ["Nozomi 213"]
   tab.click(css(".peak-row", showing: "Hikari 634"))
   expect tab.texts(css(".peak h2")) == ["Hikari 634"]

@@ -1,14 +1,11 @@
-// The page's state: the survey that's open, its review, and the peak that's being looked at.
-import ./detection
+// The review of the open survey, and the peak that's being looked at.
+import ./library
 import ./outcome { conclude }
 import ./passes { assess_all }
 import ./plot
-import ./review { Review }
-import ./rule { Rule }
-import ./sample
 
-pub live recording = Frozen.of(detection.make_recording(sample.readings(), sample.trains()))
-pub live current = Review(@recording, Rule {})
+pub live recording = library.open_recording
+pub live current = library.survey.review
 pub live rule = @current.rule
 pub live all_passes = assess_all(@recording, @current)
 pub live result = conclude(@all_passes, @rule)
@@ -19,5 +16,10 @@ var chosen: Size = 0
 pub live selected = @all_passes.get(@chosen)
 
 pub fn select(peak: Size) { @chosen = peak }
+
+// Picks up where the survey that has just been opened was left.
+pub fn start_over() {
+  @chosen = @all_passes.find_where(pass => pass.verdict == :waiting) else 0
+}
 
 pub fn train_name(train: Size?) -> Text { @recording.trains[train else return "No train"].name }

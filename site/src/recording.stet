@@ -1,4 +1,5 @@
 // What was measured at a site. A review never changes any of it.
+import json { Json }
 import ./units { Level, Time, WindSpeed }
 
 pub data Reading { at: Time, level: Level, wind: WindSpeed? = none }
@@ -37,6 +38,8 @@ pub data Recording {
   peaks: List<Peak>,
   trains: List<Train>,
 } where is_in_time_order(peaks)
+
+pub Recording is Json { is_saved = true }
 
 pub fn is_in_time_order(peaks: [Peak]) -> Bool {
   claim result == every i in 1..peaks.size { peaks[i - 1].at < peaks[i].at }

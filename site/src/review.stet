@@ -1,4 +1,5 @@
 // What the engineer has decided about each peak of a recording. A peak is known by its position.
+import json { Json }
 import ./recording { Peak, Recording }
 import ./rule { Rule }
 import ./timetable
@@ -35,6 +36,8 @@ pub type Review { pub readonly decisions: List<Decision>, pub rule: Rule }
       }
     }
   }
+
+pub Review is Json
 
 pub fn untrimmed(peak: Peak) -> Trim { Trim { first: 0, last: peak.readings.size - 1 } }
 

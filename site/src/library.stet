@@ -1,0 +1,108 @@
+// The surveys that this browser keeps, and which of them is open. A recording is large and never
+// changes, so it's a file of its own, which is read only when its survey is opened.
+import browser
+import json { Json }
+import page
+import storage
+import time
+import widgets/toasts
+import ./desk
+import ./detection
+import ./recording { Recording }
+import ./review { Review }
+import ./rule { Rule }
+import ./sample
+
+pub data Survey { site: Text, date: time.Date? = none, review: Review }
+Survey is Json
+
+pub const sample_id = "sample"
+const last_opened_key = "last-opened"
+
+live saved = storage.records<Survey>("surveys", on.outside_change: follow_other_tab())
+
+pub var open_id = ""
+pub var open_recording = Frozen.of(Recording { start: 0, end: 0, peaks: [], trains: [] })
+pub live is_ready = @open_id != ""
+
+// The sample isn't saved until its review is changed.
+pub live survey: Survey = match @saved.all.get(@open_id) {
+  some(found) if found.review.fits(@open_recording) => found
+  some(found) => Survey { ..found, review: Review(@open_recording, found.review.rule) }
+  none => Survey { site: sample.site, review: Review(@open_recording, Rule {}) }
+}
+
+// Each survey's id and title, with the sample last.
+pub live titles: List<(Text, Text)> = {
+  var found = List<(Text, Text)>()
+  for id, each in @saved.all {
+    if id != sample_id { found.push((id, each.title())) }
+  }
+
+  found.sorted_by(((_, title)) => title[..]) + [(sample_id, sample.site)]
+}
+
+pub fn Survey.title(self) -> Text {
+  if @date is some(date) { "{@site}, {date}" } else { @site }
+}
+
+task reopen_last {
+  run while not @saved.is_loading
+
+  open(Storage.get(:local, last_opened_key) else sample_id)
+}
+
+pub action open(id: Text) {
+  restart if running
+
+  if id != sample_id and @saved.all.get(id)?.site is some(site) {
+    if await read_recording(id) is some(found) { return show(id, found) }
+    toasts.show(
+      "The readings for {site} couldn't be read from this browser's storage.",
+      kind: :error,
+    )
+    if @is_ready and @saved.all.has(@open_id) { return }
+  }
+
+  show(sample_id, detection.make_recording(sample.readings(), sample.trains()))
+}
+
+fn show(id: Str, take recording: Recording) {
+  (@open_id, @open_recording) = (id, Frozen.of(recording))
+  _ = Storage.set(:local, last_opened_key, id)
+  desk.start_over()
+}
+
+fn file_key(id: Str) -> Text { "recordings/{id}" }
+
+fn read_recording(id: Str) -> Recording? {
+  :found(file) = await Storage.get_file(file_key(id)) else return none
+  json.try_decode<Recording>(try await Files.read_text(file))
+}
+
+// Adds a survey under the rule of the one that's open, and opens it. Returns false if there's no
+// room.
+pub fn add(site: Text, date: time.Date?, take recording: Recording) -> Bool {
+  id = page.uuid()
+  if not await Storage.set_file(file_key(id), File([json.encode(recording)], "recording.json")) {
+    return false
+  }
+
+  @saved.set(id, Survey { site, date, review: Review(recording, @survey.review.rule) })
+  open.stop()
+  show(id, recording)
+  true
+}
+
+// Removing the sample only clears its review.
+pub action remove(id: Text) {
+  queue if running
+
+  @saved.remove(id)
+  if id == @open_id { open(sample_id) }
+  _ = await Storage.set_file(file_key(id), none)
+}
+
+fn follow_other_tab() {
+  if @is_ready and @open_id != sample_id and not @saved.all.has(@open_id) { open(sample_id) }
+}

@@ -1,0 +1,92 @@
+import test_tabs { css, role }
+import ./test_survey {
+  drop_file, load, open_page, open_survey, pick, readings_file, trains_file, wait_for,
+}
+
+with test_tabs
+
+test "loaded files become a queue of peaks, each with its figures and likely train" {
+  tab = open_survey()
+  expect tab.texts(css(".peak-row")) == [
+    "Nozomi 1 70.0 09:01:00",
+    "No train 62.0 09:02:30",
+    "Hikari 2 80.0 09:04:03",
+    "Kodama 3 60.0 09:06:00",
+    "Kodama 3 66.0 09:06:30",
+    "Nozomi 4 78.0 09:08:00 Overlap",
+    "Nozomi 6 74.0 09:10:00 Windy",
+    "Nozomi 7 76.0 09:12:00",
+    "No train 68.0 09:15:30",
+  ]
+
+  pick(tab, "09:10:00")
+  expect tab.texts(css(".facts dd")) == ["74.0 dB", "45.0 dB", "29.0 dB", "7.5 m/s"]
+  tab.click("Flagged")
+  expect tab.texts(css(".peak-row .name")) == ["Nozomi 4", "Nozomi 6"]
+}
+
+test "the dialog says what's missing or wrong, and takes another file" {
+  tab = open_page()
+  tab.click("Load files")
+  tab.click("Find the peaks")
+  expect tab.texts(role(:alert)) == ["Choose a file of readings."]
+
+  drop_file(tab, "Readings", "swapped.csv", trains_file)
+  expect tab.has_text(role(:group, "Readings"), "The first row has no column named “level”.")
+  drop_file(tab, "Readings", "Fuji 12.5 m.csv", readings_file())
+  expect tab.has_text(
+    role(:group, "Readings"),
+    "1,021 readings from 09:00:00 to 09:17:00, with wind.",
+  )
+
+  drop_file(tab, "Train times", "evening.csv", "train,time\nNozomi 1,18:00")
+  tab.click("Find the peaks")
+  expect tab.has_text(role(:alert), "No train is timed during the readings")
+
+  drop_file(tab, "Train times", "trains.csv", trains_file)
+  tab.type("A peak rises at least (dB)", "30")
+  tab.click("Find the peaks")
+  wait_for(tab, css("#surveys", text: "Fuji 12.5 m"))
+  expect tab.texts(css(".peak-row .level")) == ["80.0", "78.0", "76.0"]
+}
+
+test "a file in Shift JIS is read" {
+  tab = open_page()
+  tab.click("Load files")
+
+  // The heading is 列車,時刻.
+  heading: List<u8> = [0x97, 0xf1, 0x8e, 0xd4, ',', 0x8e, 0x9e, 0x8d, 0x8f]
+  drop_file(tab, "Train times", "trains.csv", concat([heading, "\nNozomi 1,9:01"]))
+  expect tab.has_text(role(:group, "Train times"), "1 train.")
+}
+
+test "a survey is kept until it's deleted" {
+  tab = open_survey()
+  load(tab, "Atami", trains: "train,time\nKodama 9,09:01")
+  tab.reload()
+  wait_for(tab, css(".peak h2", text: "Kodama 9"))
+
+  tab.click(css("#surveys"))
+  tab.click("Mishima")
+  wait_for(tab, css(".peak h2", text: "Nozomi 1"))
+
+  tab.click(css("#surveys"))
+  tab.click("Delete this survey…")
+  tab.click("Delete")
+  wait_for(tab, css(".peak h2", text: "Nozomi 213"))
+  tab.click(css("#surveys"))
+  expect tab.texts(role(:menuitemradio)) == ["Atami", "Sample: Kakegawa, 25 m"]
+}
+
+test "a full browser is reported, and the files stay chosen" {
+  tab = open_page()
+  tab.click("Load files")
+  drop_file(tab, "Readings", "meter.csv", readings_file())
+  drop_file(tab, "Train times", "trains.csv", trains_file)
+  tab.set_storage_full(true)
+  tab.click("Find the peaks")
+  wait_for(tab, "This browser has no room for the survey, or doesn't allow storage.")
+  tab.set_storage_full(false)
+  tab.click("Find the peaks")
+  wait_for(tab, css("#surveys", text: "meter"))
+}

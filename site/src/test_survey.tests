@@ -1,0 +1,84 @@
+// A survey for the page's tests, which is small enough to work out by hand. It has a reading each
+// second from 09:00 to 09:17, over a background of 45 dB, in a wind of 2 m/s.
+//
+//     09:01:00  70 dB  Nozomi 1
+//     09:02:30  62 dB  a truck
+//     09:04:00  72 dB  Hikari 2, with a crow of 80 dB three seconds later
+//     09:06:00  60 dB  Kodama 3
+//     09:06:30  66 dB  a second peak near Kodama 3
+//     09:08:00  78 dB  Nozomi 4 and Nozomi 5 together
+//     09:10:00  74 dB  Nozomi 6, with a gust of 7.5 m/s two seconds later
+//     09:12:00  76 dB  Nozomi 7
+//     09:15:30  68 dB  Nozomi 8, a minute and a half late
+import test_tabs { BrowserTab, becomes_true, css, open_tab, role }
+import ./units { clock, hour, second }
+
+const peaks = [
+  (60, 70), (150, 62), (240, 72), (360, 60), (390, 66), (480, 78), (600, 74), (720, 76), (930, 68),
+]
+
+pub const trains_file = """
+  train,time,direction
+  Nozomi 1,09:01:00,down
+  Hikari 2,09:04:05,up
+  Kodama 3,09:06:00,down
+  Nozomi 4,09:08:00,up
+  Nozomi 5,09:08:04,down
+  Nozomi 6,09:10:00,up
+  Nozomi 7,09:12:00,down
+  Nozomi 8,09:14:00,up
+  """
+
+// Each peak is five readings long, and falls by 4 dB a second on each side.
+fn level_at(seconds: Int) -> Int {
+  if seconds == 243 { return 80 }
+  (at, level) = peaks.first_where(peak => (peak.0 - seconds).abs() <= 2) else return 45
+  level - 4 * (at - seconds).abs()
+}
+
+pub fn readings_file() -> Text {
+  rows = List.filled_by(
+    1021,
+    i => "{clock(9 * hour + i * second)},{level_at(i)},{if i == 602 { 7.5 } else { 2.0 }}",
+  )
+  "time,level,wind\n{rows.join("\n")}"
+}
+
+pub fn open_page() -> BrowserTab {
+  tab = open_tab("/")
+  wait_for(tab, css(".queue"))
+  tab
+}
+
+pub fn wait_for(tab: BrowserTab, target: Str) {
+  expect becomes_true(20s, () => tab.is_visible(target))
+}
+
+pub fn drop_file(tab: BrowserTab, slot: Str, name: Str, contents: [u8]) {
+  tab.add_file(name, "text/csv", contents)
+  tab.drop_files(role(:group, slot), [name])
+  wait_for(tab, css("strong", text: name))
+}
+
+pub fn load(
+  tab: BrowserTab,
+  site: Str,
+  readings: Str = readings_file(),
+  trains: Str = trains_file,
+) {
+  tab.click("Load files")
+  drop_file(tab, "Readings", "meter.csv", readings)
+  drop_file(tab, "Train times", "trains.csv", trains)
+  tab.type("Site", site)
+  tab.click("Find the peaks")
+  wait_for(tab, css("#surveys", text: site))
+}
+
+pub fn open_survey() -> BrowserTab {
+  tab = open_page()
+  load(tab, "Mishima")
+  tab
+}
+
+// Selects the peak that the queue lists at this time.
+pub fn pick(tab: BrowserTab, time: Str) { tab.click(css(".peak-row", showing: time)) }
