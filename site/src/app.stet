@@ -4,6 +4,8 @@ import icons { Icon }
 import site
 import widgets/dialog
 import widgets/toasts
+import widgets/tooltips
+import ./decision_bar { OtherReasonDialog }
 import ./desk
 import ./library
 import ./load_dialog { LoadDialog }
@@ -20,7 +22,25 @@ view Page() {
     <header class="bar">
       <h1><Icon name={icons.train_front}/>"Pass Review"</h1>
       <SurveyMenu/>
-      <button class="end" on.click={@is_loading_files = true}>
+      <button
+        class="icon end"
+        aria-label="Undo"
+        data-tip="Undo"
+        disabled={not desk.can_undo}
+        on.click={desk.undo()}
+      >
+        <Icon name={icons.undo_2}/>
+      </button>
+      <button
+        class="icon"
+        aria-label="Redo"
+        data-tip="Redo"
+        disabled={not desk.can_redo}
+        on.click={desk.redo()}
+      >
+        <Icon name={icons.redo_2}/>
+      </button>
+      <button on.click={@is_loading_files = true}>
         <Icon name={icons.folder_open}/><span>"Load files"</span>
       </button>
     </header>
@@ -33,7 +53,9 @@ view Page() {
       <main class="empty" aria-busy="true">"Opening the survey…"</main>
     }
     if @is_loading_files { <LoadDialog on.close={@is_loading_files = false}/> }
+    <OtherReasonDialog/>
     <dialog.ConfirmDialog/>
     <toasts.ToastList/>
+    <tooltips.Tooltips/>
   </div>
 }

@@ -1,8 +1,11 @@
-// The review of the open survey, and the peak that's being looked at.
+// The review of the open survey, and the peak that's being looked at. Every change to the review is
+// made here, saved at once, and can be undone.
+import extra/undo { History }
 import ./library
 import ./outcome { conclude }
 import ./passes { assess_all }
 import ./plot
+import ./review { Reason, Rejection, Review }
 
 pub live recording = library.open_recording
 pub live current = library.survey.review
@@ -15,11 +18,87 @@ var chosen: Size = 0
 
 pub live selected = @all_passes.get(@chosen)
 
+// The peak that's being rejected, once the engineer has written down why.
+pub var awaiting_note: Size? = none
+
+// Undoing a change goes back to the peak that was selected when it was made.
+data Step { review: Review, peak: Size }
+
+var history = History<Step>.new(max_steps: 200)
+
+pub live can_undo = @history.can_undo()
+pub live can_redo = @history.can_redo()
+
+pub fn train_name(train: Size?) -> Text { @recording.trains[train else return "No train"].name }
+
 pub fn select(peak: Size) { @chosen = peak }
+
+pub fn move_by(peaks: Int) {
+  if 0 <= @chosen + peaks < @all_passes.size { @chosen += peaks }
+}
 
 // Picks up where the survey that has just been opened was left.
 pub fn start_over() {
+  forget_history()
+  cancel_note()
   @chosen = @all_passes.find_where(pass => pass.verdict == :waiting) else 0
 }
 
-pub fn train_name(train: Size?) -> Text { @recording.trains[train else return "No train"].name }
+pub fn forget_history() { @history.clear() }
+
+fn change<E>(make_change: fn(edit Review) fails E) fails E {
+  var changed = copy @current
+  make_change(edit changed)
+  if changed == @current { return }
+  @history.record(Step { review: @current, peak: @chosen })
+  library.save_review(changed)
+}
+
+pub fn undo() {
+  var step = Step { review: @current, peak: @chosen }
+  if @history.undo(edit step) { restore(step) }
+}
+
+pub fn redo() {
+  var step = Step { review: @current, peak: @chosen }
+  if @history.redo(edit step) { restore(step) }
+}
+
+fn restore(step: Step) {
+  @chosen = step.peak
+  library.save_review(step.review)
+}
+
+// A first verdict moves on to the next peak that's waiting. A change of mind stays, to show what
+// came of it.
+fn decide<E>(peak: Size, give_verdict: fn(edit Review) fails E) fails E {
+  was_waiting = @current.decisions[peak].verdict == :waiting
+  change(give_verdict)
+  if was_waiting { @chosen = @current.next_waiting(peak) else peak }
+}
+
+pub fn can_accept(peak: Size) -> Bool {
+  decision = @current.decisions[peak]
+  decision.verdict != :accepted and decision.train is not none and @current.rival_of(peak) is none
+}
+
+pub fn accept(peak: Size) { decide(peak, review => review.accept(peak)) }
+
+pub fn accept_instead(peak: Size) { decide(peak, review => review.accept_instead(peak)) }
+
+pub fn reject_as(peak: Size, reason: Reason) {
+  if reason == :other {
+    @awaiting_note = peak
+  } else {
+    decide(peak, review => review.reject(peak, Rejection { reason }))
+  }
+}
+
+pub fn reject_with_note(peak: Size, note: Str) {
+  decide(peak, review => review.reject(peak, Rejection { reason: :other, note }))
+  cancel_note()
+}
+
+pub fn cancel_note() { @awaiting_note = none }
+
+pub fn reopen(peak: Size) { change(review => review.reopen(peak)) }

@@ -94,6 +94,8 @@ pub fn add(site: Text, date: time.Date?, take recording: Recording) -> Bool {
   true
 }
 
+pub fn save_review(take review: Review) { @saved.set(@open_id, Survey { ..@survey, review }) }
+
 // Removing the sample only clears its review.
 pub action remove(id: Text) {
   queue if running
@@ -104,5 +106,6 @@ pub action remove(id: Text) {
 }
 
 fn follow_other_tab() {
+  desk.forget_history()
   if @is_ready and @open_id != sample_id and not @saved.all.has(@open_id) { open(sample_id) }
 }

@@ -1,7 +1,9 @@
 // The peak that's being reviewed.
 import ./badges { StandingBadge }
+import ./decision_bar { DecisionBar }
 import ./desk
 import ./passes { Pass }
+import ./remarks { Remarks }
 import ./units { clock }
 
 pub view PeakPanel(pass: Pass) {
@@ -12,6 +14,8 @@ pub view PeakPanel(pass: Pass) {
       <p class="place">"{clock(pass.at)} · peak {pass.peak + 1} of {desk.all_passes.size}"</p>
     </header>
     <Facts pass={pass}/>
+    <Remarks pass={pass}/>
+    <DecisionBar pass={pass}/>
   </article>
 }
 

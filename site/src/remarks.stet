@@ -1,0 +1,53 @@
+// What an engineer should know about a peak before deciding on it.
+import icons { Icon }
+import ./badges { FlagIcon }
+import ./desk
+import ./passes { Flag, Pass }
+import ./units { clock }
+
+pub view Remarks(pass: Pass) {
+  <ul class="remarks">
+    for flag in pass.flags() {
+      <li class="flagged"><FlagIcon flag={flag}/><span>{explain(flag, pass)}</span></li>
+    }
+    if desk.current.rival_of(pass.peak) is some(rival) {
+      <li>
+        <Icon name={icons.info}/>
+        <span>
+          "{desk.train_name(pass.train)} already supplies "
+          <button class="link" on.click={desk.select(rival)}>
+            "the pass at {clock(desk.all_passes[rival].at)}"
+          </button>
+          ". Accepting this one instead rejects that one."
+        </span>
+      </li>
+    }
+    if pass.train is none and pass.verdict == :waiting {
+      <li>
+        <Icon name={icons.info}/>
+        <span>"A pass needs a train. If one ran late, match it here."</span>
+      </li>
+    }
+    if pass.verdict is :rejected(rejection) and rejection.note != "" {
+      <li><Icon name={icons.message_square}/><span>{rejection.note}</span></li>
+    }
+  </ul>
+}
+
+fn explain(flag: Flag, pass: Pass) -> Text {
+  match flag {
+    :overlap => {
+      names = pass.overlapping.map(train => desk.train_name(train)).join(" and ")
+      effect = if desk.rule.counts_overlaps {
+        "Your rule lets it count."
+      } else {
+        "It won't count under your rule."
+      }
+
+      "{names} overlap. {effect}"
+    }
+    :windy => "The wind is over {desk.rule.most_wind} m/s, so it won't count under your rule."
+    :faint => "It's less than {desk.rule.least_margin} dB above the background, so it won't count under your rule."
+    :gap => "Readings are missing, and its loudest moment may be too, so it won't count."
+  }
+}
