@@ -5,7 +5,7 @@ import ./library
 import ./outcome { conclude }
 import ./passes { assess_all }
 import ./plot
-import ./review { Reason, Rejection, Review }
+import ./review { Reason, Rejection, Review, Trim }
 
 pub live recording = library.open_recording
 pub live current = library.survey.review
@@ -102,3 +102,5 @@ pub fn reject_with_note(peak: Size, note: Str) {
 pub fn cancel_note() { @awaiting_note = none }
 
 pub fn reopen(peak: Size) { change(review => review.reopen(peak)) }
+
+pub fn trim(peak: Size, kept: Trim) { change(review => review.trim(peak, kept)) }

@@ -1,7 +1,5 @@
 // Decibels are logarithms, so levels are averaged by the sound energy that they stand for.
-import ./units { Decibels, Level }
-
-pub fn to_float(level: Decibels) -> F64 { F64(level.units) / 10.0 }
+import ./units { Decibels, Level, to_float }
 
 // The energy of a sound, as a multiple of the energy at 0 dB.
 fn energy_of(level: Level) -> F64 { 10.0.pow(to_float(level) / 10.0) }

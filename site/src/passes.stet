@@ -54,6 +54,19 @@ pub fn kept(peak: Peak, trim: Trim) -> [Reading] {
   peak.readings[trim.first..trim.last + 1]
 }
 
+// Whether a trim has left its loudest reading at a cut, with a louder one just outside. The level
+// is then that of the cut, and not of any sound's peak.
+pub fn is_cut_on_slope(peak: Peak, trim: Trim) -> Bool {
+  require trim.last < peak.readings.size
+
+  level = loudest(kept(peak, trim)).level
+  [(trim.first, trim.first - 1), (trim.last, trim.last + 1)].any(((edge, outside)) => {
+    peak.readings[edge].level == level
+      and peak.readings.get(outside) is some(next)
+      and next.level > level
+  })
+}
+
 fn strongest_wind(readings: [Reading]) -> WindSpeed? {
   claim every reading in readings {
     if reading.wind is some(wind) { result is some(strongest) and wind <= strongest }

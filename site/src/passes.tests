@@ -41,3 +41,11 @@ test "an overlap is flagged through any trim, even if the rule lets it count" {
   expect pass.flags() == [:overlap]
   expect pass.is_valid() == rule.counts_overlaps
 }
+
+test "a cut on a slope is noticed, and one between two sounds isn't" {
+  peak = peak_from(100, [60.0, 72.0, 65.0, 80.0, 70.0])
+  expect is_cut_on_slope(peak, Trim { first: 0, last: 0 })
+  expect is_cut_on_slope(peak, Trim { first: 4, last: 4 })
+  expect not is_cut_on_slope(peak, Trim { first: 0, last: 2 })
+  expect not is_cut_on_slope(peak, untrimmed(peak))
+}

@@ -4,6 +4,7 @@ import ./decision_bar { DecisionBar }
 import ./desk
 import ./passes { Pass }
 import ./remarks { Remarks }
+import ./trace { Trace }
 import ./units { clock }
 
 pub view PeakPanel(pass: Pass) {
@@ -14,6 +15,7 @@ pub view PeakPanel(pass: Pass) {
       <p class="place">"{clock(pass.at)} · peak {pass.peak + 1} of {desk.all_passes.size}"</p>
     </header>
     <Facts pass={pass}/>
+    <Trace key={pass.peak} pass={pass}/>
     <Remarks pass={pass}/>
     <DecisionBar pass={pass}/>
   </article>

@@ -1,8 +1,7 @@
 // The geometry of the charts. Each is drawn in a box that's 100 wide and 100 high, and stretched.
 import ./detection
-import ./energy { to_float }
 import ./recording { Peak, Reading, Recording, loudest }
-import ./units { Decibels, Time, hour, minute, second }
+import ./units { Decibels, Time, hour, minute, second, to_float }
 
 pub data Axis { low: F64, high: F64 } where low < high
 

@@ -2,13 +2,16 @@
 import icons { Icon }
 import ./badges { FlagIcon }
 import ./desk
-import ./passes { Flag, Pass }
+import ./passes { Flag, Pass, is_cut_on_slope }
 import ./units { clock }
 
 pub view Remarks(pass: Pass) {
   <ul class="remarks">
     for flag in pass.flags() {
       <li class="flagged"><FlagIcon flag={flag}/><span>{explain(flag, pass)}</span></li>
+    }
+    if is_cut_on_slope(desk.recording.peaks[pass.peak], desk.current.decisions[pass.peak].trim) {
+      <li class="flagged"><Icon name={icons.scissors}/><span>"The sound is still rising where it's cut, so this level may be too low."</span></li>
     }
     if desk.current.rival_of(pass.peak) is some(rival) {
       <li>

@@ -9,6 +9,8 @@ pub type Level = Decibels where 0 <= it <= 160, "Give a level from 0 to 160 dB."
 pub type MetersPerSecond = Decimal(1)
 pub type WindSpeed = MetersPerSecond where 0 <= it <= 100, "Give a speed from 0 to 100 m/s."
 
+pub fn to_float<T: Decimal>(value: T) -> F64 { F64(value.units) / 10.0.powi(T.places) }
+
 pub const second = 1000
 pub const minute = 60 * second
 pub const hour = 60 * minute
