@@ -3,7 +3,7 @@
 /* The blue of the stripe on a Tokaido Shinkansen. */
 @palette { color: #1546b0; gray: cool }
 
-:root { --font-size: 14px; font-variant-numeric: tabular-nums; }
+:root { --navy: #0c2257; --font-size: 14px; font-variant-numeric: tabular-nums; }
 
 /* Each standing has one color, wherever it's shown. */
 [data-standing] { --standing-fill: var(--standing); }
@@ -17,7 +17,7 @@
 
 .app { display: flex; flex-direction: column; height: 100dvh; }
 
-.bar { display: flex; align-items: center; gap: 0.5rem 1rem; padding: 0.5rem 1rem; background: #0c2257; color: white; }
+.bar { display: flex; align-items: center; gap: 0.5rem 1rem; padding: 0.5rem 1rem; background: var(--navy); color: white; }
 .bar h1 { display: flex; align-items: center; gap: 0.5rem; margin: 0; font-size: 1.1rem; white-space: nowrap; }
 
 .workbench { display: grid; grid-template-columns: 18rem minmax(0, 1fr) 21rem; flex: 1; min-height: 0; }

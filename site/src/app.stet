@@ -11,6 +11,7 @@ import ./library
 import ./load_dialog { LoadDialog }
 import ./peak_panel { PeakPanel }
 import ./queue { Queue }
+import ./result_panel { ResultPanel }
 import ./survey_menu { SurveyMenu }
 
 const config = site.Config { base: "./" }
@@ -48,6 +49,7 @@ view Page() {
       <main class="workbench" key={library.open_id}>
         <Queue/>
         if desk.selected is some(pass) { <PeakPanel pass={pass}/> }
+        <ResultPanel/>
       </main>
     } else {
       <main class="empty" aria-busy="true">"Opening the survey…"</main>

@@ -6,6 +6,7 @@ import ./outcome { conclude }
 import ./passes { assess_all }
 import ./plot
 import ./review { Reason, Rejection, Review, Trim }
+import ./wording
 
 pub live recording = library.open_recording
 pub live current = library.survey.review
@@ -18,6 +19,9 @@ var chosen: Size = 0
 
 pub live selected = @all_passes.get(@chosen)
 
+// What the last change did to the evidence.
+pub var news = ""
+
 // The peak that's being rejected, once the engineer has written down why.
 pub var awaiting_note: Size? = none
 
@@ -29,7 +33,7 @@ var history = History<Step>.new(max_steps: 200)
 pub live can_undo = @history.can_undo()
 pub live can_redo = @history.can_redo()
 
-pub fn train_name(train: Size?) -> Text { @recording.trains[train else return "No train"].name }
+pub fn train_name(train: Size?) -> Text { wording.train_name(@recording.trains, train) }
 
 pub fn select(peak: Size) { @chosen = peak }
 
@@ -44,14 +48,23 @@ pub fn start_over() {
   @chosen = @all_passes.find_where(pass => pass.verdict == :waiting) else 0
 }
 
-pub fn forget_history() { @history.clear() }
+pub fn forget_history() {
+  @history.clear()
+  @news = ""
+}
 
 fn change<E>(make_change: fn(edit Review) fails E) fails E {
   var changed = copy @current
   make_change(edit changed)
   if changed == @current { return }
   @history.record(Step { review: @current, peak: @chosen })
-  library.save_review(changed)
+  save(changed)
+}
+
+fn save(review: Review) {
+  before = copy @result
+  library.save_review(review)
+  @news = wording.changes(before, @result, @recording.trains)
 }
 
 pub fn undo() {
@@ -66,7 +79,7 @@ pub fn redo() {
 
 fn restore(step: Step) {
   @chosen = step.peak
-  library.save_review(step.review)
+  save(step.review)
 }
 
 // A first verdict moves on to the next peak that's waiting. A change of mind stays, to show what

@@ -1,7 +1,7 @@
 // The geometry of the charts. Each is drawn in a box that's 100 wide and 100 high, and stretched.
 import ./detection
 import ./recording { Peak, Reading, Recording, loudest }
-import ./units { Decibels, Time, hour, minute, second, to_float }
+import ./units { Decibels, Level, Time, hour, minute, second, to_float }
 
 pub data Axis { low: F64, high: F64 } where low < high
 
@@ -47,6 +47,13 @@ pub fn level_axis(recording: Recording) -> Axis {
   highest = recording.peaks.map(peak => loudest(peak.readings).level).max() else 70.0
   low = ((to_float(quietest) - 3.0) / 5.0).floor() * 5.0
   Axis { low, high: max(((to_float(highest) + 5.0) / 5.0).ceil() * 5.0, low + 20.0) }
+}
+
+// An axis that's close around some levels, to show small differences between them.
+pub fn axis_around(levels: [Level]) -> Axis {
+  low = to_float(levels.min() else 70.0)
+  high = to_float(levels.max() else 70.0)
+  Axis { low: low - 8.0, high: max(high + 1.0, low + 6.0) }
 }
 
 pub data Point { x: F64, y: F64 }

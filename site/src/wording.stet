@@ -1,0 +1,70 @@
+// Puts the rule and the result into words.
+import ./outcome { Outcome }
+import ./passes { Pass }
+import ./recording { Train }
+import ./rule { Rule }
+import ./units { Level, clock }
+
+pub fn train_name(trains: [Train], train: Size?) -> Text {
+  trains[train else return "No train"].name
+}
+
+pub fn method(rule: Rule) -> Text {
+  if rule.passes_needed == 1 { return "The level of the first valid pass" }
+  passes = "the first {rule.passes_needed} valid passes"
+  if rule.loudest_averaged == rule.passes_needed { return "The energy mean of {passes}" }
+  if rule.loudest_averaged == 1 { return "The loudest of {passes}" }
+  "The energy mean of the loudest {rule.loudest_averaged} of {passes}"
+}
+
+pub fn conditions(rule: Rule) -> List<Text> {
+  overlaps = if rule.counts_overlaps { "are flagged, but count" } else { "don't count" }
+  [
+    "At least {rule.least_margin} dB above the background",
+    "Wind of at most {rule.most_wind} m/s",
+    "Trains within {rule.overlap_seconds} s overlap, and {overlaps}",
+  ]
+}
+
+pub fn against_limit(level: Level, limit: Level) -> Text {
+  if level > limit { return "{level - limit} dB over the {limit} dB limit" }
+  if level < limit { return "{limit - level} dB under the {limit} dB limit" }
+  "At the {limit} dB limit"
+}
+
+// Says which passes a change took out of the count and brought in, and what became of the level.
+pub fn changes(before: Outcome, after: Outcome, trains: [Train]) -> Text {
+  var sentences = List<Text>()
+  if subject(missing_from(after, before.counted), trains) is some((who, is_one)) {
+    sentences.push("{who} no longer {if is_one { "counts" } else { "count" }}.")
+  }
+
+  if subject(missing_from(before, after.counted), trains) is some((who, is_one)) {
+    sentences.push("{who} now {if is_one { "counts" } else { "count" }}.")
+  }
+
+  match (before.finding.level(), after.finding.level()) {
+    (some(_), none) => sentences.push("The level is withdrawn.")
+    (some(was), some(now)) if was != now => sentences.push("The level was {was} dB.")
+    else => {}
+  }
+
+  sentences.join(" ")
+}
+
+fn missing_from(outcome: Outcome, passes: [Pass]) -> List<Pass> {
+  passes.filter(pass => not outcome.counted.any(other => other.peak == pass.peak))
+}
+
+fn subject(passes: [Pass], trains: [Train]) -> (Text, Bool)? {
+  first = try passes.first()
+  if passes.size > 1 { return ("{passes.size} passes", false) }
+  ("{train_name(trains, first.train)} at {clock(first.at)}", true)
+}
+
+expect method(Rule {}) == "The energy mean of the loudest 10 of the first 20 valid passes"
+expect method(Rule { loudest_averaged: 20 }) == "The energy mean of the first 20 valid passes"
+expect method(Rule { loudest_averaged: 1 }) == "The loudest of the first 20 valid passes"
+expect against_limit(70.1, 70.0) == "0.1 dB over the 70.0 dB limit"
+expect against_limit(70.0, 70.0) == "At the 70.0 dB limit"
+expect against_limit(68.5, 75.0) == "6.5 dB under the 75.0 dB limit"
