@@ -6,6 +6,7 @@ import ./outcome { conclude }
 import ./passes { assess_all }
 import ./plot
 import ./review { Reason, Rejection, Review, Trim }
+import ./rule { Rule }
 import ./wording
 
 pub live recording = library.open_recording
@@ -117,3 +118,5 @@ pub fn cancel_note() { @awaiting_note = none }
 pub fn reopen(peak: Size) { change(review => review.reopen(peak)) }
 
 pub fn trim(peak: Size, kept: Trim) { change(review => review.trim(peak, kept)) }
+
+pub fn set_rule(new_rule: Rule) { change(review => review.rule = new_rule) }

@@ -37,3 +37,4 @@ section { display: grid; gap: 0.3rem; padding-top: 0.7rem; border-top: 1px solid
 h3 { font-size: 0.95rem; }
 .conditions { padding-inline-start: 1.1rem; color: var(--muted-foreground); }
 .conditions li { margin: 0; }
+header { display: flex; align-items: center; justify-content: space-between; }

@@ -2,22 +2,29 @@
 import ./desk
 import ./outcome { Standing }
 import ./plot
+import ./rule_dialog { RuleDialog }
 import ./units { Level, clock }
 import ./wording
 
 pub view ResultPanel() {
+  var is_editing_rule = false
+
   <aside class="result" aria-label="Result">
     <SiteLevel/>
     <CountedBars/>
     <p class="news" role="status">{desk.news}</p>
     <Tally/>
     <section>
-      <h3>"Your rule"</h3>
+      <header>
+        <h3>"Your rule"</h3>
+        <button class="small" on.click={@is_editing_rule = true}>"Edit the rule"</button>
+      </header>
       <p>"{wording.method(desk.rule)}."</p>
       <ul class="conditions">
         for condition in wording.conditions(desk.rule) { <li>{condition}</li> }
       </ul>
     </section>
+    if @is_editing_rule { <RuleDialog on.close={@is_editing_rule = false}/> }
   </aside>
 }
 

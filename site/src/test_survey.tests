@@ -82,3 +82,30 @@ pub fn open_survey() -> BrowserTab {
 
 // Selects the peak that the queue lists at this time.
 pub fn pick(tab: BrowserTab, time: Str) { tab.click(css(".peak-row", showing: time)) }
+
+pub fn set_rule(tab: BrowserTab, needed: Int, averaged: Int) {
+  tab.click("Edit the rule")
+  tab.type("Valid passes needed", "{needed}")
+  tab.type("Loudest to average", "{averaged}")
+  tab.click("Apply")
+}
+
+pub fn decide(tab: BrowserTab, time: Str, button: Str) {
+  pick(tab, time)
+  tab.click(button)
+}
+
+// Decides every peak but the last, under a rule that averages the loudest 2 of 3. The valid passes
+// are of 70, 72, 60 and 76 dB.
+pub fn reviewed_survey() -> BrowserTab {
+  tab = open_survey()
+  set_rule(tab, 3, 2)
+  tab.click("Accept")
+  tab.click("Truck or traffic")
+  tab.press_in("Trim the end", "left")
+  for button in ["Accept", "Accept", "Same train again", "Accept, though it won't count", "Wind gust", "Accept"] {
+    tab.click(button)
+  }
+
+  tab
+}
