@@ -117,6 +117,8 @@ pub fn cancel_note() { @awaiting_note = none }
 
 pub fn reopen(peak: Size) { change(review => review.reopen(peak)) }
 
+pub fn rematch(peak: Size, train: Size?) { change(review => review.rematch(peak, train)) }
+
 pub fn trim(peak: Size, kept: Trim) { change(review => review.trim(peak, kept)) }
 
 pub fn set_rule(new_rule: Rule) { change(review => review.rule = new_rule) }

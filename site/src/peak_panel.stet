@@ -5,6 +5,7 @@ import ./desk
 import ./passes { Pass }
 import ./remarks { Remarks }
 import ./trace { Trace }
+import ./train_picker { TrainPicker }
 import ./units { clock }
 
 pub view PeakPanel(pass: Pass) {
@@ -16,6 +17,7 @@ pub view PeakPanel(pass: Pass) {
     </header>
     <Facts pass={pass}/>
     <Trace key={pass.peak} pass={pass}/>
+    <TrainPicker key={pass.peak} pass={pass}/>
     <Remarks pass={pass}/>
     <DecisionBar pass={pass}/>
   </article>

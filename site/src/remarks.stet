@@ -11,7 +11,10 @@ pub view Remarks(pass: Pass) {
       <li class="flagged"><FlagIcon flag={flag}/><span>{explain(flag, pass)}</span></li>
     }
     if is_cut_on_slope(desk.recording.peaks[pass.peak], desk.current.decisions[pass.peak].trim) {
-      <li class="flagged"><Icon name={icons.scissors}/><span>"The sound is still rising where it's cut, so this level may be too low."</span></li>
+      <li class="flagged">
+        <Icon name={icons.scissors}/>
+        <span>"The sound is still rising where it's cut, so this level may be too low."</span>
+      </li>
     }
     if desk.current.rival_of(pass.peak) is some(rival) {
       <li>
@@ -28,7 +31,7 @@ pub view Remarks(pass: Pass) {
     if pass.train is none and pass.verdict == :waiting {
       <li>
         <Icon name={icons.info}/>
-        <span>"A pass needs a train. If one ran late, match it here."</span>
+        <span>"A pass needs a train. If one ran late, pick it above."</span>
       </li>
     }
     if pass.verdict is :rejected(rejection) and rejection.note != "" {

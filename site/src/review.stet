@@ -29,6 +29,7 @@ pub type Refusal = no_train | train_taken
 pub type Review { pub readonly decisions: List<Decision>, pub rule: Rule }
   // An accepted pass has a train, and each train supplies at most one.
   claim every decision in @decisions { decision.verdict != :accepted or decision.train is not none }
+  // allow(slow-guard): the inner loop runs once for each accepted pass, and a day has a few hundred.
   claim every a in 0..@decisions.size {
     if @decisions[a].verdict == :accepted {
       every b in 0..a {

@@ -103,7 +103,14 @@ pub fn reviewed_survey() -> BrowserTab {
   tab.click("Accept")
   tab.click("Truck or traffic")
   tab.press_in("Trim the end", "left")
-  for button in ["Accept", "Accept", "Same train again", "Accept, though it won't count", "Wind gust", "Accept"] {
+  for button in [
+    "Accept",
+    "Accept",
+    "Same train again",
+    "Accept, though it won't count",
+    "Wind gust",
+    "Accept",
+  ] {
     tab.click(button)
   }
 

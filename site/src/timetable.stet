@@ -33,15 +33,62 @@ pub fn likely_train(trains: [Train], at: Time) -> Size? {
   nearest
 }
 
-// The positions of the trains that may be heard together in a peak, or an empty list if there's no
-// more than one. Those are the train that it's matched to, any that's timed close to that one, and
-// any that's timed during the peak. A trim makes no difference.
+// Every train's position, with the one that's timed nearest first.
+pub fn by_nearness(trains: [Train], at: Time) -> List<Size> {
+  List<Size>.filled_by(trains.size, i => i).sorted_by(i => time_between(trains[i].at, at))
+}
+
+// The positions of the trains that may overlap in a peak. They're looked for around both its
+// matched train and its likely one, so that rematching can't hide them. A trim makes no difference
+// either.
 pub fn overlapping(
   trains: [Train],
   peak: Peak,
   matched: Size?,
   within: OverlapSeconds,
 ) -> List<Size> {
+  claim every i: Size {
+    result.has(i)
+      == (heard_with(trains, peak, matched, within).has(i)
+        or heard_with(trains, peak, likely_train(trains, peak.at), within).has(i))
+  }
+
+  by_match = heard_with(trains, peak, matched, within)
+  by_time = heard_with(trains, peak, likely_train(trains, peak.at), within)
+  var either = List<Size>()
+  for i in 0..trains.size {
+    invariant every seen: Size {
+      either.has(seen) == (seen < i and (by_match.has(seen) or by_time.has(seen)))
+    }
+
+    if by_match.has(i) or by_time.has(i) { either.push(i) }
+  }
+
+  either
+}
+
+// A train that's timed within the rule's seconds of a peak's matched or likely train is flagged,
+// and that's never less than five. So are any two trains that are timed during the peak.
+pub proof fn overlaps_are_always_flagged(
+  trains: [Train],
+  peak: Peak,
+  matched: Size?,
+  within: OverlapSeconds,
+  a: Size,
+  b: Size,
+) {
+  require a < trains.size, b < trains.size, a != b
+
+  spec flagged = overlapping(trains, peak, matched, within)
+  spec is_its_train = matched == a or likely_train(trains, peak.at) == a
+  spec is_close = (trains[a].at - trains[b].at).abs() <= max(5, within) * second
+  spec are_during = peak.start() <= trains[a].at <= trains[b].at <= peak.end()
+  claim if (is_its_train and is_close) or are_during { flagged.has(a) and flagged.has(b) }
+}
+
+// One train, any that's timed close to it, and any that's timed during the peak. The list is empty
+// unless that makes two or more.
+fn heard_with(trains: [Train], peak: Peak, matched: Size?, within: OverlapSeconds) -> List<Size> {
   claim result.size != 1
   claim every i in result { i < trains.size }
   claim every a in 0..trains.size {
@@ -66,26 +113,6 @@ pub fn overlapping(
   }
 
   if heard.size < 2 { [] } else { heard }
-}
-
-// However the peak lies, a train that's timed within the rule's seconds of the matched one is
-// flagged, and that's never less than five. So are any two trains that are timed during the peak.
-pub proof fn overlaps_are_always_flagged(
-  trains: [Train],
-  peak: Peak,
-  matched: Size?,
-  within: OverlapSeconds,
-  a: Size,
-  b: Size,
-) {
-  require a < trains.size, b < trains.size, a != b
-
-  spec flagged = overlapping(trains, peak, matched, within)
-  spec apart = (trains[a].at - trains[b].at).abs()
-  claim if matched == a and apart <= max(5, within) * second { flagged.has(a) and flagged.has(b) }
-  claim if peak.start() <= trains[a].at <= trains[b].at <= peak.end() {
-    flagged.has(a) and flagged.has(b)
-  }
 }
 
 fn is_heard(trains: [Train], i: Size, peak: Peak, matched: Size?, within: OverlapSeconds) -> Bool {

@@ -29,3 +29,10 @@ test "a train isn't close to itself" {
   expect close_to(trains, 1, 10) == [0]
   expect close_to(trains, 2, 10) == []
 }
+
+test "rematching neither hides an overlap nor makes one up" {
+  peak = peak_from(99, [60.0, 70.0, 60.0])
+  expect overlapping(trains_at([100, 104, 500]), peak, none, 10) == [0, 1]
+  expect overlapping(trains_at([95, 104, 500]), peak, 2, 10) == [0, 1]
+  expect overlapping(trains_at([130, 500]), peak, 1, 10) == []
+}

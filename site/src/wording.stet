@@ -3,10 +3,17 @@ import ./outcome { Outcome }
 import ./passes { Pass }
 import ./recording { Train }
 import ./rule { Rule }
-import ./units { Level, clock }
+import ./units { Level, Time, clock, length_text, second, time_between }
 
 pub fn train_name(trains: [Train], train: Size?) -> Text {
   trains[train else return "No train"].name
+}
+
+// When a train is timed, as seen from a peak.
+pub fn timing(train: Train, peak_at: Time) -> Text {
+  apart = time_between(train.at, peak_at)
+  if apart < second / 2 { return "on time" }
+  "{length_text(apart)} {if train.at < peak_at { "before" } else { "after" }}"
 }
 
 pub fn method(rule: Rule) -> Text {
