@@ -20,8 +20,19 @@
 .bar { display: flex; align-items: center; gap: 0.5rem 1rem; padding: 0.5rem 1rem; background: var(--navy); color: white; }
 .bar h1 { display: flex; align-items: center; gap: 0.5rem; margin: 0; font-size: 1.1rem; white-space: nowrap; }
 
-.workbench { display: grid; grid-template-columns: 18rem minmax(0, 1fr) 21rem; flex: 1; min-height: 0; }
-.workbench > * + * { border-inline-start: 1px solid var(--border); }
+.workbench {
+  display: grid;
+  grid-template: "day day result" auto "queue peak result" minmax(0, 1fr) / 18.5rem minmax(0, 1fr) 21rem;
+  flex: 1;
+  gap: 1px;
+  min-height: 0;
+  background: var(--border);
+}
+
+.day { grid-area: day; }
+.queue { grid-area: queue; }
+.peak { grid-area: peak; background: var(--background); }
+.result { grid-area: result; }
 
 .bar > button { border-color: transparent; background: transparent; box-shadow: none; color: inherit; white-space: nowrap; }
 .bar > button:hover:enabled { background: #ffffff22; }

@@ -5,6 +5,7 @@ import site
 import widgets/dialog
 import widgets/toasts
 import widgets/tooltips
+import ./day_strip { DayStrip }
 import ./decision_bar { OtherReasonDialog }
 import ./desk
 import ./library
@@ -47,6 +48,7 @@ view Page() {
     </header>
     if library.is_ready {
       <main class="workbench" key={library.open_id}>
+        <DayStrip/>
         <Queue/>
         if desk.selected is some(pass) { <PeakPanel pass={pass}/> }
         <ResultPanel/>

@@ -81,6 +81,19 @@ fn strokes(points: [Point?]) -> List<List<Point>> {
   found.filter(stroke => not stroke.is_empty())
 }
 
+// A stem from the floor up to each point.
+pub fn stems(points: [Point]) -> Text { points.map(point => "M{point.x},100V{point.y}").join(" ") }
+
+// With round caps, each of these lines of no length is a dot that doesn't stretch.
+pub fn dots(points: [Point]) -> Text { points.map(point => "M{point.x},{point.y}h0").join(" ") }
+
+pub fn outline_of(recording: Recording, levels: Axis) -> List<Point?> {
+  across = Axis { low: 0.0, high: F64(max(recording.outline.size - 1, 1)) }
+  List.filled_by(recording.outline.size, i => {
+    recording.outline[i].map(level => Point { x: across.at(F64(i)), y: levels.y(level) })
+  })
+}
+
 pub fn trace_of(peak: Peak) -> List<Reading> { peak.before + peak.readings + peak.after }
 
 // A point for each reading that `height` places, with a break wherever readings are missing.
