@@ -40,3 +40,23 @@
 .bar .end { margin-inline-start: auto; }
 .bar > .survey-menu { min-width: 0; flex-shrink: 1; background: #ffffff18; }
 .survey-menu span { overflow: hidden; text-overflow: ellipsis; }
+
+.screen { display: flex; flex: 1; flex-direction: column; min-height: 0; margin: 0; padding: 0; overflow-y: auto; }
+.screen > [role="tabpanel"] { display: flex; flex: 1; flex-direction: column; min-height: 0; margin: 0; padding: 0; outline-offset: -2px; }
+
+.bar [role="tablist"] { flex: none; align-self: stretch; margin-block: -0.5rem; border: 0; box-shadow: none; }
+.bar [role="tab"] { height: auto; color: #c5d3f5; }
+.bar [role="tab"][aria-selected="true"] { border-color: white; color: white; }
+
+.report { display: grid; flex: none; grid-template-columns: minmax(0, 1fr); gap: 1rem; width: min(100%, 74rem); margin-inline: auto; padding: 1.5rem 1.25rem 3rem; }
+.report > header { display: flex; flex-wrap: wrap; align-items: center; gap: 0.5rem; }
+.report hgroup { flex: 1 1 16rem; }
+.report hgroup > * { margin: 0; overflow-wrap: anywhere; }
+.report h2:is(hgroup *) { font-size: 1.6rem; }
+
+@media print {
+  .app, .screen, .screen > [role="tabpanel"] { display: block; height: auto; overflow: visible; }
+  .bar { display: none; }
+  .report { display: block; padding: 0; font-size: 0.85rem; }
+  .report > * + * { margin-block: 0.8rem; }
+}

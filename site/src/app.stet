@@ -3,11 +3,13 @@
 import icons { Icon }
 import site
 import widgets/dialog
+import widgets/tabs
 import widgets/toasts
 import widgets/tooltips
 import ./day_strip { DayStrip }
 import ./decision_bar { OtherReasonDialog }
-import ./desk
+import ./desk { Screen }
+import ./evidence_screen { EvidenceScreen }
 import ./library
 import ./load_dialog { LoadDialog }
 import ./peak_panel { PeakPanel }
@@ -17,41 +19,19 @@ import ./survey_menu { SurveyMenu }
 
 const config = site.Config { base: "./" }
 
-view Page() {
-  var is_loading_files = false
+var is_loading_files = false
 
+view Page() {
   <div class="app">
-    <header class="bar">
-      <h1><Icon name={icons.train_front}/>"Pass Review"</h1>
-      <SurveyMenu/>
-      <button
-        class="icon end"
-        aria-label="Undo"
-        data-tip="Undo"
-        disabled={not desk.can_undo}
-        on.click={desk.undo()}
-      >
-        <Icon name={icons.undo_2}/>
-      </button>
-      <button
-        class="icon"
-        aria-label="Redo"
-        data-tip="Redo"
-        disabled={not desk.can_redo}
-        on.click={desk.redo()}
-      >
-        <Icon name={icons.redo_2}/>
-      </button>
-      <button on.click={@is_loading_files = true}>
-        <Icon name={icons.folder_open}/><span>"Load files"</span>
-      </button>
-    </header>
     if library.is_ready {
-      <main class="workbench" key={library.open_id}>
-        <DayStrip/>
-        <Queue/>
-        if desk.selected is some(pass) { <PeakPanel pass={pass}/> }
-        <ResultPanel/>
+      <Bar/>
+      <main class="screen" key={library.open_id}>
+        <tabs.Panel id="screens">
+          match desk.screen {
+            :review => <Workbench/>
+            :evidence => <EvidenceScreen/>
+          }
+        </tabs.Panel>
       </main>
     } else {
       <main class="empty" aria-busy="true">"Opening the survey…"</main>
@@ -61,5 +41,43 @@ view Page() {
     <dialog.ConfirmDialog/>
     <toasts.ToastList/>
     <tooltips.Tooltips/>
+  </div>
+}
+
+view Bar() {
+  <header class="bar">
+    <h1><Icon name={icons.train_front}/><span>"Pass Review"</span></h1>
+    <SurveyMenu/>
+    <tabs.Tabs
+      id="screens"
+      aria-label="Screens"
+      items={Screen.all}
+      selected={desk.screen}
+      on.select={desk.show(value)}
+    >
+      view label(screen) { {screen.label} }
+    </tabs.Tabs>
+    <Tool class="end" label="Undo" disabled={not desk.can_undo} on.click={desk.undo()}>
+      <Icon name={icons.undo_2}/>
+    </Tool>
+    <Tool label="Redo" disabled={not desk.can_redo} on.click={desk.redo()}>
+      <Icon name={icons.redo_2}/>
+    </Tool>
+    <button class="load-files" aria-label="Load files" on.click={@is_loading_files = true}>
+      <Icon name={icons.folder_open}/><span>"Load files"</span>
+    </button>
+  </header>
+}
+
+view Tool(label: Str, children: view(), ...button) {
+  <button class="icon" aria-label={label} data-tip={label} ...>children()</button>
+}
+
+view Workbench() {
+  <div class="workbench">
+    <DayStrip/>
+    <Queue/>
+    if desk.selected is some(pass) { <PeakPanel pass={pass}/> }
+    <ResultPanel/>
   </div>
 }

@@ -16,6 +16,12 @@ pub live all_passes = assess_all(@recording, @current)
 pub live result = conclude(@all_passes, @rule)
 pub live level_axis = plot.level_axis(@recording)
 
+pub table Screen | label: Str {
+  review         | "Review"
+  evidence       | "Evidence"
+}
+
+pub var screen = Screen.review
 var chosen: Size = 0
 
 pub live selected = @all_passes.get(@chosen)
@@ -38,6 +44,10 @@ pub fn train_name(train: Size?) -> Text { wording.train_name(@recording.trains, 
 
 pub fn select(peak: Size) { @chosen = peak }
 
+pub fn show(other: Screen) { @screen = other }
+
+pub fn show_peak(peak: Size) { (@screen, @chosen) = (:review, peak) }
+
 pub fn move_by(peaks: Int) {
   if 0 <= @chosen + peaks < @all_passes.size { @chosen += peaks }
 }
@@ -46,6 +56,7 @@ pub fn move_by(peaks: Int) {
 pub fn start_over() {
   forget_history()
   cancel_note()
+  @screen = :review
   @chosen = @all_passes.find_where(pass => pass.verdict == :waiting) else 0
 }
 

@@ -4,6 +4,7 @@ import ./badges { FlagIcon }
 import ./desk
 import ./passes { Flag, Pass, is_cut_on_slope }
 import ./units { clock }
+import ./wording
 
 pub view Remarks(pass: Pass) {
   <ul class="remarks">
@@ -43,14 +44,13 @@ pub view Remarks(pass: Pass) {
 fn explain(flag: Flag, pass: Pass) -> Text {
   match flag {
     :overlap => {
-      names = pass.overlapping.map(train => desk.train_name(train)).join(" and ")
       effect = if desk.rule.counts_overlaps {
         "Your rule lets it count."
       } else {
         "It won't count under your rule."
       }
 
-      "{names} overlap. {effect}"
+      "{wording.overlap(desk.recording.trains, pass)}. {effect}"
     }
     :windy => "The wind is over {desk.rule.most_wind} m/s, so it won't count under your rule."
     :faint => "It's less than {desk.rule.least_margin} dB above the background, so it won't count under your rule."

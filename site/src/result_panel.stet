@@ -11,6 +11,11 @@ pub view ResultPanel() {
 
   <aside class="result" aria-label="Result">
     <SiteLevel/>
+    if desk.result.skipped.first() is some(pass) {
+      <button on.click={desk.select(pass.peak)}>"Review the peak at {clock(pass.at)}"</button>
+    } else if desk.result.finding is :final(_) {
+      <button on.click={desk.show(:evidence)}>"See the evidence"</button>
+    }
     <CountedBars/>
     <p class="news" role="status">{desk.news}</p>
     <Tally/>

@@ -16,6 +16,10 @@ pub fn timing(train: Train, peak_at: Time) -> Text {
   "{length_text(apart)} {if train.at < peak_at { "before" } else { "after" }}"
 }
 
+pub fn overlap(trains: [Train], pass: Pass) -> Text {
+  "{pass.overlapping.map(train => trains[train].name).join(" and ")} overlap"
+}
+
 pub fn method(rule: Rule) -> Text {
   if rule.passes_needed == 1 { return "The level of the first valid pass" }
   passes = "the first {rule.passes_needed} valid passes"

@@ -1,0 +1,105 @@
+// The result with all that it rests on, laid out to be read, printed or downloaded.
+import browser
+import icons { Icon }
+import extra/data_table { Column, column }
+import ./badges { StandingBadge }
+import ./desk
+import ./evidence { Row }
+import ./library
+import ./result_panel { SiteLevel }
+import ./units { clock }
+import ./wording
+
+pub view EvidenceScreen() {
+  live rows = evidence.rows(desk.recording, desk.current, desk.all_passes, desk.result)
+
+  fn download() {
+    text = evidence.to_csv(library.survey.title(), desk.result, desk.rule, @rows)
+    Files.download(File([text], "{library.survey.title()} evidence.csv"))
+  }
+
+  <div class="report">
+    <header>
+      <hgroup>
+        <h2>{library.survey.title()}</h2>
+        <p>
+          "Recorded from {clock(desk.recording.start)} to {clock(desk.recording.end)}, with {@rows.size.with_noun("peak", "peaks")}"
+        </p>
+      </hgroup>
+      <button on.click={Window.print()}><Icon name={icons.printer}/>"Print"</button>
+      <button class="primary" on.click={download()}>
+        <Icon name={icons.download}/>"Download CSV"
+      </button>
+    </header>
+    <div class="overview"><SiteLevel/><Working/></div>
+    <h3>"Passes that count"</h3>
+    <PeakTable
+      label="Passes that count"
+      empty="No valid pass has been accepted yet."
+      rows={@rows.filter(row => row.standing == :counted)}
+      extra={column("share", "Share of energy")}
+    />
+    <h3>"Peaks that don't count"</h3>
+    <PeakTable
+      label="Peaks that don't count"
+      empty="Every peak counts."
+      rows={@rows.filter(row => row.standing != :counted)}
+      extra={column("standing", "Standing")}
+    />
+  </div>
+}
+
+view Working() {
+  live averaged = desk.result.averaged
+
+  <div class="working">
+    <p>
+      <strong>"{wording.method(desk.rule)}."</strong> " {wording.conditions(desk.rule).join(". ")}."
+    </p>
+    if desk.result.finding.level() is some(level) {
+      <p class="formula">
+        "10 log" <sub>"10"</sub> "[("
+        for i, pass in @averaged {
+          if i > 0 { " + " }
+          <span>
+            "10" <sup>"{(pass.level.units / 100)}.{(pass.level.units % 100).zero_pad(2)}"</sup>
+          </span>
+        }
+        ") / {@averaged.size}] = " <strong>"{level} dB"</strong>
+      </p>
+    }
+  </div>
+}
+
+view PeakTable(label: Str, empty: Str, rows: List<Row>, extra: Column) {
+  live columns = [
+    column("time", "Time"),
+    column("train", "Train"),
+    column("direction", "Direction"),
+    column("level", "Level (dB)"),
+    column("background", "Background (dB)"),
+    column("wind", "Wind (m/s)"),
+    extra,
+    column("notes", "Notes", sortable: false, cell_class: "wrap"),
+  ]
+  live table = data_table.table(rows, row => "{row.peak}", @columns, is_paged: false)
+
+  <data_table.Table table={@table} label={label} empty={empty}>
+    view cell(row, field) {
+      match field {
+        "time" => <button class="link" on.click={desk.show_peak(row.peak)}>{row.time}</button>
+        "standing" => <StandingBadge standing={row.standing}/>
+        "share" => <Share percent={row.share}/>
+        else => "{@table.cell_text(row, field)}"
+      }
+    }
+  </data_table.Table>
+}
+
+view Share(percent: F64?) {
+  if percent is some(share) {
+    <strong class="share">"{share.to_fixed(1)}%"</strong>
+  } else if not desk.result.averaged.is_empty() {
+    <span class="muted">"Not averaged"</span>
+  }
+}

@@ -1,0 +1,69 @@
+import test_tabs { BrowserTab, css }
+import ./test_survey { decide, open_survey, pick, reviewed_survey }
+
+with test_tabs
+
+fn rows_of(tab: BrowserTab, number: Int) -> List<Text> {
+  tab.texts(
+    css("[aria-label^={if number == 1 { "Passes" } else { "Peaks" }}] tbody tr:has(button)")
+  )
+}
+
+test "the evidence lists each pass that's used, the sum, and why the others aren't" {
+  tab = reviewed_survey()
+  tab.click("Match Nozomi 8")
+  tab.click("See the evidence")
+  expect tab.texts(css(".formula sup")) == ["7.20", "7.00"]
+  expect tab.has_text(css(".formula"), "/ 2] = 71.1 dB")
+  expect rows_of(tab, 1) == [
+    "09:01:00 Nozomi 1 Down 70.0 45.0 2.0 38.7%",
+    "09:04:03 Hikari 2 Up 72.0 45.0 2.0 61.3% Trimmed to 09:03:58.0–09:04:02.0, from 80.0 dB",
+    "09:06:00 Kodama 3 Down 60.0 45.0 2.0 Not averaged",
+  ]
+
+  expect rows_of(tab, 2) == [
+    "09:02:30 No train 62.0 45.0 2.0 Rejected Truck or traffic",
+    "09:06:30 Kodama 3 Down 66.0 45.0 2.0 Rejected Same train again",
+    "09:08:00 Nozomi 4 Up 78.0 45.0 2.0 Outside the rule Nozomi 4 and Nozomi 5 overlap",
+    "09:10:00 Nozomi 6 Up 74.0 45.0 7.5 Rejected Wind gust. Windy",
+    "09:12:00 Nozomi 7 Down 76.0 45.0 2.0 In reserve",
+    "09:15:30 Nozomi 8 Up 68.0 45.0 2.0 To review Matched by hand",
+  ]
+
+  tab.click("09:12:00")
+  expect tab.texts(css(".peak h2")) == ["Nozomi 7"]
+}
+
+fn downloaded_lines(tab: BrowserTab) -> List<Text> {
+  tab.click("Evidence")
+  tab.click("Download CSV")
+  file = tab.downloads().last() else panic("nothing was downloaded")
+  file.text().lines().map(line => "{line}")
+}
+
+test "the file has the result, the rule and every peak" {
+  lines = downloaded_lines(reviewed_survey())
+  expect lines.size == 13
+  expect lines[1] == `Result,"Final, 71.1 dB, 1.1 dB over the 70.0 dB limit"`
+  expect lines[2].contains("the loudest 2 of the first 3 valid passes")
+  expect lines[4] == "09:01:00,Nozomi 1,Down,70.0,45.0,2.0,Counted,38.7,"
+  expect lines[10] == "09:10:00,Nozomi 6,Up,74.0,45.0,7.5,Rejected,,Wind gust. Windy"
+}
+
+test "neither the screen nor the file gives a level before there are enough passes" {
+  tab = open_survey()
+  tab.click("Accept")
+  expect downloaded_lines(tab)[1] == `Result,"No result, with 1 of 20 valid passes"`
+  expect tab.texts(css(".figure")) == ["1 of 20 valid passes"]
+  expect tab.count(css(".formula")) == 0
+}
+
+test "a provisional level says so in the file, and leads to the peak that holds it up" {
+  tab = reviewed_survey()
+  decide(tab, "09:02:30", "Reopen")
+  expect downloaded_lines(tab)[1].contains("Provisional, 71.1 dB")
+  tab.click("Review")
+  pick(tab, "09:12:00")
+  tab.click("Review the peak at 09:02:30")
+  expect tab.texts(css(".peak .place")) == ["09:02:30 · peak 2 of 9"]
+}
