@@ -16,6 +16,7 @@ import ./peak_panel { PeakPanel }
 import ./queue { Queue }
 import ./result_panel { ResultPanel }
 import ./survey_menu { SurveyMenu }
+import ./trains_screen { TrainsScreen }
 
 const config = site.Config { base: "./" }
 
@@ -29,6 +30,7 @@ view Page() {
         <tabs.Panel id="screens">
           match desk.screen {
             :review => <Workbench/>
+            :trains => <TrainsScreen/>
             :evidence => <EvidenceScreen/>
           }
         </tabs.Panel>

@@ -18,6 +18,7 @@ pub live level_axis = plot.level_axis(@recording)
 
 pub table Screen | label: Str {
   review         | "Review"
+  trains | "Trains"
   evidence       | "Evidence"
 }
 
