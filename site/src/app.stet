@@ -3,6 +3,7 @@
 import icons { Icon }
 import site
 import widgets/dialog
+import widgets/shortcuts
 import widgets/tabs
 import widgets/toasts
 import widgets/tooltips
@@ -10,6 +11,8 @@ import ./day_strip { DayStrip }
 import ./decision_bar { OtherReasonDialog }
 import ./desk { Screen }
 import ./evidence_screen { EvidenceScreen }
+import ./help_dialog { HelpDialog }
+import ./keys
 import ./library
 import ./load_dialog { LoadDialog }
 import ./peak_panel { PeakPanel }
@@ -21,9 +24,18 @@ import ./trains_screen { TrainsScreen }
 const config = site.Config { base: "./" }
 
 var is_loading_files = false
+var shows_help = false
 
 view Page() {
-  <div class="app">
+  var listener = shortcuts.Listener()
+  live commands = if desk.screen == :review { keys.in_review() } else { keys.anywhere() }
+
+  <div
+    class="app"
+    on.keydown={
+      if @listener.press(event, @commands) is some(action) { keys.run(action, event.repeat) }
+    }
+  >
     if library.is_ready {
       <Bar/>
       <main class="screen" key={library.open_id}>
@@ -39,6 +51,7 @@ view Page() {
       <main class="empty" aria-busy="true">"Opening the survey…"</main>
     }
     if @is_loading_files { <LoadDialog on.close={@is_loading_files = false}/> }
+    if @shows_help { <HelpDialog on.close={@shows_help = false}/> }
     <OtherReasonDialog/>
     <dialog.ConfirmDialog/>
     <toasts.ToastList/>
@@ -64,6 +77,9 @@ view Bar() {
     </Tool>
     <Tool label="Redo" disabled={not desk.can_redo} on.click={desk.redo()}>
       <Icon name={icons.redo_2}/>
+    </Tool>
+    <Tool label="Help" on.click={@shows_help = true}>
+      <Icon name={icons.circle_question_mark}/>
     </Tool>
     <button class="load-files" aria-label="Load files" on.click={@is_loading_files = true}>
       <Icon name={icons.folder_open}/><span>"Load files"</span>

@@ -2,6 +2,7 @@
 import icons { Icon }
 import widgets/dialog
 import ./desk
+import ./keys
 import ./passes { Pass }
 import ./review { Reason }
 import ./units { clock }
@@ -16,10 +17,11 @@ pub view DecisionBar(pass: Pass) {
       for reason in Reason.all {
         <button
           class="small"
+          aria-label={reason.label}
           aria-pressed={pass.verdict is :rejected(rejection) and rejection.reason == reason}
           on.click={if is_first_click(event) { desk.reject_as(pass.peak, reason) }}
         >
-          {reason.label}
+          {reason.short} <kbd>{keys.key_for(reason)}</kbd>
         </button>
       }
     </div>
@@ -32,6 +34,7 @@ pub view DecisionBar(pass: Pass) {
         class="icon"
         aria-label="Previous peak"
         data-tip="Previous peak"
+        data-tip-keys="K"
         disabled={pass.peak == 0}
         on.click={desk.move_by(-1)}
       >
@@ -41,6 +44,7 @@ pub view DecisionBar(pass: Pass) {
         class="icon"
         aria-label="Next peak"
         data-tip="Next peak"
+        data-tip-keys="J"
         disabled={pass.peak + 1 == desk.all_passes.size}
         on.click={desk.move_by(1)}
       >
@@ -66,6 +70,7 @@ view AcceptButton(pass: Pass) {
       } else {
         "Accept, though it won't count"
       }
+      if desk.can_accept(pass.peak) { <kbd aria-hidden="true">"A"</kbd> }
     </button>
   } else {
     <button class="accept" on.click={if is_first_click(event) { desk.accept_instead(pass.peak) }}>

@@ -18,7 +18,7 @@ pub live level_axis = plot.level_axis(@recording)
 
 pub table Screen | label: Str {
   review         | "Review"
-  trains | "Trains"
+  trains         | "Trains"
   evidence       | "Evidence"
 }
 

@@ -4,14 +4,14 @@ import ./recording { Peak, Recording }
 import ./rule { Rule }
 import ./timetable
 
-pub table Reason | label: Str {
-  road           | "Truck or traffic"
-  bird           | "Crow or bird"
-  gust           | "Wind gust"
-  overlap        | "Overlapping trains"
-  duplicate      | "Same train again"
-  no_train       | "No train"
-  other          | "Other"
+pub table Reason | label: Str           | short: Str {
+  road           | "Truck or traffic"   | "Truck"
+  bird           | "Crow or bird"       | "Crow"
+  gust           | "Wind gust"          | "Gust"
+  overlap        | "Overlapping trains" | "Overlap"
+  duplicate      | "Same train again"   | "Same train"
+  no_train       | "No train"           | "No train"
+  other          | "Other"              | "Other…"
 }
 
 // "Other" is no reason by itself.

@@ -1,0 +1,32 @@
+// Says how the page is used, and lists its keys.
+import widgets/dialog
+import widgets/shortcuts
+import ./keys
+
+pub view HelpDialog(on.close) {
+  <dialog.Dialog aria-label="Help" class="help" on.close={on.close()}>
+    <h2>"How a review works"</h2>
+    <div class="halves">
+      <ol>
+        <li>
+          <strong>"Load"</strong>
+          " a meter's readings and the train times, or try the made-up sample. Each sound that rises above the background becomes a peak in the queue."
+        </li>
+        <li>
+          <strong>"Look at each peak."</strong>
+          " A train has a flat top, a truck is a slow hill, and a crow is a row of spikes."
+        </li>
+        <li>
+          <strong>"Trim or rematch it"</strong>
+          " if it needs that, and then accept it or reject it with a reason. Each train supplies at most one pass."
+        </li>
+        <li>
+          <strong>"Read the result."</strong>
+          " The first valid passes count, in time order, and later ones wait in reserve. The level is final once no earlier peak is left to review."
+        </li>
+      </ol>
+      <shortcuts.Sheet commands={keys.in_review()}/>
+    </div>
+    <footer><button class="primary" on.click={on.close()}>"Close"</button></footer>
+  </dialog.Dialog>
+}

@@ -1,0 +1,39 @@
+import test_tabs { BrowserTab, css }
+import ./test_survey { open_survey, pick }
+
+with test_tabs
+
+fn verdicts(tab: BrowserTab) -> List<Text> { tab.texts(css(".peak-row .verdict")) }
+
+test "a survey can be reviewed from the keyboard" {
+  tab = open_survey()
+
+  // The second A does nothing, since that peak has no train.
+  for key in ["a", "a", "1", "j", "a", "a", "k", "r", "ctrl+z"] { tab.press(key) }
+  expect verdicts(tab) == ["Counted", "Truck or traffic", "Counted"]
+  expect tab.texts(css(".peak .place")) == ["09:06:00 · peak 4 of 9"]
+}
+
+test "a key that's held down decides one peak" {
+  tab = open_survey()
+  tab.key_down("2")
+  tab.key_repeat("2")
+  tab.key_up("2")
+  expect verdicts(tab) == ["Crow or bird"]
+}
+
+test "keys decide nothing in a field, behind a dialog or on another screen" {
+  tab = open_survey()
+  tab.press_in("Find another train", "a")
+  tab.press("escape")
+  tab.click("Help")
+  tab.press("a")
+  tab.click("Close")
+  tab.click("Evidence")
+  tab.press("a")
+  tab.click("Review")
+  expect verdicts(tab).is_empty()
+  pick(tab, "09:01:00")
+  tab.press("7")
+  expect tab.value("Reason") == ""
+}
