@@ -100,7 +100,7 @@ fn restore(step: Step) {
 fn decide<E>(peak: Size, give_verdict: fn(edit Review) fails E) fails E {
   was_waiting = @current.decisions[peak].verdict == :waiting
   change(give_verdict)
-  if was_waiting { @chosen = @current.next_waiting(peak) else peak }
+  if was_waiting and @current.decisions[peak].verdict != :waiting { @chosen = @current.next_waiting(peak) else peak }
 }
 
 pub fn can_accept(peak: Size) -> Bool {
@@ -126,6 +126,8 @@ pub fn reject_with_note(peak: Size, note: Str) {
 }
 
 pub fn cancel_note() { @awaiting_note = none }
+
+pub fn reject_strays() { decide(@chosen, review => review.reject_strays()) }
 
 pub fn reopen(peak: Size) { change(review => review.reopen(peak)) }
 

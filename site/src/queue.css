@@ -2,6 +2,7 @@
 .segmented { margin: 0.75rem; display: flex; }
 .segmented button { flex: 1 1 auto; padding-inline: 0.4rem; white-space: nowrap; }
 .segmented small { color: var(--muted-foreground); }
+.sweep { flex: none; margin: 0.5rem 0.75rem; }
 .nothing { margin: 1rem; color: var(--muted-foreground); text-align: center; }
 
 ol { flex: 1; margin: 0; padding: 0; list-style: none; overflow-y: auto; }

@@ -1,6 +1,8 @@
 // The list of peaks, in time order.
+import widgets/dialog
 import ./badges { FlagBadge }
 import ./desk
+import ./library
 import ./passes { Pass }
 import ./units { clock }
 
@@ -18,9 +20,23 @@ fn Filter.keeps(self, pass: Pass) -> Bool {
   }
 }
 
+action ask_to_reject_strays(count: Int) {
+  skip if running
+
+  survey = copy library.open_id
+  is_sure = await dialog.confirm(
+    "Reject {count} peaks that have no train?",
+    detail: "A late train's peak may be among them. The Trains screen shows which trains have no peak.",
+    accept: "Reject them",
+  )
+
+  if is_sure and library.open_id == survey { desk.reject_strays() }
+}
+
 pub view Queue() {
   var filter = Filter.everything
   live shown = desk.all_passes.filter(pass => @filter.keeps(pass))
+  live strays = desk.current.decisions.count(decision => decision.is_stray())
   live selected_peak = desk.selected?.peak
 
   task follow_selection {
@@ -48,6 +64,11 @@ pub view Queue() {
         <li><Row pass={pass} is_selected={pass.peak == @selected_peak}/></li>
       }
     </ol>
+    if @strays > 1 {
+      <button class="small sweep" on.click={ask_to_reject_strays(@strays)}>
+        "Reject the {@strays} with no train…"
+      </button>
+    }
   </section>
 }
 

@@ -129,6 +129,24 @@ pub fn Review.reject(edit self, peak: Size, rejection: Rejection) {
   @decisions[peak].verdict = :rejected(rejection)
 }
 
+// A day's recording can have hundreds of peaks that are near no train.
+pub fn Decision.is_stray(self) -> Bool { @verdict == :waiting and @train is none }
+
+pub fn Review.reject_strays(edit self) {
+  claim @rule == old @rule and @decisions.size == old @decisions.size
+  claim every i, before in old @decisions {
+    @decisions[i] == if before.verdict == :waiting and before.train is none {
+      Decision { ..before, verdict: :rejected(Rejection { reason: :no_train }) }
+    } else {
+      before
+    }
+  }
+
+  for edit decision in @decisions {
+    if decision.is_stray() { decision.verdict = :rejected(Rejection { reason: :no_train }) }
+  }
+}
+
 pub fn Review.reopen(edit self, peak: Size) {
   require peak < @decisions.size
   claim changes_only(old self, self, peak, Decision { ..old @decisions[peak], verdict: :waiting })

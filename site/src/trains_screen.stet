@@ -23,7 +23,7 @@ Row is fields.Fields
 fn row_for(position: Size, train: Train) -> Row {
   // Its accepted pass says most about it, and a rejected peak least.
   peaks = desk.all_passes.filter(pass => pass.train == position)
-  best = peaks.min_by(pass => (pass.verdict != :accepted, pass.verdict != :waiting))
+  best = copy peaks.min_by(pass => (pass.verdict != :accepted, pass.verdict != :waiting))
   was_recorded = desk.recording.start <= train.at <= desk.recording.end
   unheard = if was_recorded { "No peak" } else { "Not recorded" }
 
