@@ -17,8 +17,8 @@
 
 .app { display: flex; flex-direction: column; height: 100dvh; }
 
-.bar { display: flex; align-items: center; gap: 0.5rem 1rem; padding: 0.5rem 1rem; background: var(--navy); color: white; }
-.bar h1 { display: flex; align-items: center; gap: 0.5rem; margin: 0; font-size: 1.1rem; white-space: nowrap; }
+.bar { display: flex; align-items: center; gap: 0.25rem; padding: 0.5rem 1rem; background: var(--navy); color: white; }
+.bar h1 { display: flex; align-items: center; gap: 0.5rem; margin: 0 0.6rem 0 0; font-size: 1.1rem; white-space: nowrap; }
 
 .workbench {
   display: grid;
@@ -42,21 +42,38 @@
 .survey-menu span { overflow: hidden; text-overflow: ellipsis; }
 
 .screen { display: flex; flex: 1; flex-direction: column; min-height: 0; margin: 0; padding: 0; overflow-y: auto; }
-.screen > [role="tabpanel"] { display: flex; flex: 1; flex-direction: column; min-height: 0; margin: 0; padding: 0; outline-offset: -2px; }
+.screen > [role="tabpanel"] { display: flex; flex: 1; flex-direction: column; min-height: 0; margin: 0; padding: 0; outline: none; }
 
-.bar [role="tablist"] { flex: none; align-self: stretch; margin-block: -0.5rem; border: 0; box-shadow: none; }
+.bar [role="tablist"] { --foreground: white; flex: none; align-self: stretch; margin: -0.5rem 1rem; border: 0; box-shadow: none; }
 .bar [role="tab"] { height: auto; color: #c5d3f5; }
 .bar [role="tab"][aria-selected="true"] { border-color: white; color: white; }
 
 .report { display: grid; flex: none; grid-template-columns: minmax(0, 1fr); gap: 1rem; width: min(100%, 74rem); margin-inline: auto; padding: 1.5rem 1.25rem 3rem; }
 .report > header { display: flex; flex-wrap: wrap; align-items: center; gap: 0.5rem; }
-.report hgroup { flex: 1 1 16rem; }
+.report hgroup { flex: 1 1 26rem; }
 .report hgroup > * { margin: 0; overflow-wrap: anywhere; }
 .report h2:is(hgroup *) { font-size: 1.6rem; }
+
+/* Without room for three columns, the page scrolls and the queue keeps a box of its own. */
+@media screen and ((width < 70rem) or (height < 30rem)) {
+  .app { height: auto; min-height: 100dvh; }
+  .screen, .peak.peak { overflow: visible; }
+  .workbench { grid-template: "day day" auto "queue peak" minmax(34rem, auto) "result result" auto / 17rem minmax(0, 1fr); }
+  .queue { contain: size; }
+}
+
+@media screen and (width < 52rem) {
+  .bar { flex-wrap: wrap; }
+  .bar h1 span, .load-files span { display: none; }
+  .bar > .survey-menu { flex: 1 1 0; justify-content: space-between; }
+  .bar [role="tablist"] { flex-basis: 100%; order: 1; margin: 0 0 -0.5rem; }
+  .bar [role="tab"] { flex: 1; justify-content: center; }
+  .workbench { grid-template: "day" auto "peak" auto "result" auto "queue" 26rem / minmax(0, 1fr); }
+}
 
 @media print {
   .app, .screen, .screen > [role="tabpanel"] { display: block; height: auto; overflow: visible; }
   .bar { display: none; }
-  .report { display: block; padding: 0; font-size: 0.85rem; }
+  .report { display: block; padding: 0; zoom: 0.65; }
   .report > * + * { margin-block: 0.8rem; }
 }

@@ -1,4 +1,5 @@
-.day { padding: 0.3rem 1.6rem 0; background: var(--background); }
+.day { position: relative; padding: 0.3rem 1.6rem 0 4rem; background: var(--background); }
+.lanes { position: absolute; inset: 0.7rem auto 0.9rem 0.85rem; display: grid; align-content: space-between; color: var(--muted-foreground); font-size: 0.75rem; }
 .strip { position: relative; height: 4rem; cursor: pointer; }
 svg { position: absolute; inset: 0; width: 100%; height: 100%; overflow: visible; }
 path { fill: none; stroke-linecap: round; vector-effect: non-scaling-stroke; }

@@ -59,6 +59,7 @@ pub view DayStrip() {
         />
       </svg>
     </div>
+    <div class="lanes" aria-hidden="true"><span>"Peaks"</span><span>"Trains"</span></div>
     <div class="hours" aria-hidden="true">
       for tick in @ticks {
         <span style.left="{@times.x(tick)}%">

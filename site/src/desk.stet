@@ -100,7 +100,9 @@ fn restore(step: Step) {
 fn decide<E>(peak: Size, give_verdict: fn(edit Review) fails E) fails E {
   was_waiting = @current.decisions[peak].verdict == :waiting
   change(give_verdict)
-  if was_waiting and @current.decisions[peak].verdict != :waiting { @chosen = @current.next_waiting(peak) else peak }
+  if was_waiting and @current.decisions[peak].verdict != :waiting {
+    @chosen = @current.next_waiting(peak) else peak
+  }
 }
 
 pub fn can_accept(peak: Size) -> Bool {

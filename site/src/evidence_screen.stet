@@ -37,14 +37,14 @@ pub view EvidenceScreen() {
       label="Passes that count"
       empty="No valid pass has been accepted yet."
       rows={@rows.filter(row => row.standing == :counted)}
-      extra={column("share", "Share of energy")}
+      extra={column("share", "Share of energy", width: 145)}
     />
     <h3>"Peaks that don't count"</h3>
     <PeakTable
       label="Peaks that don't count"
       empty="Every peak counts."
       rows={@rows.filter(row => row.standing != :counted)}
-      extra={column("standing", "Standing")}
+      extra={column("standing", "Standing", width: 145)}
     />
   </div>
 }
@@ -73,12 +73,12 @@ view Working() {
 
 view PeakTable(label: Str, empty: Str, rows: List<Row>, extra: Column) {
   live columns = [
-    column("time", "Time"),
-    column("train", "Train"),
-    column("direction", "Direction"),
-    column("level", "Level (dB)"),
-    column("background", "Background (dB)"),
-    column("wind", "Wind (m/s)"),
+    column("time", "Time", width: 90),
+    column("train", "Train", width: 140, cell_class: "wrap"),
+    column("direction", "Direction", width: 110),
+    column("level", "Level (dB)", width: 110),
+    column("background", "Background (dB)", width: 150),
+    column("wind", "Wind (m/s)", width: 115),
     extra,
     column("notes", "Notes", sortable: false, cell_class: "wrap"),
   ]

@@ -9,3 +9,11 @@ h2 { margin: 0; font-size: 1.35rem; overflow-wrap: anywhere; }
 .facts dd { margin: 0; font-size: 1.3rem; font-weight: 600; line-height: 1.2; white-space: nowrap; }
 .facts small { color: var(--muted-foreground); font-size: 0.8rem; font-weight: 400; }
 .facts .is-off { border-color: var(--warning-mark); color: var(--warning); }
+
+@media (width < 30rem) {
+  .place { flex-basis: 100%; }
+  .facts { gap: 0.3rem; }
+  .facts div { padding-inline-start: 0.4rem; }
+  .facts dt { font-size: 0.72rem; }
+  .facts dd { font-size: 1.1rem; }
+}

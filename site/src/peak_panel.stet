@@ -9,16 +9,16 @@ import ./train_picker { TrainPicker }
 import ./units { clock }
 
 pub view PeakPanel(pass: Pass) {
-  <article class="peak" aria-label="Selected peak">
+  <article id="peak" class="peak" aria-label="Selected peak">
     <header>
       <h2>{desk.train_name(pass.train)}</h2>
       <StandingBadge standing={desk.result.standing(pass)}/>
       <p class="place">"{clock(pass.at)} · peak {pass.peak + 1} of {desk.all_passes.size}"</p>
     </header>
     <Facts pass={pass}/>
+    <Remarks pass={pass}/>
     <Trace key={pass.peak} pass={pass}/>
     <TrainPicker key={pass.peak} pass={pass}/>
-    <Remarks pass={pass}/>
     <DecisionBar pass={pass}/>
   </article>
 }

@@ -42,6 +42,8 @@ pub view Queue() {
   task follow_selection {
     restart on @selected_peak, @filter
 
+    // On a phone, this would scroll the whole page away from the peak.
+    if Window.matches_media("(width < 52rem)") { return }
     Window.reveal_row("queue", "{@selected_peak else return}")
   }
 
@@ -79,7 +81,12 @@ view Row(pass: Pass, is_selected: Bool) {
     class="plain peak-row"
     data-standing={@standing}
     aria-current={is_selected}
-    on.click={desk.select(pass.peak)}
+    on.click={
+      desk.select(pass.peak)
+
+      // On a phone, the peak is far above the queue.
+      Window.scroll_into_view("peak")
+    }
   >
     <span class="name" class.muted={pass.train is none}>{desk.train_name(pass.train)}</span>
     <span class="level">"{pass.level}"</span>

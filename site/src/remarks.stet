@@ -32,7 +32,7 @@ pub view Remarks(pass: Pass) {
     if pass.train is none and pass.verdict == :waiting {
       <li>
         <Icon name={icons.info}/>
-        <span>"A pass needs a train. If one ran late, pick it above."</span>
+        <span>"A pass needs a train. If one ran late, pick it below."</span>
       </li>
     }
     if pass.verdict is :rejected(rejection) and rejection.note != "" {

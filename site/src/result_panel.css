@@ -38,3 +38,13 @@ h3 { font-size: 0.95rem; }
 .conditions { padding-inline-start: 1.1rem; color: var(--muted-foreground); }
 .conditions li { margin: 0; }
 header { display: flex; align-items: center; justify-content: space-between; }
+.sample-note { margin-top: auto; padding: 0.6rem 0.8rem; border: 1px dashed var(--input); border-radius: var(--radius); color: var(--muted-foreground); font-size: 0.86rem; }
+
+@media (52rem <= width < 70rem) {
+  .result { display: grid; grid-template-columns: 1fr 1fr; gap: 1rem 2rem; }
+  .result > button { align-self: center; }
+}
+
+@media print {
+  .site-level { print-color-adjust: exact; }
+}

@@ -1,5 +1,6 @@
 // The site's level, and how far the review has got toward it.
 import ./desk
+import ./library
 import ./outcome { Standing }
 import ./plot
 import ./rule_dialog { RuleDialog }
@@ -29,6 +30,13 @@ pub view ResultPanel() {
         for condition in wording.conditions(desk.rule) { <li>{condition}</li> }
       </ul>
     </section>
+    if library.open_id == library.sample_id {
+      <p class="sample-note">
+        "This is a made-up morning, with trucks, crows and gusts to catch. Use "
+        <strong>"Load files"</strong>
+        " for your own site."
+      </p>
+    }
     if @is_editing_rule { <RuleDialog on.close={@is_editing_rule = false}/> }
   </aside>
 }

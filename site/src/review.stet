@@ -135,15 +135,18 @@ pub fn Decision.is_stray(self) -> Bool { @verdict == :waiting and @train is none
 pub fn Review.reject_strays(edit self) {
   claim @rule == old @rule and @decisions.size == old @decisions.size
   claim every i, before in old @decisions {
-    @decisions[i] == if before.verdict == :waiting and before.train is none {
-      Decision { ..before, verdict: :rejected(Rejection { reason: :no_train }) }
-    } else {
-      before
-    }
+    @decisions[i]
+      == if before.verdict == :waiting and before.train is none {
+        Decision { ..before, verdict: :rejected(Rejection { reason: :no_train }) }
+      } else {
+        before
+      }
   }
 
   for edit decision in @decisions {
-    if decision.is_stray() { decision.verdict = :rejected(Rejection { reason: :no_train }) }
+    if decision.is_stray() {
+      decision.verdict = :rejected(Rejection { reason: :no_train })
+    }
   }
 }
 

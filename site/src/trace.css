@@ -1,8 +1,8 @@
-.trace { display: flex; flex: 1 0 auto; flex-direction: column; margin: 0; padding: 0 0.5rem 0 2.3rem; font-size: 0.78rem; }
+.trace { display: flex; flex: 1 0 auto; flex-direction: column; margin: 0; padding: 0 0.9rem 0 2.3rem; font-size: 0.78rem; }
 .lane { position: relative; color: var(--muted-foreground); }
 .lane svg { position: absolute; inset: 0; width: 100%; height: 100%; overflow: visible; }
-.levels { flex: 1; min-height: 11rem; margin-top: 0.3rem; border-bottom: 1px solid var(--input); }
-.wind { height: 3rem; border-bottom: 1px solid var(--input); --trace: var(--ink-2); }
+.levels { flex: 1; min-height: 9.5rem; margin-top: 0.3rem; border-bottom: 1px solid var(--input); }
+.wind { height: 3rem; border-bottom: 1px solid var(--input); --trace: light-dark(#0b7f8c, #4fd1dd); }
 .lane-name { position: absolute; top: 50%; right: calc(100% + 0.4rem); translate: 0 -50%; }
 
 path { fill: none; stroke-linecap: round; stroke-linejoin: round; vector-effect: non-scaling-stroke; }
@@ -16,6 +16,7 @@ path { fill: none; stroke-linecap: round; stroke-linejoin: round; vector-effect:
 .threshold { border-top: 1px dashed var(--muted-foreground); }
 .threshold span { position: absolute; right: 0; bottom: 0; }
 .threshold.background span { top: 0.15rem; bottom: auto; }
+.wind .threshold span { right: auto; left: 0.4rem; }
 .threshold.margin { border-color: var(--warning-mark); color: var(--warning); }
 
 .train-mark { position: absolute; inset-block: 0; border-left: 1px dotted var(--muted-foreground); }
@@ -33,3 +34,7 @@ path { fill: none; stroke-linecap: round; stroke-linejoin: round; vector-effect:
 .trim { min-height: 1.5rem; }
 .trim-slider { width: calc(100% + 32px); max-width: none; margin-inline: -16px; }
 figcaption { margin: 0; color: var(--muted-foreground); font-size: 0.8rem; text-align: center; }
+
+@media (width < 36rem) {
+  .times span:nth-child(even) { display: none; }
+}

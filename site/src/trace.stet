@@ -55,7 +55,7 @@ pub view Trace(pass: Pass) {
 view Caption(peak: Peak, trim: Trim, on.restore) {
   <figcaption>
     if trim == untrimmed(peak) {
-      "Drag the handles to trim off a sound that isn't the train's."
+      "Drag the handles to trim off another sound."
     } else {
       "Keeping {clock_with_tenths(peak.readings[trim.first].at)} to {clock_with_tenths(peak.readings[trim.last].at)}. "
       <button class="link" on.click={on.restore()}>"Remove the trim"</button>

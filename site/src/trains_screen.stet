@@ -61,7 +61,7 @@ pub view TrainsScreen() {
     column("direction", "Direction", filter: true),
     column("status", "Status", filter: true),
     column("level", "Level (dB)"),
-    column("overlaps", "Overlaps with"),
+    column("overlaps", "Overlaps with", width: 300, cell_class: "wrap"),
   ]
   live table = data_table.table(@rows, row => "{row.position}", @columns, is_paged: false)
 
