@@ -1,5 +1,6 @@
 import test_tabs { css }
-import ./test_survey { open_page }
+import ./test_survey { load, open_page, reviewed_survey }
+import ./units { clock, hour, second }
 
 with test_tabs
 
@@ -24,4 +25,33 @@ test "on a phone, every screen fits, and the peak stays in view" {
     tab.click(screen)
     expect not tab.overflows_horizontally(css("html"))
   }
+}
+
+test "random use breaks nothing" {
+  set_time_limit(120s)
+  reviewed_survey().run_random_steps(80)
+}
+
+// A train passes every three minutes, and every other one is 10 dB louder.
+test "a whole day's readings can be reviewed" {
+  set_time_limit(120s)
+  readings = List.filled_by(18 * 3600, i => {
+    level = if i % 180 != 90 { 45 } else if i % 360 == 90 { 75 } else { 65 }
+    "{clock(6 * hour + i * second)},{level}"
+  })
+
+  trains = List.filled_by(360, i => "Nozomi {i},{clock(6 * hour + (i * 180 + 90) * second)}")
+  tab = open_page()
+  load(
+    tab,
+    "Fuji",
+    readings: "time,level\n{readings.join("\n")}",
+    trains: "train,time\n{trains.join("\n")}",
+  )
+  expect tab.texts(css(".facts dd"))[3] == "Not recorded"
+  for _ in 0..19 { tab.press("a") }
+  expect tab.texts(css(".figure")) == ["19 of 20 valid passes"]
+  tab.press("a")
+  expect tab.texts(css(".figure")) == ["75.0 dB"]
+  expect tab.texts(css(".tally dd")) == ["340", "20", "0", "0", "0"]
 }

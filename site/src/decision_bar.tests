@@ -98,3 +98,12 @@ test "two tabs share a review, and can't give a train two passes" {
   // Undoing in the first tab would erase what the second did.
   expect first.is_disabled("Undo")
 }
+
+test "Enter that's held on a button decides one peak" {
+  tab = open_survey()
+  tab.focus("Crow or bird")
+  tab.key_down("enter")
+  tab.key_repeat("enter")
+  tab.key_up("enter")
+  expect verdicts(tab) == ["Crow or bird"]
+}

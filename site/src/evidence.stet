@@ -3,7 +3,7 @@ import csv
 import fields
 import ./energy
 import ./outcome { Outcome, Standing }
-import ./passes { Pass, kept }
+import ./passes { Pass, is_cut_on_slope, kept }
 import ./recording { Recording, loudest }
 import ./review { Review, untrimmed }
 import ./rule { Rule }
@@ -75,6 +75,7 @@ fn notes_on(recording: Recording, review: Review, pass: Pass) -> List<Text> {
     inside = kept(peak, trim)
     span = "{clock_with_tenths(inside[0].at)}–{clock_with_tenths(inside[inside.size - 1].at)}"
     notes.push("Trimmed to {span}, from {loudest(peak.readings).level} dB")
+    if is_cut_on_slope(peak, trim) { notes.push("Still rising at the cut") }
   }
 
   notes

@@ -67,3 +67,14 @@ test "a provisional level says so in the file, and leads to the peak that holds 
   tab.click("Review the peak at 09:02:30")
   expect tab.texts(css(".peak .place")) == ["09:02:30 · peak 2 of 9"]
 }
+
+test "the evidence owns up to a rematch, and to a trim that cuts into the train" {
+  tab = open_survey()
+  pick(tab, "09:06:30")
+  tab.type("Find another train", "Hikari")
+  tab.press("enter")
+  for _ in 0..3 { tab.press_in("Trim the start", "right") }
+  tab.click("Accept")
+  expect downloaded_lines(tab)[8]
+    == `09:06:30,Hikari 2,Up,62.0,45.0,2.0,Counted,,"Rematched from Kodama 3. Trimmed to 09:06:31.0–09:06:32.0, from 66.0 dB. Still rising at the cut"`
+}

@@ -49,6 +49,13 @@ pub fn Survey.title(self) -> Text {
 task reopen_last {
   run while not @saved.is_loading
 
+  if not @saved.unreadable.is_empty() {
+    toasts.show(
+      "{@saved.unreadable.size.with_noun("saved survey", "saved surveys")} couldn't be read.",
+      kind: :error,
+    )
+  }
+
   open(Storage.get(:local, last_opened_key) else sample_id)
 }
 

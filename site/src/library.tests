@@ -1,0 +1,53 @@
+import test_tabs { BrowserTab, css }
+import ./test_survey { decide, open_page, open_survey, wait_for }
+
+with test_tabs
+
+fn id_in(tab: BrowserTab) -> Text {
+  tab.stored(:local, last_opened_key) else panic("a survey is open")
+}
+
+test "a saved review that gives a train two passes isn't believed" {
+  tab = open_survey()
+  decide(tab, "09:06:00", "Accept")
+  tab.reload()
+  wait_for(tab, css(".verdict", text: "Counted"))
+
+  key = "surveys/{id_in(tab)}"
+  honest = (tab.stored_file(key) else panic("the survey is saved")).text()
+  waiting = `{"train":2,"trim":{"first":0,"last":4},"verdict":"waiting"}`
+  expect honest.contains(waiting)
+  tab.store_file(key, honest.replace(waiting, waiting.replace("waiting", "accepted")).bytes)
+  tab.reload()
+  wait_for(tab, "1 saved survey couldn't be read.")
+  expect tab.texts(css("#surveys")) == [sample.site]
+}
+
+test "readings that have gone from storage are reported" {
+  tab = open_survey()
+  tab.store_file(file_key(id_in(tab)), none)
+  tab.reload()
+  wait_for(tab, "The readings for Mishima couldn't be read from this browser's storage.")
+  expect tab.texts(css("#surveys")) == [sample.site]
+}
+
+test "a survey that's deleted in one tab closes in another, along with its half-written note" {
+  first = open_survey()
+  second = open_page()
+  second.click("Other")
+  first.click(css("#surveys"))
+  first.click("Delete this survey…")
+  first.click("Delete")
+  wait_for(second, css("#surveys", text: sample.site))
+  expect second.count(css("dialog")) == 0
+}
+
+test "the sample can be started again" {
+  tab = open_page()
+  tab.click("Accept")
+  tab.click(css("#surveys"))
+  tab.click("Start the sample again…")
+  tab.click("Start again")
+  expect tab.texts(css(".figure")) == ["0 of 20 valid passes"]
+  expect tab.texts(css(".peak h2")) == ["Nozomi 213"] and tab.is_disabled("Undo")
+}
