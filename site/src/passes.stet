@@ -102,6 +102,7 @@ pub fn assess(position: Size, peak: Peak, decision: Decision, trains: [Train], r
 
   spec stands_out = result.level - peak.background >= rule.least_margin
   spec is_alone = result.overlapping.is_empty()
+  claim result.flags().has(:overlap) == not is_alone
   claim result.is_valid()
     == (decision.verdict == :accepted
       and is_calm
