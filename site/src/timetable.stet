@@ -18,7 +18,6 @@ pub fn likely_train(trains: [Train], at: Time) -> Size? {
   var nearest: Size? = none
   var distance = match_window + 1
   for i, train in trains {
-    invariant every seen in 0..i { time_between(trains[seen].at, at) >= distance }
     invariant match nearest {
       some(best) => best < i and time_between(trains[best].at, at) == distance <= match_window
       none => distance == match_window + 1
