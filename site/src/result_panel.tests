@@ -26,6 +26,7 @@ test "rejecting a counted pass brings in the next, until there's none in reserve
   tab = reviewed_survey()
   expect tab.texts(css(".site-level > *"))
     == ["Final site level", "71.1 dB", "1.1 dB over the 70.0 dB limit"]
+  expect tab.count(css(".site-level .danger")) == 1
   expect tab.texts(css(".tally dd")) == ["1", "3", "1", "1", "3"]
 
   decide(tab, "09:01:00", "Crow or bird")

@@ -16,6 +16,7 @@ test "each of the rule's fields has its effect on the level" {
   tab.click("Apply")
 
   expect tab.texts(css(".site-level p")) == ["76.0 dB", "1.0 dB under the 77.0 dB limit"]
+  expect tab.count(css(".site-level .success:not(.danger)")) == 1
   expect tab.texts(css(".peak-row .flag")) == ["Faint", "Overlap"]
   expect tab.texts(css(".conditions li")) == [
     "At least 15.1 dB above the background",
