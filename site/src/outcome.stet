@@ -12,6 +12,9 @@ pub type Finding =
   | final(Level)
 
 pub fn Finding.level(self) -> Level? {
+  claim (result is none) == (self == :too_few)
+  claim if result is some(level) { self == :provisional(level) or self == :final(level) }
+
   match self {
     :too_few => none
     :provisional(level) | :final(level) => level
@@ -38,8 +41,24 @@ pub fn conclude(passes: [Pass], rule: Rule) -> Outcome {
   claim (result.finding is :too_few) == (all_valid.size < rule.passes_needed)
   claim if result.finding.level() is some(level) {
     result.averaged == loudest_first(result.counted)[..rule.loudest_averaged]
-      and level == mean_level(result.averaged)
+      and level == energy.mean(result.averaged.map(pass => pass.level))
   }
+
+  // Nothing is averaged without a level, and no counted pass is passed over for a quieter one.
+  claim result.averaged.size == if result.finding is :too_few { 0 } else { rule.loudest_averaged }
+  claim every pass in result.averaged { result.counted.has(pass) }
+  claim every pass in result.counted {
+    result.averaged.has(pass) or every other in result.averaged { other.level >= pass.level }
+  }
+
+  claim result.skipped
+    == if result.finding is :too_few {
+      []
+    } else {
+      passes.filter(pass => {
+        pass.verdict == :waiting and pass.at <= result.counted[rule.passes_needed - 1].at
+      })
+    }
 
   claim if result.finding is not :too_few {
     (result.finding is :final(_)) == every pass in passes {
@@ -54,7 +73,7 @@ pub fn conclude(passes: [Pass], rule: Rule) -> Outcome {
 
   counted = valid[..rule.passes_needed]
   averaged = loudest_first(counted)[..rule.loudest_averaged].list()
-  level = mean_level(averaged)
+  level = energy.mean(averaged.map(pass => pass.level))
   last = counted[rule.passes_needed - 1]
   skipped = passes.filter(pass => pass.verdict == :waiting and pass.at <= last.at)
   finding: Finding = if skipped.is_empty() { :final(level) } else { :provisional(level) }
@@ -67,12 +86,6 @@ fn loudest_first(passes: [Pass]) -> List<Pass> {
   claim every i in 1..result.size { result[i - 1].level >= result[i].level }
 
   passes.sorted_by(pass => -pass.level.units)
-}
-
-fn mean_level(passes: [Pass]) -> Level {
-  require not passes.is_empty()
-
-  energy.mean(passes.map(pass => pass.level))
 }
 
 // What has become of a peak.

@@ -58,6 +58,11 @@ pub fn kept(peak: Peak, trim: Trim) -> [Reading] {
 // is then that of the cut, and not of any sound's peak.
 pub fn is_cut_on_slope(peak: Peak, trim: Trim) -> Bool {
   require trim.last < peak.readings.size
+  spec all = peak.readings
+  spec top = loudest(all[trim.first..trim.last + 1]).level
+  claim result
+    == ((trim.first > 0 and top == all[trim.first].level < all[trim.first - 1].level)
+      or (trim.last + 1 < all.size and top == all[trim.last].level < all[trim.last + 1].level))
 
   level = loudest(kept(peak, trim)).level
   [(trim.first, trim.first - 1), (trim.last, trim.last + 1)].any(((edge, outside)) => {
@@ -88,9 +93,18 @@ pub fn assess(position: Size, peak: Peak, decision: Decision, trains: [Train], r
   require decision.trim.last < peak.readings.size
   spec readings = peak.readings[decision.trim.first..decision.trim.last + 1]
 
+  claim result.peak == position and result.at == peak.at and result.background == peak.background
+  claim result.train == decision.train and result.verdict == decision.verdict
+
   // The level is that of the loudest reading that's kept.
   claim any reading in readings { reading.level == result.level }
   claim every reading in readings { reading.level <= result.level }
+
+  // The wind is the strongest that's kept, and is missing only if none of those readings has any.
+  claim result.wind is none or any reading in readings { reading.wind == result.wind }
+  claim every reading in readings {
+    if reading.wind is some(wind) { result.wind is some(strongest) and wind <= strongest }
+  }
 
   // Neither the verdict nor the trim has a say in which trains are flagged.
   claim result.overlapping
@@ -103,12 +117,21 @@ pub fn assess(position: Size, peak: Peak, decision: Decision, trains: [Train], r
   spec stands_out = result.level - peak.background >= rule.least_margin
   spec is_alone = result.overlapping.is_empty()
   claim result.flags().has(:overlap) == not is_alone
+  claim result.flags().has(:windy) == not is_calm and result.is_windy == not is_calm
+  claim result.flags().has(:faint) == not stands_out and result.is_faint == not stands_out
+  claim result.flags().has(:gap) == peak.has_gap
+  claim result.margin() == result.level - peak.background
+  claim result.meets_rule
+    == (is_calm and stands_out and not peak.has_gap and (is_alone or rule.counts_overlaps))
   claim result.is_valid()
     == (decision.verdict == :accepted
       and is_calm
       and stands_out
       and not peak.has_gap
       and (is_alone or rule.counts_overlaps))
+
+  // No pass is kept out of the count without a flag to say why.
+  claim result.meets_rule or not result.flags().is_empty()
 
   level = loudest(kept(peak, decision.trim)).level
   wind = strongest_wind(kept(peak, decision.trim))
