@@ -2,13 +2,13 @@
 import csv
 import fields
 import ./energy
+import ./notes
 import ./outcome { Outcome, Standing }
-import ./passes { Pass, is_cut_on_slope, kept }
-import ./recording { Recording, loudest }
-import ./review { Review, untrimmed }
+import ./passes { Pass }
+import ./recording { Recording }
+import ./review { Review }
 import ./rule { Rule }
-import ./timetable
-import ./units { Level, WindSpeed, clock, clock_with_tenths }
+import ./units { Level, WindSpeed, clock }
 import ./wording
 
 pub data Row {
@@ -27,7 +27,11 @@ pub data Row {
 
 pub Row is fields.Fields
 
+// There's a row for each peak. guarantees.stet ties their standings and shares to the result.
 pub fn rows(recording: Recording, review: Review, passes: [Pass], outcome: Outcome) -> List<Row> {
+  claim result.size == passes.size
+  claim every i, pass in passes { describes(result[i], pass, recording, review, outcome) }
+
   averaged = outcome.averaged.map(pass => pass.level)
   passes.map(pass => Row {
     peak: pass.peak,
@@ -39,49 +43,60 @@ pub fn rows(recording: Recording, review: Review, passes: [Pass], outcome: Outco
     wind: pass.wind,
     standing: outcome.standing(pass),
     share: if outcome.is_averaged(pass) { energy.share(pass.level, averaged) } else { none },
-    notes: notes_on(recording, review, pass).join(". "),
+    notes: notes_on(recording, review, pass),
   })
+}
+
+spec fn describes(
+  row: Row,
+  pass: Pass,
+  recording: Recording,
+  review: Review,
+  outcome: Outcome,
+) -> Bool {
+  peak = recording.peaks.get(pass.peak) else return false
+  decision = review.decisions.get(pass.peak) else return false
+  names_its_train = match pass.train {
+    some(i) => recording.trains.get(i) is some(train)
+      and row.train == train.name
+      and row.direction == (train.direction?.label else "")
+    none => row.train == "No train" and row.direction == ""
+  }
+
+  row.peak == pass.peak
+    and row.time == clock(pass.at)
+    and names_its_train
+    and (row.level, row.background, row.wind) == (pass.level, pass.background, pass.wind)
+    and row.standing == outcome.standing(pass)
+    and (row.share is not none) == outcome.is_averaged(pass)
+    and (if row.share is some(share) {
+      identical(share, energy.share(pass.level, outcome.averaged.map(each => each.level)))
+    })
+    and decision.trim.last < peak.readings.size
+    and row.notes == notes.in_words(
+      notes.on(pass, peak, decision.trim, recording.trains),
+      pass,
+      recording.trains,
+    )
 }
 
 fn direction_of(recording: Recording, pass: Pass) -> Text? {
   recording.trains[try pass.train].direction?.label
 }
 
-// Everything that was flagged or changed by hand, so that someone else could check it.
-fn notes_on(recording: Recording, review: Review, pass: Pass) -> List<Text> {
-  var notes = List<Text>()
-  if pass.verdict is :rejected(rejection) {
-    notes.push(if rejection.reason == :other { rejection.note } else { rejection.reason.label })
-  }
-
-  for flag in pass.flags() {
-    notes.push(if flag == :overlap { wording.overlap(recording.trains, pass) } else { flag.label })
-  }
-
-  likely = timetable.likely_train(recording.trains, pass.at)
-  if pass.train != likely {
-    notes.push(
-      if likely is none {
-        "Matched by hand"
-      } else {
-        "Rematched from {wording.train_name(recording.trains, likely)}"
-      }
-    )
-  }
-
-  peak = recording.peaks[pass.peak]
+fn notes_on(recording: Recording, review: Review, pass: Pass) -> Text {
   trim = review.decisions[pass.peak].trim
-  if trim != untrimmed(peak) {
-    inside = kept(peak, trim)
-    span = "{clock_with_tenths(inside[0].at)}–{clock_with_tenths(inside[inside.size - 1].at)}"
-    notes.push("Trimmed to {span}, from {loudest(peak.readings).level} dB")
-    if is_cut_on_slope(peak, trim) { notes.push("Still rising at the cut") }
-  }
-
-  notes
+  found = notes.on(pass, recording.peaks[pass.peak], trim, recording.trains)
+  notes.in_words(found, pass, recording.trains)
 }
 
 pub fn summary(outcome: Outcome, rule: Rule) -> Text {
+  claim match outcome.finding {
+    :too_few => result.starts_with("No result")
+    :provisional(level) => result.starts_with("Provisional, {level} dB")
+    :final(level) => result.starts_with("Final, {level} dB")
+  }
+
   match outcome.finding {
     :too_few => "No result, with {outcome.counted.size} of {rule.passes_needed} valid passes"
     :provisional(level) => "Provisional, {level} dB, with earlier peaks still to review"

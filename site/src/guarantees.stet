@@ -1,5 +1,6 @@
 // What's proved about the whole way from a recording and its review to the site's result.
-import ./outcome { conclude }
+import ./evidence { Row }
+import ./outcome { Outcome, conclude }
 import ./passes { Pass, assess_all }
 import ./recording { Recording }
 import ./review { Rejection, Review }
@@ -27,6 +28,67 @@ pub proof fn evidence_is_sound(recording: Recording, review: Review) {
   spec passes = assess_all(recording, review)
   passes_follow_the_review(recording, review)
   valid_passes_are_orderly(passes)
+}
+
+// Every screen gives a peak its standing by `Outcome.standing`, which agrees with the result.
+pub proof fn standings_are_true(recording: Recording, review: Review, found: Outcome) {
+  require review.fits(recording)
+  require found == conclude(assess_all(recording, review), review.rule)
+  claim every i, pass in assess_all(recording, review) {
+    verdict = review.decisions[i].verdict
+    (found.standing(pass) == :counted) == found.counted.has(pass)
+      and (found.standing(pass) == :reserve) == found.reserve.has(pass)
+      and (found.standing(pass) == :barred) == (verdict == :accepted and not pass.is_valid())
+      and (found.standing(pass) == :waiting) == (verdict == :waiting)
+      and (found.standing(pass) == :rejected) == (verdict is :rejected(_))
+      and found.is_averaged(pass) == found.averaged.has(pass)
+  }
+
+  passes_follow_the_review(recording, review)
+  evidence_is_sound(recording, review)
+  spec passes = assess_all(recording, review)
+  spec listed = found.counted + found.reserve
+  prove every pass in passes { pass.is_valid() == listed.has(pass) }
+  prove every pass in listed { pass.peak < passes.size and passes[pass.peak] == pass }
+  prove every pass in found.counted { not found.reserve.has(pass) }
+}
+
+// The rows that are handed over as counted are the passes that were counted, and those that have a
+// share are the ones that were averaged.
+pub proof fn rows_match_the_result(
+  recording: Recording,
+  review: Review,
+  found: Outcome,
+  rows: List<Row>,
+) {
+  require review.fits(recording)
+
+  spec passes = assess_all(recording, review)
+
+  require found == conclude(passes, review.rule)
+  require identical(rows, evidence.rows(recording, review, passes, found))
+
+  claim rows.size == recording.peaks.size
+  claim every i, row in rows {
+    row.peak == i
+      and row.level == passes[i].level
+      and (row.standing == :counted) == found.counted.has(passes[i])
+      and (row.share is not none) == found.averaged.has(passes[i])
+  }
+
+  // No pass that the level rests on is missing from the rows.
+  claim every pass in found.counted { rows[pass.peak].standing == :counted }
+  claim every pass in found.averaged {
+    rows[pass.peak].share is not none and rows[pass.peak].level == pass.level
+  }
+
+  // A row never has a share in a level that it doesn't count toward, or that there isn't yet.
+  claim every row in rows {
+    if row.share is not none { row.standing == :counted and found.finding is not :too_few }
+  }
+
+  passes_follow_the_review(recording, review)
+  standings_are_true(recording, review, found)
 }
 
 // When a counted pass is rejected, the others stay, and the first in reserve joins them. If there's

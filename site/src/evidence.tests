@@ -1,0 +1,70 @@
+import ./fixtures { peak_from, recording_of }
+import ./outcome { conclude }
+import ./passes { assess_all }
+import ./recording { Peak, Train }
+import ./review { Rejection, Trim }
+import ./units { second }
+
+fn file_for(recording: Recording, review: Review) -> List<List<Text>> {
+  passes = assess_all(recording, review)
+  outcome = conclude(passes, review.rule)
+  text = to_csv("Fuji", outcome, review.rule, rows(recording, review, passes, outcome))
+  csv.rows(text.strip_prefix("\u{feff}") else panic("Excel needs the mark"), ',')
+}
+
+test "the file has every cell of a row of each standing, and every kind of note" {
+  recording = recording_of(
+    [
+      peak_from(100, [70.0], wind: none),
+      peak_from(200, [60.0, 72.0, 80.0]),
+      Peak { ..peak_from(300, [54.0], wind: 6.0), background: 44.5, has_gap: true },
+      peak_from(400, [65.0]),
+      peak_from(500, [75.0]),
+      peak_from(600, [77.0]),
+      peak_from(700, [66.0]),
+      peak_from(900, [61.0]),
+    ],
+    [
+      Train { name: "A", at: 100 * second, direction: :up },
+      Train { name: "B", at: 200 * second, direction: :down },
+      Train { name: "C", at: 300 * second },
+      Train { name: "D", at: 400 * second },
+      Train { name: "E", at: 500 * second },
+      Train { name: "F", at: 600 * second },
+      Train { name: "G", at: 604 * second },
+    ],
+  )
+
+  var review = Review(recording, Rule { passes_needed: 3, loudest_averaged: 2 })
+  review.trim(1, Trim { first: 0, last: 1 })
+  for peak in 0..5 { review.accept(peak) }
+  review.rematch(5, 6)
+  review.reject(6, Rejection { reason: :other, note: "A siren" })
+  review.rematch(7, 5)
+
+  lines = file_for(recording, review).map(cells => cells.join("|"))
+  expect lines[..2] == ["Site|Fuji", "Result|Final, 71.1 dB, 1.1 dB over the 70.0 dB limit"]
+  expect lines[3..] == [
+    "Time|Train|Direction|Level (dB)|Background (dB)|Wind (m/s)|Standing|Share of energy (%)|Notes",
+    "00:01:40|A|Up|70.0|45.0||Counted|38.7|",
+    "00:03:22|B|Down|72.0|45.0|2.0|Counted|61.3|Trimmed to 00:03:20.0–00:03:21.0, from 80.0 dB. Still rising at the cut",
+    "00:05:00|C||54.0|44.5|6.0|Outside the rule||Windy. Faint. Gap",
+    "00:06:40|D||65.0|45.0|2.0|Counted||",
+    "00:08:20|E||75.0|45.0|2.0|In reserve||",
+    "00:10:00|G||77.0|45.0|2.0|To review||F and G overlap. Rematched from F",
+    "00:11:40|No train||66.0|45.0|2.0|Rejected||A siren",
+    "00:15:00|F||61.0|45.0|2.0|To review||F and G overlap. Matched by hand",
+  ]
+}
+
+test "no name or note can shift a cell of the file, or run as a formula" (typed: Text) {
+  text = each("", "=", "\"", ",", "\n") + typed + "!"
+  recording = recording_of([peak_from(100, [70.0])], [Train { name: text, at: 100 * second }])
+  var review = Review(recording, Rule {})
+  review.reject(0, Rejection { reason: :other, note: text })
+
+  [_, _, _, _, cells] = file_for(recording, review) else panic("there should be one row")
+  expect cells.map(csv.unescape_formula)
+    == ["00:01:40", text, "", "70.0", "45.0", "2.0", "Rejected", "", text]
+  expect not cells.any(cell => cell.starts_with("="))
+}
