@@ -9,6 +9,10 @@ pub fn train_name(trains: [Train], train: Size?) -> Text {
   trains[train else return "No train"].name
 }
 
+pub fn train_names(trains: [Train], positions: [Size]) -> Text {
+  positions.map(train => trains[train].name).join(", ")
+}
+
 // When a train is timed, as seen from a peak.
 pub fn timing(train: Train, peak_at: Time) -> Text {
   apart = time_between(train.at, peak_at)
