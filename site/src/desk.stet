@@ -75,6 +75,8 @@ fn change<E>(make_change: fn(edit Review) fails E) fails E {
 }
 
 fn save(review: Review) {
+  proved require review.fits(library.open_recording)
+
   before = copy @result
   library.save_review(review)
   @news = wording.changes(before, @result, @recording.trains)
@@ -91,6 +93,8 @@ pub fn redo() {
 }
 
 fn restore(step: Step) {
+  // The history is cleared when another survey is opened, which no proof follows.
+  if not step.review.fits(@recording) { panic("this step is from another survey") }
   @chosen = step.peak
   save(step.review)
 }
@@ -133,8 +137,17 @@ pub fn reject_strays() { decide(@chosen, review => review.reject_strays()) }
 
 pub fn reopen(peak: Size) { change(review => review.reopen(peak)) }
 
-pub fn rematch(peak: Size, train: Size?) { change(review => review.rematch(peak, train)) }
+pub fn rematch(peak: Size, train: Size?) {
+  if train is some(position) and position >= @recording.trains.size {
+    panic("there's no such train")
+  }
 
-pub fn trim(peak: Size, kept: Trim) { change(review => review.trim(peak, kept)) }
+  change(review => review.rematch(peak, train))
+}
+
+pub fn trim(peak: Size, kept: Trim) {
+  if kept.last >= @recording.peaks[peak].readings.size { panic("a trim can only narrow a peak") }
+  change(review => review.trim(peak, kept))
+}
 
 pub fn set_rule(new_rule: Rule) { change(review => review.rule = new_rule) }

@@ -101,7 +101,12 @@ pub fn add(site: Text, date: time.Date?, take recording: Recording) -> Bool {
   true
 }
 
-pub fn save_review(take review: Review) { @saved.set(@open_id, Survey { ..@survey, review }) }
+// A review that didn't fit would be shown as a blank one, so every caller has to prove that it does.
+pub fn save_review(take review: Review) {
+  proved require review.fits(@open_recording)
+
+  @saved.set(@open_id, Survey { ..@survey, review })
+}
 
 // Removing the sample only clears its review.
 pub action remove(id: Text) {

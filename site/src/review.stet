@@ -45,7 +45,12 @@ pub fn untrimmed(peak: Peak) -> Trim { Trim { first: 0, last: peak.readings.size
 // Every peak starts out waiting, with its likely train.
 pub fn Review.new(recording: Recording, take rule: Rule) -> Review {
   claim result.fits(recording)
-  claim every decision in result.decisions { decision.verdict == :waiting }
+  claim result.rule == rule
+  claim every i, decision in result.decisions {
+    decision.verdict == :waiting
+      and decision.train == timetable.likely_train(recording.trains, recording.peaks[i].at)
+      and decision.trim == Trim { first: 0, last: recording.peaks[i].readings.size - 1 }
+  }
 
   decisions = recording.peaks.map(peak => Decision {
     train: timetable.likely_train(recording.trains, peak.at),
@@ -71,6 +76,9 @@ pub fn Review.fits(self, recording: Recording) -> Bool {
 }
 
 pub fn Decision.fits(self, peak: Peak, train_count: Size) -> Bool {
+  claim result
+    == (@trim.last < peak.readings.size and if @train is some(train) { train < train_count })
+
   @trim.last < peak.readings.size and not (@train is some(train) and train >= train_count)
 }
 
@@ -116,6 +124,22 @@ pub fn Review.accept(edit self, peak: Size) {
 // Accepts a peak in place of the one that its train has supplied, which is rejected.
 pub fn Review.accept_instead(edit self, peak: Size) {
   require peak < @decisions.size
+  spec train = old @decisions[peak].train
+  claim succeeds == (train is not none)
+  claim if fails { identical(self, old self) }
+  claim @rule == old @rule and @decisions.size == old @decisions.size
+  claim if succeeds {
+    every i, before in old @decisions {
+      @decisions[i]
+        == if i == peak {
+          Decision { ..before, verdict: :accepted }
+        } else if before.verdict == :accepted and before.train == train {
+          Decision { ..before, verdict: :rejected(Rejection { reason: :duplicate }) }
+        } else {
+          before
+        }
+    }
+  }
 
   if @rival_of(peak) is some(rival) { @reject(rival, Rejection { reason: :duplicate }) }
   @accept(peak)

@@ -32,6 +32,14 @@ test "accepting one peak in place of another rejects that one" {
   expect verdicts(review)[..2] == [:rejected(Rejection { reason: :duplicate }), :accepted]
 }
 
+test "accepting instead leaves other trains' passes, and the train's undecided peaks" {
+  var review = fresh()
+  review.accept(2)
+  review.accept_instead(1)
+  expect verdicts(review) == [:waiting, :accepted, :accepted, :waiting]
+  expect review.accept_instead(3) fails Refusal.no_train
+}
+
 test "rematching an accepted pass can't give a train two" {
   var review = fresh()
   review.accept(0)
