@@ -32,6 +32,18 @@ pub live survey: Survey = match @saved.all.get(@open_id) {
   none => Survey { site: sample.site, review: Review(@open_recording, Rule {}) }
 }
 
+// Only damage to the storage, or another build's sample, can bring this about.
+task report_misfit {
+  run while @saved.all.get(@open_id) is some(found) and not found.review.fits(@open_recording)
+  restart on @open_id
+
+  toasts.show(
+    "The saved review of {@survey.site} doesn't fit its readings, so a blank one is shown. Any change will replace it.",
+    kind: :error,
+    duration: 0s,
+  )
+}
+
 // Each survey's id and title, with the sample last.
 pub live titles: List<(Text, Text)> = {
   var found = List<(Text, Text)>()
@@ -101,7 +113,8 @@ pub fn add(site: Text, date: time.Date?, take recording: Recording) -> Bool {
   true
 }
 
-// A review that didn't fit would be shown as a blank one, so every caller has to prove that it does.
+// A review that didn't fit would be shown as a blank one, so every caller has to prove that it
+// does.
 pub fn save_review(take review: Review) {
   proved require review.fits(@open_recording)
 

@@ -23,6 +23,26 @@ test "a saved review that gives a train two passes isn't believed" {
   expect tab.texts(css("#surveys")) == [sample.site]
 }
 
+const misfit_notice = "The saved review of Mishima doesn't fit its readings, so a blank one is shown. Any change will replace it."
+
+test "a saved review that doesn't fit its readings is reported, and kept until there's a change" {
+  tab = open_survey()
+  decide(tab, "09:06:00", "Accept")
+  tab.reload()
+  wait_for(tab, css(".verdict", text: "Counted"))
+  expect not tab.is_visible(misfit_notice)
+
+  key = "surveys/{id_in(tab)}"
+  honest = (tab.stored_file(key) else panic("the survey is saved")).text()
+  (was, now) = each((`"last":4`, `"last":5`), (`"train":6`, `"train":8`))
+  expect honest.contains(was)
+  tab.store_file(key, honest.replace(was, now).bytes)
+  tab.reload()
+  wait_for(tab, misfit_notice)
+  expect tab.texts(css(".figure")) == ["0 of 20 valid passes"]
+  expect tab.stored_file(key)?.text() == honest.replace(was, now)
+}
+
 test "readings that have gone from storage are reported" {
   tab = open_survey()
   tab.store_file(file_key(id_in(tab)), none)
