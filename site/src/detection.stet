@@ -1,5 +1,5 @@
 // Finds the peaks in a meter's readings, which have to be in time order.
-import ./recording { Peak, Reading, Recording, Train, loudest }
+import ./recording { Peak, Reading, Recording, Train, has_each_once, loudest }
 import ./units { Decibels, Level, minute, second }
 
 // How far a sound has to rise above the background to be a peak.
@@ -21,6 +21,10 @@ data Run { first: Size, last: Size }
 
 pub fn make_recording(readings: [Reading], trains: [Train], rise: Rise = usual_rise) -> Recording {
   require readings.size >= 2
+
+  // A train with two positions could supply two passes.
+  proved require has_each_once(trains)
+  claim is_permutation(result.trains, trains) and has_each_once(result.trains)
 
   Recording {
     start: readings[0].at,

@@ -2,7 +2,7 @@
 import ./evidence { Row }
 import ./outcome { Outcome, conclude }
 import ./passes { Pass, assess_all }
-import ./recording { Recording }
+import ./recording { Recording, has_each_once }
 import ./review { Rejection, Review }
 
 spec fn valid(passes: [Pass]) -> [Pass] { passes.filter(pass => pass.is_valid()) }
@@ -28,6 +28,17 @@ pub proof fn evidence_is_sound(recording: Recording, review: Review) {
   spec passes = assess_all(recording, review)
   passes_follow_the_review(recording, review)
   valid_passes_are_orderly(passes)
+}
+
+// Two accepted passes never have trains of the same name and time. `make_recording` claims what
+// this requires of a recording.
+pub proof fn no_train_is_accepted_twice(recording: Recording, review: Review, a: Size, b: Size) {
+  require review.fits(recording), has_each_once(recording.trains), a < b < review.decisions.size
+  require review.decisions[a].verdict == :accepted, review.decisions[b].verdict == :accepted
+  claim review.decisions[a].train is some(first)
+    and review.decisions[b].train is some(second)
+    and (recording.trains[first].name != recording.trains[second].name
+      or recording.trains[first].at != recording.trains[second].at)
 }
 
 // Every screen gives a peak its standing by `Outcome.standing`, which agrees with the result.

@@ -51,6 +51,15 @@ pub fn is_in_time_order(peaks: [Peak]) -> Bool {
   true
 }
 
+// Whether no two of the trains have the same name and time.
+pub spec fn has_each_once(trains: [Train]) -> Bool {
+  every later in 0..trains.size {
+    every earlier in 0..later {
+      trains[earlier].name != trains[later].name or trains[earlier].at != trains[later].at
+    }
+  }
+}
+
 // The earliest of the loudest readings.
 pub fn loudest(readings: [Reading]) -> Reading {
   require not readings.is_empty()

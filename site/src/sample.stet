@@ -1,6 +1,6 @@
 // A made-up morning beside the line, with one of each kind of trouble that a real one has.
 import random
-import ./recording { Direction, Reading, Train }
+import ./recording { Direction, Reading, Train, has_each_once }
 import ./units { Decibels, MetersPerSecond, clock, clock_with_tenths, hour, minute, second }
 
 pub const site = "Sample: Kakegawa, 25 m"
@@ -75,8 +75,26 @@ const dropout = (46, 17)
 
 fn time_of(at: (Int, Int)) -> Int { start + at.0 * minute + at.1 * second }
 
-pub fn trains() -> List<Train> {
+const timetable: List<Train> =
   services.map(it => Train { name: it.name, at: time_of(it.at), direction: it.direction })
+
+const is_in_order: Bool = goes_forward(timetable)
+
+fn goes_forward(listed: [Train]) -> Bool {
+  claim result == every i in 1..listed.size { listed[i - 1].at < listed[i].at }
+
+  for i in 1..listed.size {
+    if listed[i - 1].at >= listed[i].at { return false }
+  }
+
+  true
+}
+
+pub fn trains() -> List<Train> {
+  claim has_each_once(result)
+
+  prove is_in_order
+  timetable
 }
 
 pub fn readings() -> List<Reading> {

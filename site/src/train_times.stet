@@ -1,7 +1,7 @@
 // Reads a file of the times at which trains pass the site.
 import time
 import ./meter_log { MeterLog }
-import ./recording { Direction, Train }
+import ./recording { Direction, Train, has_each_once }
 import ./sheet { Problem, Sheet }
 import ./stamps { Stamp }
 import ./units { Time, clock, day, hour }
@@ -36,9 +36,46 @@ fn direction_in(rows: Sheet) -> Direction? {
   }
 }
 
-// Puts the trains that ran around the time of a recording on its clock. One that's listed twice is
-// kept once, or it could supply two passes.
+// Whether a stamp may stand for that time on the recording's clock.
+spec fn may_mean(stamp: Stamp, at: Time, log: MeterLog) -> Bool {
+  if log.date is some(first) and stamp.date is some(date) {
+    return at == stamp.after_midnight + time.days_between(first, date) * day
+  }
+
+  at % day == stamp.after_midnight % day
+}
+
+spec fn stands_for(train: Train, entry: Entry, log: MeterLog) -> Bool {
+  train.name == entry.name and may_mean(entry.stamp, train.at, log)
+}
+
+// Puts the trains that ran around the time of a recording on its clock.
 pub fn place(entries: [Entry], log: MeterLog) -> List<Train> {
+  // A train that's listed twice gets one position, or it could supply two passes.
+  claim if succeeds { has_each_once(result) }
+
+  // No train within an hour of the recording is dropped or put on the wrong day, and none is made
+  // up.
+  claim if succeeds {
+    every entry in entries {
+      every at: Time {
+        if may_mean(entry.stamp, at, log) and log.start() - hour <= at <= log.end() + hour {
+          any train in result {
+            stands_for(train, entry, log) and distance(train.at, log) <= distance(at, log)
+          }
+        }
+      }
+    }
+  }
+
+  claim if succeeds {
+    every train in result {
+      any entry in entries {
+        stands_for(train, entry, log) and train.direction == entry.direction
+      }
+    }
+  }
+
   dates = Set.of(entries.filter_map(entry => entry.stamp.date))
   if log.date is none and dates.size > 1 {
     fail Problem {
@@ -46,20 +83,75 @@ pub fn place(entries: [Entry], log: MeterLog) -> List<Train> {
     }
   }
 
-  var trains = List<Train>()
-  var seen = Set<(Text, Time)>()
-  for entry in entries {
-    at = Time.of(time_of(entry.stamp, log)) else continue
-    if distance(at, log) > longest_delay or seen.has((entry.name, at)) { continue }
-    seen.add((entry.name, at))
-    trains.push(Train { name: entry.name, at, direction: entry.direction })
+  listed = entries.filter_map(entry => place_one(entry, log))
+  if running_both_ways(listed) is some(train) {
+    fail Problem {
+      message: "{train.name} is listed at {clock(train.at)} as both up and down. If those are two trains, give each its own name.",
+    }
   }
 
-  if not trains.any(train => distance(train.at, log) == 0) {
+  if not listed.any(train => distance(train.at, log) == 0) {
     date = if log.date is some(known) { " on {known}" } else { "" }
     fail Problem {
       message: "No train is timed during the readings, which run from {clock(log.start())}{date} to {clock(log.end())}.",
     }
+  }
+
+  without_repeats(listed)
+}
+
+fn place_one(entry: Entry, log: MeterLog) -> Train? {
+  claim if result is some(train) {
+    stands_for(train, entry, log) and train.direction == entry.direction
+  }
+
+  claim every at: Time {
+    if may_mean(entry.stamp, at, log) and log.start() - hour <= at <= log.end() + hour {
+      result is some(train) and distance(train.at, log) <= distance(at, log)
+    }
+  }
+
+  at = try Time.of(time_of(entry.stamp, log))
+  if distance(at, log) > longest_delay { return none }
+  Train { name: entry.name, at, direction: entry.direction }
+}
+
+// To take an up and a down train for one would hide their overlap.
+fn running_both_ways(trains: [Train]) -> Train? {
+  claim (result is none) == every up in trains {
+    every down in trains {
+      not (up.direction == :up
+        and down.direction == :down
+        and up.name == down.name
+        and up.at == down.at)
+    }
+  }
+
+  going_up = trains.filter(train => train.direction == :up)
+  trains.first_where(train => {
+    train.direction == :down and going_up.any(up => up.at == train.at and up.name == train.name)
+  })
+}
+
+fn without_repeats(listed: [Train]) -> List<Train> {
+  claim has_each_once(result)
+  claim every train in result { listed.has(train) }
+  claim every train in listed {
+    any kept in result { kept.name == train.name and kept.at == train.at }
+  }
+
+  var trains = List<Train>()
+  var seen = Set<(Text, Time)>()
+  for train in listed {
+    invariant has_each_once(trains)
+    invariant every kept in trains { seen.has((kept.name, kept.at)) }
+    invariant every pair in seen {
+      any kept in trains { (kept.name, kept.at) == pair }
+    }
+
+    if seen.has((train.name, train.at)) { continue }
+    seen.add((train.name, train.at))
+    trains.push(train)
   }
 
   trains
@@ -72,7 +164,12 @@ fn time_of(stamp: Stamp, log: MeterLog) -> Int {
     return at + time.days_between(first, date) * day
   }
 
-  if distance(at + day, log) < distance(at, log) { at + day } else { at }
+  other = if at < day { at + day } else { at - day }
+  if distance(other, log) < distance(at, log) { other } else { at }
 }
 
-fn distance(at: Int, log: MeterLog) -> Int { max(max(log.start() - at, at - log.end()), 0) }
+fn distance(at: Int, log: MeterLog) -> Int {
+  claim (result == 0) == (log.start() <= at <= log.end())
+
+  max(max(log.start() - at, at - log.end()), 0)
+}

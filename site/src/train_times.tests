@@ -31,6 +31,17 @@ test "a train after midnight is on the recording's second day" {
   expect trains.map(train => train.at) == [day + 10 * minute, day - 10 * minute]
 }
 
+test "a train that's written as 24:10 is kept in a recording that began after midnight" {
+  trains = trains_in("train,time\nA,24:10\nB,6:00", readings: "time,level\n0:05,45\n8:00,45")
+  expect trains.map(train => train.at) == [10 * minute, 6 * hour]
+}
+
+test "an up and a down train aren't taken for one, which would hide their overlap" {
+  expect problem_in("train,time,direction\nNozomi,9:30,\nNozomi,9:30,up\nNozomi,9:30,down")
+    == "Nozomi is listed at 09:30:00 as both up and down. If those are two trains, give each its own name."
+  expect trains_in("train,time,direction\nA,9:30,up\nA,9:30,\nA,9:30:00,up\nA,9:40,down").size == 2
+}
+
 test "a bad file is refused with its reason" {
   expect problem_in("train,time") == "The file lists no trains."
   expect problem_in("train,time\n,9:30") == "Line 2: the train has no name."
