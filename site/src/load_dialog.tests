@@ -2,6 +2,7 @@ import test_tabs { css, role }
 import ./test_survey {
   drop_file, load, open_page, open_survey, pick, readings_file, trains_file, wait_for,
 }
+import ./units { clock, hour, second }
 
 with test_tabs
 
@@ -89,4 +90,30 @@ test "a full browser is reported, and the files stay chosen" {
   tab.set_storage_full(false)
   tab.click("Find the peaks")
   wait_for(tab, css("#surveys", text: "meter"))
+}
+
+test "trains that pass at 09:01:58 and 09:02:02, listed as 09:01 and 09:02, are flagged" {
+  rows = List.filled_by(400, i => {
+    "{clock(9 * hour + i * second)},{if 115 <= i <= 125 or 327 <= i <= 333 { 75 } else { 45 }}"
+  })
+
+  tab = open_page()
+  load(
+    tab,
+    "Fuji",
+    readings: "time,level\n{rows.join("\n")}",
+    trains: "train,time\nA,09:01\nB,09:02\nC,09:05\nD,09:06",
+  )
+  tab.reload()
+  wait_for(tab, css("#surveys", text: "Fuji"))
+  expect tab.texts(css(".peak-row")) == ["B 75.0 09:01:55 Overlap", "C 75.0 09:05:27"]
+  expect tab.texts(css(".remarks li")) == [
+    "A and B may overlap, as a time is given only to the minute. It won't count under your rule.",
+  ]
+  tab.click("Accept, though it won't count")
+  expect tab.texts(css(".figure")) == ["0 of 20 valid passes"]
+
+  tab.click("Trains")
+  expect tab.texts(css("tbody tr:has(td + td)"))[..2]
+    == ["09:01:00 A No peak Overlap B", "09:02:00 B Outside the rule 75.0 Overlap A"]
 }

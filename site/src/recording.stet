@@ -12,7 +12,13 @@ pub table Direction | label: Str {
 
 // `at` is when the train is timed to pass the site. A train is known by its position in the
 // recording's list, since two may share a name or a time.
-pub data Train { name: Text, at: Time, direction: Direction? = none }
+pub data Train {
+  name: Text,
+  at: Time,
+  direction: Direction? = none,
+  // Whether its time had no seconds, so that it may pass at any moment of that minute.
+  is_to_the_minute: Bool = false,
+}
 
 // A stretch of readings that stands out from the background.
 pub data Peak {

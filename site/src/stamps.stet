@@ -3,18 +3,18 @@ import time
 import ./units { day, hour, minute, second }
 
 // A timetable may write ten past one at night as 25:10, so `after_midnight` can be over a day.
-pub data Stamp { date: time.Date?, after_midnight: Int } where 0 <= after_midnight < 2 * day
+pub data Stamp { date: time.Date?, after_midnight: Int, is_to_the_minute: Bool }
+  where 0 <= after_midnight < 2 * day
 
 // Reads 9:14, 09:14:02 or 09:14:02.5, which may follow a date such as 2026-11-12 or 2026/11/12. The
 // time is the site's own, so the only zone that it may name is Japan's.
 pub fn parse(text: Str) -> Stamp? {
   local = text.strip_suffix("+09:00") else text
   (first, rest) = local.cut(if local.has('T') { 'T' } else { ' ' })
-  if rest is some(clock) {
-    Stamp { date: try parse_date(first), after_midnight: try parse_clock(clock.trim()) }
-  } else {
-    Stamp { date: none, after_midnight: try parse_clock(first) }
-  }
+  date: time.Date? = if rest is none { none } else { try parse_date(first) }
+  clock = if rest is some(written) { written.trim() } else { first }
+  is_to_the_minute = clock.bytes.count(byte => byte == ':') == 1
+  Stamp { date, after_midnight: try parse_clock(clock), is_to_the_minute }
 }
 
 fn parse_date(text: Str) -> time.Date? {
@@ -47,7 +47,10 @@ fn milliseconds(fraction: Str) -> Int? {
 expect parse("9:14")?.after_midnight == 33_240_000
 expect parse("09:14:02.5")?.after_midnight == 33_242_500
 expect parse("25:10:00.012345")?.after_midnight == 90_600_012
-expect parse("2026/1/2 9:14") == parse("2026-01-02T09:14:00+09:00")
+expect parse("2026/1/2 9:14:00") == parse("2026-01-02T09:14:00+09:00")
+expect parse("2026/1/2 9:14") == parse("2026-01-02T09:14+09:00")
+expect parse("2026/1/2 9:14")?.after_midnight == parse("2026-01-02T09:14:00+09:00")?.after_midnight
+expect parse("9:14")?.is_to_the_minute == true and parse("9:14:00")?.is_to_the_minute == false
 expect parse("2026/1/2 9:14")?.date == time.Date.of(2026, 1, 2)
 
 test "what isn't plainly a time is refused" {

@@ -49,6 +49,12 @@ spec fn stands_for(train: Train, entry: Entry, log: MeterLog) -> Bool {
   train.name == entry.name and may_mean(entry.stamp, train.at, log)
 }
 
+spec fn is_copied_from(train: Train, entry: Entry, log: MeterLog) -> Bool {
+  stands_for(train, entry, log)
+    and train.direction == entry.direction
+    and train.is_to_the_minute == entry.stamp.is_to_the_minute
+}
+
 // Puts the trains that ran around the time of a recording on its clock.
 pub fn place(entries: [Entry], log: MeterLog) -> List<Train> {
   // A train that's listed twice gets one position, or it could supply two passes.
@@ -70,9 +76,7 @@ pub fn place(entries: [Entry], log: MeterLog) -> List<Train> {
 
   claim if succeeds {
     every train in result {
-      any entry in entries {
-        stands_for(train, entry, log) and train.direction == entry.direction
-      }
+      any entry in entries { is_copied_from(train, entry, log) }
     }
   }
 
@@ -101,9 +105,7 @@ pub fn place(entries: [Entry], log: MeterLog) -> List<Train> {
 }
 
 fn place_one(entry: Entry, log: MeterLog) -> Train? {
-  claim if result is some(train) {
-    stands_for(train, entry, log) and train.direction == entry.direction
-  }
+  claim if result is some(train) { is_copied_from(train, entry, log) }
 
   claim every at: Time {
     if may_mean(entry.stamp, at, log) and log.start() - hour <= at <= log.end() + hour {
@@ -113,7 +115,12 @@ fn place_one(entry: Entry, log: MeterLog) -> Train? {
 
   at = try Time.of(time_of(entry.stamp, log))
   if distance(at, log) > longest_delay { return none }
-  Train { name: entry.name, at, direction: entry.direction }
+  Train {
+    name: entry.name,
+    at,
+    direction: entry.direction,
+    is_to_the_minute: entry.stamp.is_to_the_minute,
+  }
 }
 
 // To take an up and a down train for one would hide their overlap.

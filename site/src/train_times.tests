@@ -14,9 +14,9 @@ fn problem_in(text: Str, readings: Str = morning) -> Text {
 
 test "a train has a name, a time and perhaps a direction" {
   expect trains_in("列車,時刻,上下\nのぞみ1号,9:05,下り\nHikari 2,9:10,UP\nKodama 3,9:15") == [
-    Train { name: "のぞみ1号", at: 545 * minute, direction: :down },
-    Train { name: "Hikari 2", at: 550 * minute, direction: :up },
-    Train { name: "Kodama 3", at: 555 * minute },
+    Train { name: "のぞみ1号", at: 545 * minute, direction: :down, is_to_the_minute: true },
+    Train { name: "Hikari 2", at: 550 * minute, direction: :up, is_to_the_minute: true },
+    Train { name: "Kodama 3", at: 555 * minute, is_to_the_minute: true },
   ]
 }
 

@@ -21,7 +21,12 @@ pub fn timing(train: Train, peak_at: Time) -> Text {
 }
 
 pub fn overlap(trains: [Train], pass: Pass) -> Text {
-  "{pass.overlapping.map(train => trains[train].name).join(" and ")} overlap"
+  names = pass.overlapping.map(train => trains[train].name).join(" and ")
+  if pass.overlapping.any(train => trains[train].is_to_the_minute) {
+    return "{names} may overlap, as a time is given only to the minute"
+  }
+
+  "{names} overlap"
 }
 
 pub fn method(rule: Rule) -> Text {
