@@ -1,3 +1,4 @@
+import random
 import ./units { clock, hour }
 
 // Readings a second apart from 09:00, with 45 dB wherever `sounds` doesn't say otherwise.
@@ -60,4 +61,72 @@ test "every loud reading is in just one peak" (sounds: List<(u8, Level)>) {
   readings = meter(1600, sounds.map(((at, level)) => (Int(at) * 6, max(level, 45.0))))
   found = make_recording(readings, []).peaks.flat_map(peak => peak.readings)
   expect found == readings.filter(reading => reading.level >= 51.0)
+}
+
+// A meter that's fast or slow and now and then loses readings, in a background that drifts.
+fn restless_meter(seed: Int) -> List<Reading> {
+  var rng = random.new(seed)
+  step = [200, 1000, 2000][rng.below(3)]
+  pauses = [500, 501, 1500, 1501, 2000, 2001, 3000, 3001, 10_000, 10_001, 45_000, 130_000]
+  var readings = List<Reading>()
+  var at = 9 * hour + rng.below(minute), floor = 600, rise = 0
+  for _ in 0..2 + rng.below(120) {
+    at += if rng.below(6) == 0 { pauses[rng.below(pauses.size)] } else { step }
+    floor += rng.below(5) - 2
+    if rng.below(3) == 0 { rise = [0, 0, 0, 60, 61, 250][rng.below(6)] }
+    readings.push(Reading { at, level: Decibels.units(floor + rise) })
+  }
+
+  readings
+}
+
+// The model is slow and plain, and shares nothing with the code.
+fn model_background(readings: [Reading], at: Int) -> Level {
+  around = readings.filter(reading => (reading.at / 60_000 - at / 60_000).abs() <= 1)
+  around.map(reading => reading.level).sorted()[around.size / 10]
+}
+
+// The positions of each peak's loud readings.
+fn model_groups(readings: [Reading]) -> List<List<Int>> {
+  var groups = List<List<Int>>()
+  var previous: Int? = none
+  for i, reading in readings {
+    if reading.level < model_background(readings, reading.at) + 6.0 { continue }
+    is_joined = previous is some(before)
+      and reading.at - readings[before].at <= if before == i - 1 { 10_000 } else { 2000 }
+    if not is_joined { groups.push([]) }
+    groups[groups.size - 1].push(i)
+    previous = i
+  }
+
+  groups
+}
+
+fn model_peaks(readings: [Reading]) -> List<Peak> {
+  steps = List.filled_by(readings.size - 1, i => readings[i + 1].at - readings[i].at)
+  usual = steps.sorted()[(steps.size - 1) / 2]
+  model_groups(readings).map(group => {
+    (first, last) = (group[0], group[group.size - 1])
+    (start, end) = (readings[first].at, readings[last].at)
+    own = readings.filter(reading => start <= reading.at <= end)
+    top = own.sorted_by(reading => -reading.level.units)[0]
+    is_cut_off = first == 0 or last == readings.size - 1
+
+    Peak {
+      at: top.at,
+      readings: own,
+      background: model_background(readings, top.at),
+      has_gap: is_cut_off
+        or steps[first - 1..last + 1].any(step => step > 500 and 2 * step > 3 * usual),
+      before: readings.filter(reading => start - 6000 <= reading.at < start),
+      after: readings.filter(reading => end < reading.at <= end + 6000),
+    }
+  })
+}
+
+test "each peak has the readings, the background and the gap that a plain model gives it" (
+  seed: Int,
+) {
+  readings = restless_meter(seed)
+  expect make_recording(readings, []).peaks == model_peaks(readings)
 }
