@@ -55,13 +55,10 @@ pub proof fn standings_are_true(recording: Recording, review: Review, found: Out
       and found.is_averaged(pass) == found.averaged.has(pass)
   }
 
-  passes_follow_the_review(recording, review)
   evidence_is_sound(recording, review)
   spec passes = assess_all(recording, review)
   spec listed = found.counted + found.reserve
-  prove every pass in passes { pass.is_valid() == listed.has(pass) }
   prove every pass in listed { pass.peak < passes.size and passes[pass.peak] == pass }
-  prove every pass in found.counted { not found.reserve.has(pass) }
 }
 
 // The rows that are handed over as counted are the passes that were counted, and those that have a

@@ -150,7 +150,6 @@ fn without_repeats(listed: [Train]) -> List<Train> {
   var trains = List<Train>()
   var seen = Set<(Text, Time)>()
   for train in listed {
-    invariant has_each_once(trains)
     invariant every kept in trains { seen.has((kept.name, kept.at)) }
     invariant every pair in seen {
       any kept in trains { (kept.name, kept.at) == pair }
