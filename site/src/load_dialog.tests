@@ -117,3 +117,28 @@ test "trains that pass at 09:01:58 and 09:02:02, listed as 09:01 and 09:02, are 
   expect tab.texts(css("tbody tr:has(td + td)"))[..2]
     == ["09:01:00 A No peak Overlap B", "09:02:00 B Outside the rule 75.0 Overlap A"]
 }
+
+// Ten minutes of readings from a second after 09:00, with a sound of seven seconds at each of
+// these.
+fn readings_with(sounds: [(Int, Int)], heading: Str = "time,level,wind", wind: Int = 2) -> Text {
+  rows = List.filled_by(600, i => {
+    level = sounds.first_where(((start, _)) => start <= i + 1 < start + 7)?.1 else 45
+    "{clock(9 * hour + (i + 1) * second)},{level},{wind}"
+  })
+
+  "{heading}\n{rows.join("\n")}"
+}
+
+test "a train that's listed to the minute gets the peak in its own minute" {
+  tab = open_page()
+  load(
+    tab,
+    "Fuji",
+    readings: readings_with([(100, 78), (150, 66), (361, 70)]),
+    trains: "train,time\nEarly,09:00\nA,09:01\nB,09:02\nC,09:05",
+  )
+  expect tab.texts(css(".peak-row")) == ["A 78.0 09:01:40", "B 66.0 09:02:30", "C 70.0 09:06:01"]
+  expect tab.texts(css(".choice")) == ["A on time", "B 20 s after", "None"]
+  tab.click("Trains")
+  expect tab.texts(css("tbody tr:has(td + td)"))[0] == "09:00:00 Early No peak"
+}

@@ -36,6 +36,10 @@ test "a train that's written as 24:10 is kept in a recording that began after mi
   expect trains.map(train => train.at) == [10 * minute, 6 * hour]
 }
 
+test "a train that's listed for the minute in which the readings begin is during them" {
+  expect problem_in("train,time\nA,9:00", readings: "time,level\n9:00:10,45\n9:03,45") == "none"
+}
+
 test "an up and a down train aren't taken for one, which would hide their overlap" {
   expect problem_in("train,time,direction\nNozomi,9:30,\nNozomi,9:30,up\nNozomi,9:30,down")
     == "Nozomi is listed at 09:30:00 as both up and down. If those are two trains, give each its own name."
