@@ -1,6 +1,6 @@
 // What was measured at a site. A review never changes any of it.
 import json { Json }
-import ./units { Level, Time, WindSpeed }
+import ./units { Level, Time, WindSpeed, minute }
 
 pub data Reading { at: Time, level: Level, wind: WindSpeed? = none }
 
@@ -18,6 +18,11 @@ pub data Train {
   direction: Direction? = none,
   // Whether its time had no seconds, so that it may pass at any moment of that minute.
   is_to_the_minute: Bool = false,
+}
+
+// Whether a train that's listed so may really have passed at that moment.
+pub spec fn may_pass_at(train: Train, moment: Time) -> Bool {
+  if train.is_to_the_minute { train.at <= moment < train.at + minute } else { moment == train.at }
 }
 
 // A stretch of readings that stands out from the background.

@@ -1,5 +1,5 @@
 // Relates the peaks to the trains' times.
-import ./recording { Peak, Train }
+import ./recording { Peak, Train, may_pass_at }
 import ./rule { OverlapSeconds }
 import ./units { Time, minute, second, time_between }
 
@@ -30,6 +30,15 @@ pub fn likely_train(trains: [Train], at: Time) -> Size? {
   }
 
   nearest
+}
+
+// If any train may have passed within a minute of a peak, the peak has a likely train, and that
+// one may have passed at least as near.
+pub proof fn no_nearer_train_is_passed_over(trains: [Train], at: Time, other: Size, passed: Time) {
+  require other < trains.size, may_pass_at(trains[other], passed), (passed - at).abs() <= minute
+  claim likely_train(trains, at) is some(likely) and any moment: Time {
+    may_pass_at(trains[likely], moment) and (moment - at).abs() <= (passed - at).abs()
+  }
 }
 
 // Every train's position, with the one that's timed nearest first.
@@ -88,11 +97,6 @@ pub proof fn overlaps_are_always_flagged(
   spec is_close = (trains[a].at - trains[b].at).abs() <= max(5, within) * second
   spec are_during = peak.start() <= trains[a].at <= trains[b].at <= peak.end()
   claim if (is_its_train and is_close) or are_during { flagged.has(a) and flagged.has(b) }
-}
-
-// Whether a train that's listed so may really have passed at that moment.
-spec fn may_pass_at(train: Train, moment: Time) -> Bool {
-  if train.is_to_the_minute { train.at <= moment < train.at + minute } else { moment == train.at }
 }
 
 // Leaving off the seconds never hides an overlap. If one train really passed during the peak, and

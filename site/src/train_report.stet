@@ -2,10 +2,10 @@
 import fields
 import ./outcome { Outcome }
 import ./passes { Pass }
-import ./recording { Recording, Train }
+import ./recording { Recording, Train, may_pass_at }
 import ./rule { OverlapSeconds }
 import ./timetable
-import ./units { Level, clock, second }
+import ./units { Level, Time, clock, second }
 import ./wording
 
 pub data Row {
@@ -39,6 +39,15 @@ pub fn rows(
         and result[i].level == pass.level
         and result[i].status == outcome.standing(pass).label
       none => result[i].peak is none and result[i].level is none
+    }
+  }
+
+  // A train that the meter may have missed is never put down as one that it wasn't there for.
+  claim every i in 0..trains.size {
+    every moment: Time {
+      if may_pass_at(trains[i], moment) and recording.start <= moment <= recording.end {
+        result[i].peak is not none or result[i].status == "No peak"
+      }
     }
   }
 
