@@ -106,7 +106,7 @@ test "trains that pass at 09:01:58 and 09:02:02, listed as 09:01 and 09:02, are 
   )
   tab.reload()
   wait_for(tab, css("#surveys", text: "Fuji"))
-  expect tab.texts(css(".peak-row")) == ["B 75.0 09:01:55 Overlap", "C 75.0 09:05:27"]
+  expect tab.texts(css(".peak-row")) == ["A 75.0 09:01:55 Overlap", "C 75.0 09:05:27"]
   expect tab.texts(css(".remarks li")) == [
     "A and B may overlap, as a time is given only to the minute. It won't count under your rule.",
   ]
@@ -115,7 +115,7 @@ test "trains that pass at 09:01:58 and 09:02:02, listed as 09:01 and 09:02, are 
 
   tab.click("Trains")
   expect tab.texts(css("tbody tr:has(td + td)"))[..2]
-    == ["09:01:00 A No peak Overlap B", "09:02:00 B Outside the rule 75.0 Overlap A"]
+    == ["09:01:00 A Outside the rule 75.0 Overlap B", "09:02:00 B No peak Overlap A"]
 }
 
 // Ten minutes of readings from a second after 09:00, with a sound of seven seconds at each of

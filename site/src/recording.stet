@@ -25,6 +25,13 @@ pub spec fn may_pass_at(train: Train, moment: Time) -> Bool {
   if train.is_to_the_minute { train.at <= moment < train.at + minute } else { moment == train.at }
 }
 
+fn Train.latest(self) -> Int { if @is_to_the_minute { @at + minute - 1 } else { @at } }
+
+pub fn Train.may_pass_between(self, from: Int, to: Int) -> Bool { from <= @latest() and @at <= to }
+
+// How long it is between a moment and the nearest at which the train may have passed.
+pub fn Train.time_from(self, moment: Time) -> Int { max(max(@at - moment, moment - @latest()), 0) }
+
 // A stretch of readings that stands out from the background.
 pub data Peak {
   // When it was loudest.

@@ -3,29 +3,28 @@ import ./recording { Peak, Train, may_pass_at }
 import ./rule { OverlapSeconds }
 import ./units { Time, minute, second, time_between }
 
-// Train times are often given only to the minute.
+// A train may run a little early or late.
 pub const match_window = minute
 
 // The position of the train that's timed nearest, unless they're all too far off.
 pub fn likely_train(trains: [Train], at: Time) -> Size? {
-  claim (result is none) == every train in trains { time_between(train.at, at) > match_window }
+  claim (result is none) == every train in trains { train.time_from(at) > match_window }
   claim if result is some(likely) {
-    likely < trains.size and every train in trains {
-      time_between(trains[likely].at, at) <= time_between(train.at, at)
-    }
+    likely < trains.size
+      and every train in trains { trains[likely].time_from(at) <= train.time_from(at) }
   }
 
   var nearest: Size? = none
   var distance = match_window + 1
   for i, train in trains {
     invariant match nearest {
-      some(best) => best < i and time_between(trains[best].at, at) == distance <= match_window
+      some(best) => best < i and trains[best].time_from(at) == distance <= match_window
       none => distance == match_window + 1
     }
 
-    if time_between(train.at, at) < distance {
+    if train.time_from(at) < distance {
       nearest = i
-      distance = time_between(train.at, at)
+      distance = train.time_from(at)
     }
   }
 
@@ -43,7 +42,7 @@ pub proof fn no_nearer_train_is_passed_over(trains: [Train], at: Time, other: Si
 
 // Every train's position, with the one that's timed nearest first.
 pub fn by_nearness(trains: [Train], at: Time) -> List<Size> {
-  List<Size>.filled_by(trains.size, i => i).sorted_by(i => time_between(trains[i].at, at))
+  List<Size>.filled_by(trains.size, i => i).sorted_by(i => trains[i].time_from(at))
 }
 
 // The positions of the trains that may overlap in a peak. They're looked for around both its
@@ -176,8 +175,7 @@ fn in_doubt(trains: [Train], peak: Peak, within: OverlapSeconds) -> List<Size> {
 }
 
 fn may_be_near(train: Train, peak: Peak, within: OverlapSeconds) -> Bool {
-  latest = if train.is_to_the_minute { train.at + minute - 1 } else { train.at }
-  peak.start() - within * second <= latest and train.at <= peak.end() + within * second
+  train.may_pass_between(peak.start() - within * second, peak.end() + within * second)
 }
 
 // One train, any that's timed close to it, and any that's timed during the peak. The list is empty

@@ -67,7 +67,7 @@ fn row_for(
 ) -> Row {
   train = recording.trains[position]
   best = best_pass(passes, position)
-  was_recorded = recording.start <= train.at <= recording.end
+  was_recorded = train.may_pass_between(recording.start, recording.end)
   unheard = if was_recorded { "No peak" } else { "Not recorded" }
   others = overlapping_with(recording.trains, passes, position, within)
 

@@ -94,7 +94,7 @@ pub fn place(entries: [Entry], log: MeterLog) -> List<Train> {
     }
   }
 
-  if not listed.any(train => distance(train.at, log) == 0) {
+  if not listed.any(train => train.may_pass_between(log.start(), log.end())) {
     date = if log.date is some(known) { " on {known}" } else { "" }
     fail Problem {
       message: "No train is timed during the readings, which run from {clock(log.start())}{date} to {clock(log.end())}.",

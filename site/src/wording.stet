@@ -3,7 +3,7 @@ import ./outcome { Outcome }
 import ./passes { Pass }
 import ./recording { Train }
 import ./rule { Rule }
-import ./units { Level, Time, clock, length_text, second, time_between }
+import ./units { Level, Time, clock, length_text, second }
 
 pub fn train_name(trains: [Train], train: Size?) -> Text {
   trains[train else return "No train"].name
@@ -15,7 +15,7 @@ pub fn train_names(trains: [Train], positions: [Size]) -> Text {
 
 // When a train is timed, as seen from a peak.
 pub fn timing(train: Train, peak_at: Time) -> Text {
-  apart = time_between(train.at, peak_at)
+  apart = train.time_from(peak_at)
   if apart < second / 2 { return "on time" }
   "{length_text(apart)} {if train.at < peak_at { "before" } else { "after" }}"
 }
