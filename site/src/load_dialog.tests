@@ -142,3 +142,14 @@ test "a train that's listed to the minute gets the peak in its own minute" {
   tab.click("Trains")
   expect tab.texts(css("tbody tr:has(td + td)"))[0] == "09:00:00 Early No peak"
 }
+
+test "an overlap is flagged when a spreadsheet has added :00 to times that had no seconds" {
+  tab = open_page()
+  load(
+    tab,
+    "Fuji",
+    readings: readings_with([(117, 78), (340, 70)]),
+    trains: "train,time\nA,09:01:00\nB,09:02:00\nC,09:05:00\nD,09:06:00",
+  )
+  expect tab.texts(css(".peak-row")) == ["A 78.0 09:01:57 Overlap", "C 70.0 09:05:40"]
+}
