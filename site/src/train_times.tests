@@ -46,6 +46,31 @@ test "an up and a down train aren't taken for one, which would hide their overla
   expect trains_in("train,time,direction\nA,9:30,up\nA,9:30,\nA,9:30:00,up\nA,9:40,down").size == 2
 }
 
+// Ways to write a time that's known only to the minute, as it may come back from a spreadsheet.
+fn written(minutes: u8, style: u8) -> Text {
+  plain = "9:{(minutes % 60).zero_pad(2)}"
+  [
+    "{plain}",
+    "0{plain}:00",
+    "{plain}:00.000",
+    "2026/11/12 {plain}:00",
+    "2026-11-12T0{plain}:00+09:00",
+  ][style % 5]
+}
+
+test "times that are all on the minute are never taken as exact, however they're written" (
+  first: (u8, u8),
+  rest: List<(u8, u8)>,
+) {
+  rows = ([first] + rest).map(((minutes, style)) => "Train,{written(minutes, style)}")
+  expect trains_in("train,time\n{rows.join("\n")}").all(train => train.is_to_the_minute)
+}
+
+test "in a file that does have seconds, only a time without them stands for its minute" {
+  trains = trains_in("train,time\nA,9:01:00\nB,9:02\nC,{each("9:03:01", "9:03:00.5")}")
+  expect trains.map(train => train.is_to_the_minute) == [false, true, false]
+}
+
 test "a bad file is refused with its reason" {
   expect problem_in("train,time") == "The file lists no trains."
   expect problem_in("train,time\n,9:30") == "Line 2: the train has no name."
