@@ -4,7 +4,7 @@ import ./meter_log { MeterLog }
 import ./recording { Direction, Train, has_each_once }
 import ./sheet { Problem, Sheet }
 import ./stamps { Stamp }
-import ./units { Time, clock, day, hour }
+import ./units { Time, clock, day, hour, minute }
 
 pub data Entry { name: Text, stamp: Stamp, direction: Direction? }
 
@@ -24,6 +24,12 @@ pub fn read(text: Str) -> List<Entry> {
   }
 
   if entries.is_empty() { fail Problem { message: "The file lists no trains." } }
+
+  // A spreadsheet may write 9:01 as 09:01:00. Times that were measured wouldn't all end that way.
+  if entries.all(entry => entry.stamp.after_midnight % minute == 0) {
+    for edit entry in entries { entry.stamp.is_to_the_minute = true }
+  }
+
   entries
 }
 
