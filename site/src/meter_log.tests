@@ -18,6 +18,12 @@ test "columns are found by name, whatever their order, language and separator" {
   ]
 }
 
+test "a heading that's typed in full-width characters is the same heading" {
+  level = each("騒音レベル", "ＬＡＳ（ｄＢ）", "騒音ﾚﾍﾞﾙ\u{3000}㏈")
+  wind = each("風速（ｍ\u{ff0f}ｓ）", "風速\u{3000}(m/s)", "風速(㎧)", "Ｗｉｎｄ")
+  expect read("時刻,{level},{wind}\n9:00,45,2\n9:01,78,9").readings.map(it => it.wind) == [2.0, 9.0]
+}
+
 test "wind in other units isn't read" {
   expect read("time,level,Wind (km/h)\n9:00,45,20\n9:01,45,20").readings.all(it => it.wind is none)
 }

@@ -26,6 +26,16 @@ test "trains on other days, far-off trains and repeated rows are left out" {
   expect trains_in(text).map(train => train.name) == ["B", "D"]
 }
 
+test "a train that's repeated in characters of another width is one train" {
+  again = each(
+    "のぞみ１号,9:05:30,下り",
+    "のぞみ1号\u{3000},9:05:30,下り\u{3000}",
+    "のぞみ1号,9:05:30,ｄｏｗｎ",
+  )
+  expect trains_in("列車,時刻,上下\nのぞみ1号,9:05:30,下り\n{again}").map(train => train.name)
+    == ["のぞみ1号"]
+}
+
 test "a train after midnight is on the recording's second day" {
   trains = trains_in("train,time\nA,0:10\nB,23:50", readings: "time,level\n23:30,45\n0:30,45")
   expect trains.map(train => train.at) == [day + 10 * minute, day - 10 * minute]
