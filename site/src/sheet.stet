@@ -1,5 +1,6 @@
 // Reads the rows of a CSV file, and finds its columns by their names in English or Japanese.
 import csv
+import unicode
 import ./stamps { Stamp }
 
 // What's wrong with a file, in words for the person who chose it.
@@ -32,10 +33,15 @@ pub fn Sheet.new(text: Str, required: [Column]) -> Sheet {
   sheet
 }
 
+// Japanese is typed in two widths, so のぞみ１号 is のぞみ1号.
+fn at_usual_width(text: Str) -> Text { unicode.trim(unicode.nfkc(text)) }
+
 // Only the units that the page works in are dropped, so that "Wind (km/h)" isn't taken for m/s.
 fn simplify(heading: Str) -> Text {
-  var simple = heading.lower_ascii()
-  for mark in [" ", "_", "-", "/", ",", "(", ")", "[", "]", "（", "）"] {
+  var simple = at_usual_width(heading).lower_ascii()
+
+  // U+2215 is the slash in ㎧.
+  for mark in [" ", "_", "-", "/", "\u{2215}", ",", "(", ")", "[", "]"] {
     simple = simple.replace(mark, "")
   }
 
@@ -70,6 +76,9 @@ pub fn Sheet.next(edit self) -> Bool {
 pub fn Sheet.cell(self, column: Column) -> Str {
   (@reader.row.get(@positions[Int(column)] else return "") else "").trim()
 }
+
+// A cell that's compared with other text.
+pub fn Sheet.words(self, column: Column) -> Text { at_usual_width(@cell(column)) }
 
 pub fn Sheet.problem(self, message: Str) -> Problem {
   Problem { message: "Line {@reader.line}: {message}" }

@@ -15,12 +15,9 @@ pub fn read(text: Str) -> List<Entry> {
   var rows = Sheet(text, [:train, :time])
   var entries = List<Entry>()
   while rows.next() {
-    if rows.cell(:train).is_empty() { fail rows.problem("the train has no name.") }
-    entries.push(Entry {
-      name: rows.cell(:train),
-      stamp: rows.stamp(),
-      direction: direction_in(rows),
-    })
+    name = rows.words(:train)
+    if name.is_empty() { fail rows.problem("the train has no name.") }
+    entries.push(Entry { name, stamp: rows.stamp(), direction: direction_in(rows) })
   }
 
   if entries.is_empty() { fail Problem { message: "The file lists no trains." } }
@@ -34,7 +31,7 @@ pub fn read(text: Str) -> List<Entry> {
 }
 
 fn direction_in(rows: Sheet) -> Direction? {
-  match rows.cell(:direction).lower_ascii() {
+  match rows.words(:direction).lower_ascii() {
     "" => none
     "up" | "上り" => :up
     "down" | "下り" => :down
