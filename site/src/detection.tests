@@ -1,4 +1,5 @@
 import random
+import ./meter_log
 import ./units { clock, hour }
 
 // Readings a second apart from 09:00, with 45 dB wherever `sounds` doesn't say otherwise.
@@ -48,6 +49,16 @@ test "a peak has a gap if a reading is lost in it or beside it" {
 
 test "a peak that the recording cuts off has a gap" {
   expect peaks_in(meter(120, [(0, 70.0), (119, 70.0)])).map(peak => peak.has_gap) == [true, true]
+}
+
+fn file_of(readings: [Reading]) -> Text {
+  "time,level\n{readings.map(it => "{clock(it.at)},{it.level}\n").join("")}"
+}
+
+test "a peak has a gap if the file ends partway through its next level" {
+  whole = file_of(meter(120, [(30, 62.0), (31, 65.0), (32, 68.0), (33, 74.0)]))
+  log = meter_log.read(whole.cut_text("8.0").0)
+  expect peaks_in(log.readings).map(peak => peak.has_gap) == [true]
 }
 
 test "the outline is blank where the meter was off" {
