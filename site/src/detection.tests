@@ -61,6 +61,23 @@ test "a peak has a gap if the file ends partway through its next level" {
   expect peaks_in(log.readings).map(peak => peak.has_gap) == [true]
 }
 
+test "wherever a file is cut short, a train's peak is whole or has a gap" (
+  first: Level,
+  rest: List<Level>,
+) {
+  levels = ([first] + rest)[..min(1 + rest.size, 8)].map(level => max(level, 51.0))
+  readings = meter(32, List.filled_by(levels.size, i => (20 + i, levels[i])))
+  text = file_of(readings)
+  for size in file_of(readings[..20]).size..=text.size {
+    log = meter_log.read(text.first_bytes(size)) catch _ { continue }
+    for peak in peaks_in(log.readings) {
+      expect peak.has_gap or peak.readings.map(it => it.level) == levels
+    }
+  }
+
+  expect peaks_in(meter_log.read(text).readings).map(peak => peak.has_gap) == [false]
+}
+
 test "the outline is blank where the meter was off" {
   var readings = meter(41, [(5, 90.0)])
   readings.remove_range(10, 20)
