@@ -95,7 +95,9 @@ pub fn longest_normal_step(readings: [Reading]) -> Int {
 }
 
 fn has_gap(readings: [Reading], run: Run, longest_step: Int) -> Bool {
-  if run.first == 0 or run.last == readings.size - 1 { return true }
+  // The last reading can't show that a sound has ended, since a file that's cut short may have 6
+  // there for 68.0.
+  if run.first == 0 or run.last >= readings.size - 2 { return true }
   for i in run.first..=run.last + 1 {
     if readings[i].at - readings[i - 1].at > longest_step { return true }
   }

@@ -138,7 +138,7 @@ fn model_peaks(readings: [Reading]) -> List<Peak> {
     (start, end) = (readings[first].at, readings[last].at)
     own = readings.filter(reading => start <= reading.at <= end)
     top = own.sorted_by(reading => -reading.level.units)[0]
-    is_cut_off = first == 0 or last == readings.size - 1
+    is_cut_off = first == 0 or readings[last + 1..].size < 2
 
     Peak {
       at: top.at,
