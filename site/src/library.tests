@@ -1,5 +1,5 @@
-import test_tabs { BrowserTab, css }
-import ./test_survey { decide, open_page, open_survey, wait_for }
+import test_tabs { BrowserTab, css, role }
+import ./test_survey { decide, load, open_page, open_survey, wait_for }
 
 with test_tabs
 
@@ -60,6 +60,22 @@ test "a survey that's deleted in one tab closes in another, along with its half-
   first.click("Delete")
   wait_for(second, css("#surveys", text: sample.site))
   expect second.count(css("dialog")) == 0
+}
+
+// Waits for a tab to hear of a survey that another has loaded.
+fn wait_to_list(tab: BrowserTab, site: Str) {
+  tab.click(css("#surveys"))
+  wait_for(tab, role(:menuitemradio, site))
+  tab.press("escape")
+}
+
+test "a change can still be undone after another tab has loaded a survey" {
+  first = open_survey()
+  first.click("Accept")
+  load(open_page(), "Atami")
+  wait_to_list(first, "Atami")
+  first.click("Undo")
+  expect first.texts(css(".figure")) == ["0 of 20 valid passes"]
 }
 
 test "the sample can be started again" {
