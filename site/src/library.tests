@@ -1,5 +1,5 @@
-import test_tabs { BrowserTab, css, role }
-import ./test_survey { decide, load, open_page, open_survey, wait_for }
+import test_tabs { BrowserTab, css, role, wait }
+import ./test_survey { decide, load, open_page, open_survey, pick, set_rule, wait_for }
 
 with test_tabs
 
@@ -76,6 +76,35 @@ test "a change can still be undone after another tab has loaded a survey" {
   wait_to_list(first, "Atami")
   first.click("Undo")
   expect first.texts(css(".figure")) == ["0 of 20 valid passes"]
+}
+
+type Elsewhere = verdict | rematch | trim | rule
+
+fn make_change(tab: BrowserTab, change: Elsewhere) {
+  match change {
+    :verdict => tab.click("Wind gust")
+    :rematch => tab.click("Match Nozomi 4")
+    :trim => tab.press_in("Trim the end", "left")
+    :rule => set_rule(tab, 3, 2)
+  }
+
+  // This is long enough for other tabs to hear of it, as the test's last line shows.
+  wait(2s)
+}
+
+test "Undo and Redo are forgotten just when another tab changes this survey" {
+  set_time_limit(120s)
+  change = each(Elsewhere.all)
+  first = open_survey()
+  (same, other) = (open_page(), open_page())
+  load(other, "Atami")
+  for button in ["Accept", "Truck or traffic", "Undo"] { first.click(button) }
+
+  for tab in [same, other] { pick(tab, "09:06:30") }
+  make_change(other, change)
+  expect first.is_enabled("Undo") and first.is_enabled("Redo")
+  make_change(same, change)
+  expect first.is_disabled("Undo") and first.is_disabled("Redo")
 }
 
 test "the sample can be started again" {
