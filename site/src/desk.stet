@@ -38,6 +38,9 @@ data Step { review: Review, peak: Size }
 
 var history = History<Step>.new(max_steps: 200)
 
+// The review as this tab's last change left it.
+var last_saved: Review? = none
+
 pub live can_undo = @history.can_undo()
 pub live can_redo = @history.can_redo()
 
@@ -61,7 +64,12 @@ pub fn start_over() {
   @chosen = @all_passes.find_where(pass => pass.verdict == :waiting) else 0
 }
 
-pub fn forget_history() {
+// To undo after another tab has changed this review would erase its work.
+pub fn notice_outside_change() {
+  if @last_saved != @current { forget_history() }
+}
+
+fn forget_history() {
   @history.clear()
   @news = ""
 }
@@ -79,6 +87,7 @@ fn save(review: Review) {
 
   before = copy @result
   library.save_review(review)
+  @last_saved = review
   @news = wording.changes(before, @result, @recording.trains)
 }
 

@@ -131,6 +131,6 @@ pub action remove(id: Text) {
 }
 
 fn follow_other_tab() {
-  desk.forget_history()
+  desk.notice_outside_change()
   if @is_ready and @open_id != sample_id and not @saved.all.has(@open_id) { open(sample_id) }
 }
