@@ -25,7 +25,9 @@ pub spec fn may_pass_at(train: Train, moment: Time) -> Bool {
   if train.is_to_the_minute { train.at <= moment < train.at + minute } else { moment == train.at }
 }
 
-fn Train.latest(self) -> Int { if @is_to_the_minute { @at + minute - 1 } else { @at } }
+fn Train.latest(self) -> Int {
+  if @is_to_the_minute { @at + minute - 1 } else { @at }
+}
 
 pub fn Train.may_pass_between(self, from: Int, to: Int) -> Bool { from <= @latest() and @at <= to }
 

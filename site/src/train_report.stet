@@ -42,7 +42,7 @@ pub fn rows(
     }
   }
 
-  // A train that the meter may have missed is never put down as one that it wasn't there for.
+  // A train that may have passed while the meter ran is never called "Not recorded".
   claim every i in 0..trains.size {
     every moment: Time {
       if may_pass_at(trains[i], moment) and recording.start <= moment <= recording.end {
