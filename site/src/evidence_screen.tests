@@ -1,5 +1,6 @@
 import test_tabs { BrowserTab, css }
 import ./test_survey { decide, open_survey, pick, reviewed_survey }
+import ./three_trains { accepted_survey, readings_with_lost_wind, steady_readings }
 
 with test_tabs
 
@@ -77,4 +78,27 @@ test "the evidence owns up to a rematch, and to a trim that cuts into the train"
   tab.click("Accept")
   expect downloaded_lines(tab)[8]
     == `09:06:30,Hikari 2,Up,62.0,45.0,2.0,Counted,,"Rematched from Kodama 3. Trimmed to 09:06:31.0–09:06:32.0, from 66.0 dB. Still rising at the cut"`
+}
+
+test "a pass with no wind reading is flagged and kept out, where other peaks have wind" {
+  tab = accepted_survey(readings_with_lost_wind())
+  expect downloaded_lines(tab)[4..] == [
+    "09:01:05,A,,70.0,45.0,2.0,Counted,38.7,",
+    "09:03:05,B,,78.0,45.0,,Outside the rule,,No wind reading",
+    "09:05:05,C,,72.0,45.0,2.0,Counted,61.3,",
+  ]
+
+  expect tab.texts(css(".site-level > *"))[..2] == ["Final site level", "71.1 dB"]
+  expect rows_of(tab, 2) == ["09:03:05 B 78.0 45.0 Outside the rule No wind reading"]
+}
+
+test "with no wind at all, passes count unflagged, and the evidence says that it wasn't recorded" {
+  tab = accepted_survey(steady_readings(headings: "", cells: ""))
+  expect tab.texts(css(".site-level > *"))[..2] == ["Final site level", "75.6 dB"]
+  expect tab.texts(css(".peak-row"))
+    == ["A 70.0 09:01:05 Counted", "B 78.0 09:03:05 Counted", "C 72.0 09:05:05 In reserve"]
+
+  rule = "The energy mean of the first 2 valid passes. At least 10.0 dB above the background. Wind wasn't recorded at any peak. Trains within 10 s overlap, and don't count."
+  expect downloaded_lines(tab)[2] == "Rule,\"{rule}\""
+  expect tab.texts(css(".working p"))[0] == rule
 }
