@@ -1,4 +1,4 @@
-import ./fixtures { peak_from, recording_of }
+import ./fixtures { peak_from, recording_of, trains_at }
 import ./outcome { conclude }
 import ./passes { assess_all }
 import ./recording { Peak, Train }
@@ -67,4 +67,40 @@ test "no name or note can shift a cell of the file, or run as a formula" (typed:
   expect cells.map(csv.unescape_formula)
     == ["00:01:40", text, "", "70.0", "45.0", "2.0", "Rejected", "", text]
   expect not cells.any(cell => cell.starts_with("="))
+}
+
+// A peak of three readings, of which any may have wind and any may be trimmed off.
+data Sound { has_wind: (Bool, Bool, Bool), one_end: Reach, other_end: Reach }
+type Reach = Size where it <= 2
+type Sounds = List<Sound> where it.size <= 5
+
+test "no pass counts in unmeasured wind unless the file says so" (sounds: Sounds) {
+  var peaks = List<Peak>()
+  for i, sound in sounds {
+    var peak = peak_from(100 * (i + 1), [70.0, 70.0, 70.0])
+    for j, has_wind in [sound.has_wind.0, sound.has_wind.1, sound.has_wind.2] {
+      if not has_wind { peak.readings[j].wind = none }
+    }
+
+    peaks.push(peak)
+  }
+
+  recording = recording_of(peaks, trains_at(peaks.map(peak => peak.at / second)))
+  var review = Review(recording, Rule {})
+  for i, sound in sounds {
+    (first, last) = (min(sound.one_end, sound.other_end), max(sound.one_end, sound.other_end))
+    review.trim(i, Trim { first, last })
+    review.accept(i)
+  }
+
+  file = file_for(recording, review)
+  stated = file[2][1]
+  was_recorded = sounds.any(sound => sound.has_wind != (false, false, false))
+  expect stated.contains("Wind of at most") == was_recorded
+  expect stated.contains("Wind wasn't recorded") == not was_recorded
+  for cells in file[4..] {
+    is_unmeasured = was_recorded and cells[5] == ""
+    expect cells[8].contains("No wind reading") == is_unmeasured
+    expect (cells[6] == "Counted") == not is_unmeasured
+  }
 }

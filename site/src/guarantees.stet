@@ -41,6 +41,14 @@ pub proof fn no_train_is_accepted_twice(recording: Recording, review: Review, a:
       or recording.trains[first].at != recording.trains[second].at)
 }
 
+// Where any peak has wind, a pass never counts without a wind reading of its own or a flag.
+pub proof fn unmeasured_wind_is_never_silent(recording: Recording, review: Review, found: Outcome) {
+  require review.fits(recording)
+  require found == conclude(assess_all(recording, review), review.rule)
+  require any peak in recording.peaks { any reading in peak.readings { reading.wind is not none } }
+  claim every pass in found.counted { pass.wind is not none or not pass.flags().is_empty() }
+}
+
 // Every screen gives a peak its standing by `Outcome.standing`, which agrees with the result.
 pub proof fn standings_are_true(recording: Recording, review: Review, found: Outcome) {
   require review.fits(recording)
