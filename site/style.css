@@ -15,6 +15,9 @@
 
 .badge.standing { background: color-mix(in srgb, var(--standing) 18%, transparent); color: var(--foreground); }
 
+/* A long flag wraps, so that the queue doesn't cut the number off a train's name. */
+.peak-row .flag { max-width: 100%; white-space: normal; }
+
 .app { display: flex; flex-direction: column; height: 100dvh; }
 
 .bar { display: flex; align-items: center; gap: 0.25rem; padding: 0.5rem 1rem; background: var(--navy); color: white; }

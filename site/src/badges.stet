@@ -11,6 +11,7 @@ pub view FlagIcon(flag: Flag) {
   match flag {
     :overlap => <Icon name={icons.arrow_right_left}/>
     :windy => <Icon name={icons.wind}/>
+    :no_wind => <Icon name={icons.circle_question_mark}/>
     :faint => <Icon name={icons.volume_1}/>
     :gap => <Icon name={icons.unplug}/>
   }

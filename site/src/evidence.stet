@@ -117,11 +117,20 @@ const headings: List<Text> = [
   "Notes",
 ]
 
-pub fn to_csv(title: Str, outcome: Outcome, rule: Rule, all_rows: [Row]) -> Text {
+pub fn to_csv(
+  title: Str,
+  recording: Recording,
+  outcome: Outcome,
+  rule: Rule,
+  all_rows: [Row],
+) -> Text {
   var out = csv.Writer.for_people(',')
   out.write_row(["Site", title])
   out.write_row(["Result", summary(outcome, rule)])
-  out.write_row(["Rule", "{wording.method(rule)}. {wording.conditions(rule).join(". ")}."])
+  out.write_row([
+    "Rule",
+    "{wording.method(rule)}. {wording.conditions(rule, recording).join(". ")}.",
+  ])
   out.write_row(headings)
   for row in all_rows {
     out.write_row([

@@ -8,7 +8,7 @@ import ./units { second }
 fn file_for(recording: Recording, review: Review) -> List<List<Text>> {
   passes = assess_all(recording, review)
   outcome = conclude(passes, review.rule)
-  text = to_csv("Fuji", outcome, review.rule, rows(recording, review, passes, outcome))
+  text = to_csv("Fuji", recording, outcome, review.rule, rows(recording, review, passes, outcome))
   csv.rows(text.strip_prefix("\u{feff}") else panic("Excel needs the mark"), ',')
 }
 
@@ -35,7 +35,8 @@ test "the file has every cell of a row of each standing, and every kind of note"
     ],
   )
 
-  var review = Review(recording, Rule { passes_needed: 3, loudest_averaged: 2 })
+  var review =
+    Review(recording, Rule { passes_needed: 3, loudest_averaged: 2, counts_unmeasured_wind: true })
   review.trim(1, Trim { first: 0, last: 1 })
   for peak in 0..5 { review.accept(peak) }
   review.rematch(5, 6)
@@ -46,7 +47,7 @@ test "the file has every cell of a row of each standing, and every kind of note"
   expect lines[..2] == ["Site|Fuji", "Result|Final, 71.1 dB, 1.1 dB over the 70.0 dB limit"]
   expect lines[3..] == [
     "Time|Train|Direction|Level (dB)|Background (dB)|Wind (m/s)|Standing|Share of energy (%)|Notes",
-    "00:01:40|A|Up|70.0|45.0||Counted|38.7|",
+    "00:01:40|A|Up|70.0|45.0||Counted|38.7|No wind reading",
     "00:03:22|B|Down|72.0|45.0|2.0|Counted|61.3|Trimmed to 00:03:20.0–00:03:21.0, from 80.0 dB. Still rising at the cut",
     "00:05:00|C||54.0|44.5|6.0|Outside the rule||Windy. Faint. Gap",
     "00:06:40|D||65.0|45.0|2.0|Counted||",
@@ -74,7 +75,10 @@ data Sound { has_wind: (Bool, Bool, Bool), one_end: Reach, other_end: Reach }
 type Reach = Size where it <= 2
 type Sounds = List<Sound> where it.size <= 5
 
-test "no pass counts in unmeasured wind unless the file says so" (sounds: Sounds) {
+test "no pass counts in unmeasured wind unless the file says so" (
+  sounds: Sounds,
+  is_allowed: Bool,
+) {
   var peaks = List<Peak>()
   for i, sound in sounds {
     var peak = peak_from(100 * (i + 1), [70.0, 70.0, 70.0])
@@ -86,7 +90,7 @@ test "no pass counts in unmeasured wind unless the file says so" (sounds: Sounds
   }
 
   recording = recording_of(peaks, trains_at(peaks.map(peak => peak.at / second)))
-  var review = Review(recording, Rule {})
+  var review = Review(recording, Rule { counts_unmeasured_wind: is_allowed })
   for i, sound in sounds {
     (first, last) = (min(sound.one_end, sound.other_end), max(sound.one_end, sound.other_end))
     review.trim(i, Trim { first, last })
@@ -98,9 +102,11 @@ test "no pass counts in unmeasured wind unless the file says so" (sounds: Sounds
   was_recorded = sounds.any(sound => sound.has_wind != (false, false, false))
   expect stated.contains("Wind of at most") == was_recorded
   expect stated.contains("Wind wasn't recorded") == not was_recorded
+  expect stated.contains("no wind reading are flagged, but count") == (was_recorded and is_allowed)
+  expect stated.contains("no wind reading don't count") == (was_recorded and not is_allowed)
   for cells in file[4..] {
     is_unmeasured = was_recorded and cells[5] == ""
     expect cells[8].contains("No wind reading") == is_unmeasured
-    expect (cells[6] == "Counted") == not is_unmeasured
+    expect (cells[6] == "Counted") == (is_allowed or not is_unmeasured)
   }
 }

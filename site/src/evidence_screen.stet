@@ -14,7 +14,7 @@ pub view EvidenceScreen() {
   live rows = evidence.rows(desk.recording, desk.current, desk.all_passes, desk.result)
 
   fn download() {
-    text = evidence.to_csv(library.survey.title(), desk.result, desk.rule, @rows)
+    text = evidence.to_csv(library.survey.title(), desk.recording, desk.result, desk.rule, @rows)
     Files.download(File([text], "{library.survey.title()} evidence.csv"))
   }
 
@@ -54,7 +54,8 @@ view Working() {
 
   <div class="working">
     <p>
-      <strong>"{wording.method(desk.rule)}."</strong> " {wording.conditions(desk.rule).join(". ")}."
+      <strong>"{wording.method(desk.rule)}."</strong>
+      " {wording.conditions(desk.rule, desk.recording).join(". ")}."
     </p>
     if desk.result.finding.level() is some(level) {
       <p class="formula">

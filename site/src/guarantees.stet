@@ -4,6 +4,7 @@ import ./outcome { Outcome, conclude }
 import ./passes { Pass, assess_all }
 import ./recording { Recording, has_each_once }
 import ./review { Rejection, Review }
+import ./wording
 
 spec fn valid(passes: [Pass]) -> [Pass] { passes.filter(pass => pass.is_valid()) }
 
@@ -41,12 +42,27 @@ pub proof fn no_train_is_accepted_twice(recording: Recording, review: Review, a:
       or recording.trains[first].at != recording.trains[second].at)
 }
 
-// Where any peak has wind, a pass never counts without a wind reading of its own or a flag.
+// A pass never counts without a wind reading of its own unless the evidence says so: either that no
+// peak has any wind, or that such passes count and this is one.
 pub proof fn unmeasured_wind_is_never_silent(recording: Recording, review: Review, found: Outcome) {
   require review.fits(recording)
   require found == conclude(assess_all(recording, review), review.rule)
-  require any peak in recording.peaks { any reading in peak.readings { reading.wind is not none } }
-  claim every pass in found.counted { pass.wind is not none or not pass.flags().is_empty() }
+
+  spec stated = wording.conditions(review.rule, recording)
+  spec was_recorded = any peak in recording.peaks {
+    any reading in peak.readings { reading.wind is not none }
+  }
+
+  claim every pass in found.counted {
+    if pass.wind is none {
+      if was_recorded {
+        pass.flags().has(:no_wind)
+          and stated.has("Passes with no wind reading are flagged, but count")
+      } else {
+        stated.has("Wind wasn't recorded at any peak")
+      }
+    }
+  }
 }
 
 // Every screen gives a peak its standing by `Outcome.standing`, which agrees with the result.

@@ -14,7 +14,7 @@ import ./rule { Rule }
 import ./sample
 
 pub data Survey { site: Text, date: time.Date? = none, review: Review }
-Survey is Json
+Survey is Json { is_saved = true }
 
 pub const sample_id = "sample"
 const last_opened_key = "last-opened"
@@ -107,7 +107,9 @@ pub fn add(site: Text, date: time.Date?, take recording: Recording) -> Bool {
     return false
   }
 
-  @saved.set(id, Survey { site, date, review: Review(recording, @survey.review.rule) })
+  // To count passes in unmeasured wind is a choice that's made afresh for each survey.
+  rule = Rule { ..@survey.review.rule, counts_unmeasured_wind: false }
+  @saved.set(id, Survey { site, date, review: Review(recording, rule) })
   open.stop()
   show(id, recording)
   true

@@ -1,5 +1,6 @@
 import test_tabs { BrowserTab, css, role, wait }
 import ./test_survey { decide, load, open_page, open_survey, pick, set_rule, wait_for }
+import ./three_trains { readings_with_lost_wind, three_trains }
 
 with test_tabs
 
@@ -115,4 +116,46 @@ test "the sample can be started again" {
   tab.click("Start again")
   expect tab.texts(css(".figure")) == ["0 of 20 valid passes"]
   expect tab.texts(css(".peak h2")) == ["Nozomi 213"] and tab.is_disabled("Undo")
+}
+
+// These are the bytes that the page saved before its rule had a choice about unmeasured wind.
+const first_version = `{"site":"Fuji","review":{"decisions":[{"train":0,"trim":{"first":0,"last":4},"verdict":"accepted"},{"train":1,"trim":{"first":0,"last":4},"verdict":"accepted"},{"train":2,"trim":{"first":0,"last":4},"verdict":"accepted"}],"rule":{"passes_needed":2,"loudest_averaged":2,"least_margin":10.0,"most_wind":5.0,"overlap_seconds":10,"counts_overlaps":false,"limit":70.0}}}`
+
+test "an older survey opens with its decisions and its result, and lets unmeasured wind count" {
+  tab = open_page()
+  load(tab, "Atami", readings: readings_with_lost_wind(), trains: three_trains)
+  tab.reload()
+  wait_for(tab, css("#surveys", text: "Atami"))
+  tab.store_file("surveys/{id_in(tab)}", first_version.bytes)
+  tab.reload()
+  wait_for(tab, css("#surveys", text: "Fuji"))
+  expect tab.texts(css(".site-level > *"))[..2] == ["Final site level", "75.6 dB"]
+  expect tab.texts(css(".peak-row")) == [
+    "A 70.0 09:01:05 Counted",
+    "B 78.0 09:03:05 Counted No wind reading",
+    "C 72.0 09:05:05 In reserve",
+  ]
+
+  choice = "Let passes with no wind reading count. They stay flagged."
+  tab.click("Edit the rule")
+  expect tab.is_checked(choice)
+  tab.click(choice)
+  tab.click("Apply")
+  tab.reload()
+  wait_for(tab, css("#surveys", text: "Fuji"))
+  expect tab.texts(css(".figure")) == ["71.1 dB"]
+}
+
+test "an older survey keeps every part of its rule" {
+  text = `{"site":"Fuji","review":{"decisions":[],"rule":{"passes_needed":7,"loudest_averaged":3,"least_margin":12.5,"most_wind":4.5,"overlap_seconds":60,"counts_overlaps":true,"limit":75.0}}}`
+  expect json.decode<Survey>(text).review.rule == Rule {
+    passes_needed: 7,
+    loudest_averaged: 3,
+    least_margin: 12.5,
+    most_wind: 4.5,
+    overlap_seconds: 60,
+    counts_overlaps: true,
+    counts_unmeasured_wind: true,
+    limit: 75.0,
+  }
 }

@@ -8,6 +8,7 @@ import ./units { Decibels, Level, Time, WindSpeed }
 pub table Flag | label: Str {
   overlap      | "Overlap"
   windy        | "Windy"
+  no_wind      | "No wind reading"
   faint        | "Faint"
   gap          | "Gap"
 }
@@ -24,6 +25,8 @@ pub data Pass {
   wind: WindSpeed?,
   overlapping: List<Size>,
   is_windy: Bool,
+  // Whether it has no wind, in a recording that has some.
+  lacks_wind: Bool,
   is_faint: Bool,
   has_gap: Bool,
   meets_rule: Bool,
@@ -37,6 +40,7 @@ pub fn Pass.has_flag(self, flag: Flag) -> Bool {
   match flag {
     :overlap => not @overlapping.is_empty()
     :windy => @is_windy
+    :no_wind => @lacks_wind
     :faint => @is_faint
     :gap => @has_gap
   }
@@ -89,7 +93,14 @@ fn strongest_wind(readings: [Reading]) -> WindSpeed? {
   strongest
 }
 
-pub fn assess(position: Size, peak: Peak, decision: Decision, trains: [Train], rule: Rule) -> Pass {
+pub fn assess(
+  position: Size,
+  peak: Peak,
+  decision: Decision,
+  trains: [Train],
+  any_peak_has_wind: Bool,
+  rule: Rule,
+) -> Pass {
   require decision.trim.last < peak.readings.size
   spec readings = peak.readings[decision.trim.first..decision.trim.last + 1]
 
@@ -114,18 +125,21 @@ pub fn assess(position: Size, peak: Peak, decision: Decision, trains: [Train], r
     if reading.wind is some(wind) { wind <= rule.most_wind }
   }
 
+  spec is_unmeasured = any_peak_has_wind and every reading in readings { reading.wind is none }
+  spec is_wind_allowed = is_calm and (not is_unmeasured or rule.counts_unmeasured_wind)
   spec stands_out = result.level - peak.background >= rule.least_margin
   spec is_alone = result.overlapping.is_empty()
   claim result.flags().has(:overlap) == not is_alone
   claim result.flags().has(:windy) == not is_calm and result.is_windy == not is_calm
+  claim result.flags().has(:no_wind) == is_unmeasured and result.lacks_wind == is_unmeasured
   claim result.flags().has(:faint) == not stands_out and result.is_faint == not stands_out
   claim result.flags().has(:gap) == peak.has_gap
   claim result.margin() == result.level - peak.background
   claim result.meets_rule
-    == (is_calm and stands_out and not peak.has_gap and (is_alone or rule.counts_overlaps))
+    == (is_wind_allowed and stands_out and not peak.has_gap and (is_alone or rule.counts_overlaps))
   claim result.is_valid()
     == (decision.verdict == :accepted
-      and is_calm
+      and is_wind_allowed
       and stands_out
       and not peak.has_gap
       and (is_alone or rule.counts_overlaps))
@@ -137,6 +151,8 @@ pub fn assess(position: Size, peak: Peak, decision: Decision, trains: [Train], r
   wind = strongest_wind(kept(peak, decision.trim))
   overlapping = timetable.overlapping(trains, peak, decision.train, rule.overlap_seconds)
   is_windy = wind is some(speed) and speed > rule.most_wind
+  lacks_wind = any_peak_has_wind and wind is none
+  may_be_windy = lacks_wind and not rule.counts_unmeasured_wind
   is_faint = level - peak.background < rule.least_margin
   is_mixed = not overlapping.is_empty() and not rule.counts_overlaps
 
@@ -150,9 +166,10 @@ pub fn assess(position: Size, peak: Peak, decision: Decision, trains: [Train], r
     wind,
     overlapping,
     is_windy,
+    lacks_wind,
     is_faint,
     has_gap: peak.has_gap,
-    meets_rule: not (is_windy or is_faint or is_mixed or peak.has_gap),
+    meets_rule: not (is_windy or may_be_windy or is_faint or is_mixed or peak.has_gap),
   }
 }
 
@@ -160,10 +177,18 @@ pub fn assess_all(recording: Recording, review: Review) -> List<Pass> {
   require review.fits(recording)
   claim result.size == recording.peaks.size
   claim every i in 0..result.size {
-    result[i] == assess(i, recording.peaks[i], review.decisions[i], recording.trains, review.rule)
+    result[i] == assess(
+      i,
+      recording.peaks[i],
+      review.decisions[i],
+      recording.trains,
+      recording.has_wind(),
+      review.rule,
+    )
   }
 
+  has_wind = recording.has_wind()
   List.filled_by(recording.peaks.size, i => {
-    assess(i, recording.peaks[i], review.decisions[i], recording.trains, review.rule)
+    assess(i, recording.peaks[i], review.decisions[i], recording.trains, has_wind, review.rule)
   })
 }

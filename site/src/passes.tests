@@ -5,10 +5,11 @@ fn accepted(
   peak: Peak,
   trim: Trim? = none,
   trains: List<Int> = [100],
+  any_peak_has_wind: Bool = true,
   rule: Rule = Rule {},
 ) -> Pass {
   decision = Decision { train: 0, trim: trim else untrimmed(peak), verdict: :accepted }
-  assess(0, peak, decision, trains_at(trains), rule)
+  assess(0, peak, decision, trains_at(trains), any_peak_has_wind, rule)
 }
 
 test "trimming off a crow and a gust leaves the train's own level and wind" {
@@ -29,8 +30,18 @@ test "a pass that's just on the rule's thresholds is valid" {
   expect accepted(peak_from(100, [55.0], wind: 5.1)).flags() == [:windy]
 }
 
-test "a pass with no wind readings is valid, and one with a gap isn't" {
-  expect accepted(peak_from(100, [70.0], wind: none)).is_valid()
+test "a pass with no wind readings is valid if no peak has any, or if the rule lets it count" {
+  peak = peak_from(100, [70.0], wind: none)
+  rule = Rule { counts_unmeasured_wind: each(false, true) }
+  alone = accepted(peak, any_peak_has_wind: false, rule: rule)
+  expect alone.is_valid() and alone.flags() == []
+
+  among_others = accepted(peak, rule: rule)
+  expect among_others.flags() == [:no_wind]
+  expect among_others.is_valid() == rule.counts_unmeasured_wind
+}
+
+test "a pass with a gap isn't valid" {
   expect not accepted(Peak { ..peak_from(100, [70.0]), has_gap: true }).is_valid()
 }
 

@@ -30,7 +30,7 @@ view Facts(pass: Pass) {
     <div class.is-off={pass.is_faint}>
       <dt>"Margin"</dt><dd>"{pass.margin()}" <small>" dB"</small></dd>
     </div>
-    <div class.is-off={pass.is_windy}>
+    <div class.is-off={pass.is_windy or pass.lacks_wind}>
       <dt>"Strongest wind"</dt>
       <dd>
         if pass.wind is some(wind) {

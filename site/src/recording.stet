@@ -61,6 +61,11 @@ pub data Recording {
 
 pub Recording is Json { is_saved = true }
 
+// Whether any peak has a wind reading, even one that a review trims off.
+pub fn Recording.has_wind(self) -> Bool {
+  @peaks.any(peak => peak.readings.any(reading => reading.wind is not none))
+}
+
 pub fn is_in_time_order(peaks: [Peak]) -> Bool {
   claim result == every i in 1..peaks.size { peaks[i - 1].at < peaks[i].at }
 

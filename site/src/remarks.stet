@@ -43,17 +43,15 @@ pub view Remarks(pass: Pass) {
 
 fn explain(flag: Flag, pass: Pass) -> Text {
   match flag {
-    :overlap => {
-      effect = if desk.rule.counts_overlaps {
-        "Your rule lets it count."
-      } else {
-        "It won't count under your rule."
-      }
-
-      "{wording.overlap(desk.recording.trains, pass)}. {effect}"
-    }
+    :overlap =>
+      "{wording.overlap(desk.recording.trains, pass)}. {effect(desk.rule.counts_overlaps)}"
     :windy => "The wind is over {desk.rule.most_wind} m/s, so it won't count under your rule."
+    :no_wind => "There's no wind reading, so it may have been windy. {effect(desk.rule.counts_unmeasured_wind)}"
     :faint => "It's less than {desk.rule.least_margin} dB above the background, so it won't count under your rule."
     :gap => "Readings are missing, and its loudest moment may be too, so it won't count."
   }
+}
+
+fn effect(does_count: Bool) -> Str {
+  if does_count { "Your rule lets it count." } else { "It won't count under your rule." }
 }

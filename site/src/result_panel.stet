@@ -27,7 +27,7 @@ pub view ResultPanel() {
       </header>
       <p>"{wording.method(desk.rule)}."</p>
       <ul class="conditions">
-        for condition in wording.conditions(desk.rule) { <li>{condition}</li> }
+        for condition in wording.conditions(desk.rule, desk.recording) { <li>{condition}</li> }
       </ul>
     </section>
     if library.open_id == library.sample_id {

@@ -1,4 +1,5 @@
 // The engineers' own rule for which passes count, and how many.
+import json { Json }
 import ./units { Decibels, Level, WindSpeed }
 
 pub type PassCount = Int where 1 <= it <= 1000, "Give a whole number from 1 to 1,000."
@@ -21,5 +22,37 @@ pub data Rule {
   overlap_seconds: OverlapSeconds = 10,
   // Overlapping trains are flagged either way.
   counts_overlaps: Bool = false,
+  // So is a pass with no wind reading.
+  counts_unmeasured_wind: Bool = false,
   limit: Level = 70.0,
 } where loudest_averaged <= passes_needed
+
+pub Rule is Json {
+  version = 2
+
+  fn upgrade(take old: RuleV1) -> Rule {
+    Rule {
+      passes_needed: old.passes_needed,
+      loudest_averaged: old.loudest_averaged,
+      least_margin: old.least_margin,
+      most_wind: old.most_wind,
+      overlap_seconds: old.overlap_seconds,
+      counts_overlaps: old.counts_overlaps,
+      counts_unmeasured_wind: true,
+      limit: old.limit,
+    }
+  }
+}
+
+// A rule that was saved in this form always let a pass with no wind reading count.
+data RuleV1 {
+  passes_needed: PassCount = 20,
+  loudest_averaged: PassCount = 10,
+  least_margin: Margin = 10.0,
+  most_wind: WindSpeed = 5.0,
+  overlap_seconds: OverlapSeconds = 10,
+  counts_overlaps: Bool = false,
+  limit: Level = 70.0,
+} where loudest_averaged <= passes_needed
+
+pub RuleV1 is Json

@@ -12,6 +12,7 @@ pub view RuleDialog(on.close) {
   var most_wind: WindSpeed? = desk.rule.most_wind
   var overlap_seconds: OverlapSeconds? = desk.rule.overlap_seconds
   var counts_overlaps = desk.rule.counts_overlaps
+  var counts_unmeasured_wind = desk.rule.counts_unmeasured_wind
   var limit: Level? = desk.rule.limit
 
   live averages_too_many =
@@ -26,6 +27,7 @@ pub view RuleDialog(on.close) {
       most_wind: try @most_wind,
       overlap_seconds: try @overlap_seconds,
       counts_overlaps: @counts_overlaps,
+      counts_unmeasured_wind: @counts_unmeasured_wind,
       limit: try @limit,
     }
   }
@@ -60,6 +62,10 @@ pub view RuleDialog(on.close) {
       <label>
         <input type="checkbox" checked={edit @counts_overlaps}/>
         "Let overlapping trains count. They stay flagged."
+      </label>
+      <label>
+        <input type="checkbox" checked={edit @counts_unmeasured_wind}/>
+        "Let passes with no wind reading count. They stay flagged."
       </label>
       <p class="summary" class.danger={@averages_too_many} role="status">
         if draft() is some(valid) {

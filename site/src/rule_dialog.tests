@@ -1,5 +1,6 @@
 import test_tabs { css, role }
-import ./test_survey { load, open_survey, reviewed_survey, set_rule }
+import ./test_survey { load, open_survey, pick, reviewed_survey, set_rule, wait_for }
+import ./three_trains { accept_every_peak, accepted_survey, readings_with_lost_wind, three_trains }
 
 with test_tabs
 
@@ -21,6 +22,7 @@ test "each of the rule's fields has its effect on the level" {
   expect tab.texts(css(".conditions li")) == [
     "At least 15.1 dB above the background",
     "Wind of at most 7.5 m/s",
+    "Passes with no wind reading don't count",
     "Trains within 20 s overlap, and are flagged, but count",
   ]
 
@@ -55,4 +57,27 @@ test "a new survey takes the rule of the one that was open" {
   set_rule(tab, 5, 3)
   load(tab, "Atami")
   expect tab.texts(css(".figure")) == ["0 of 5 valid passes"]
+}
+
+test "the rule can let a pass with no wind reading count, but the next survey's doesn't" {
+  tab = accepted_survey(readings_with_lost_wind())
+  pick(tab, "09:03:05")
+  expect tab.texts(css(".facts .is-off dd")) == ["Not recorded"]
+  expect tab.texts(css(".remarks li"))
+    == ["There's no wind reading, so it may have been windy. It won't count under your rule."]
+
+  tab.click("Edit the rule")
+  tab.click("Let passes with no wind reading count. They stay flagged.")
+  tab.click("Apply")
+  expect tab.texts(css(".figure")) == ["75.6 dB"]
+  expect tab.texts(css(".peak-row"))[1] == "B 78.0 09:03:05 Counted No wind reading"
+  expect tab.has_text(css(".remarks"), "Your rule lets it count.")
+  tab.click("Evidence")
+  expect tab.has_text(css(".working"), "Passes with no wind reading are flagged, but count.")
+
+  load(tab, "Atami", readings: readings_with_lost_wind(), trains: three_trains)
+  accept_every_peak(tab)
+  tab.reload()
+  wait_for(tab, css("#surveys", text: "Atami"))
+  expect tab.texts(css(".figure")) == ["71.1 dB"]
 }

@@ -5,7 +5,7 @@ import ./review { Review }
 import ./rule { Rule }
 import ./train_times
 
-test "the sample has a peak for each sound, and one pass with each flag" {
+test "the sample has a peak for each sound, and one pass with each flag but No wind reading" {
   recording = detection.make_recording(readings(), trains())
   found = assess_all(recording, Review(recording, Rule {}))
 
@@ -19,7 +19,7 @@ test "the sample has a peak for each sound, and one pass with each flag" {
       .map(i => services[i].name)
   })
 
-  expect flagged == [["Nozomi 317"], ["Nozomi 208"], ["Kodama 706"], ["Hikari 636"]]
+  expect flagged == [["Nozomi 317"], ["Nozomi 208"], [], ["Kodama 706"], ["Hikari 636"]]
 }
 
 test "the sample's files read back as the sample" {

@@ -1,7 +1,7 @@
 // Puts the rule and the result into words.
 import ./outcome { Outcome }
 import ./passes { Pass }
-import ./recording { Train }
+import ./recording { Recording, Train }
 import ./rule { Rule }
 import ./units { Level, Time, clock, length_text, second }
 
@@ -37,13 +37,21 @@ pub fn method(rule: Rule) -> Text {
   "The energy mean of the loudest {rule.loudest_averaged} of {passes}"
 }
 
-pub fn conditions(rule: Rule) -> List<Text> {
-  overlaps = if rule.counts_overlaps { "are flagged, but count" } else { "don't count" }
-  [
-    "At least {rule.least_margin} dB above the background",
-    "Wind of at most {rule.most_wind} m/s",
-    "Trains within {rule.overlap_seconds} s overlap, and {overlaps}",
-  ]
+pub fn conditions(rule: Rule, recording: Recording) -> List<Text> {
+  var all: List<Text> = ["At least {rule.least_margin} dB above the background"]
+  if recording.has_wind() {
+    all.push("Wind of at most {rule.most_wind} m/s")
+    all.push("Passes with no wind reading {treatment(rule.counts_unmeasured_wind)}")
+  } else {
+    all.push("Wind wasn't recorded at any peak")
+  }
+
+  all.push("Trains within {rule.overlap_seconds} s overlap, and {treatment(rule.counts_overlaps)}")
+  all
+}
+
+fn treatment(do_count: Bool) -> Str {
+  if do_count { "are flagged, but count" } else { "don't count" }
 }
 
 pub fn against_limit(level: Level, limit: Level) -> Text {
