@@ -2,6 +2,7 @@ import test_tabs { css, role }
 import ./test_survey {
   drop_file, load, open_page, open_survey, pick, readings_file, trains_file, wait_for,
 }
+import ./three_trains { accept_every_peak, steady_readings, three_trains }
 import ./units { clock, hour, second }
 
 with test_tabs
@@ -152,4 +153,29 @@ test "an overlap is flagged when a spreadsheet has added :00 to times that had n
     trains: "train,time\nA,09:01:00\nB,09:02:00\nC,09:05:00\nD,09:06:00",
   )
   expect tab.texts(css(".peak-row")) == ["A 78.0 09:01:57 Overlap", "C 70.0 09:05:40"]
+}
+
+test "readings are refused if their wind can't be read, unless another column has it" {
+  tab = open_page()
+  tab.click("Load files")
+  drop_file(tab, "Train times", "trains.csv", three_trains)
+  for i, heading in ["Wind (km/h)", "最大風速"] {
+    drop_file(tab, "Readings", "{i}.csv", steady_readings(headings: ",{heading}", cells: ",9.0"))
+    expect tab.texts(css(".slot .danger")) == [
+      "{i}.csv The wind can't be read from “{heading}”. Give it in m/s, in a column headed “wind” or “風速”.",
+    ]
+    tab.click("Find the peaks")
+    expect tab.texts(role(:alert)) == ["Choose a file of readings."]
+  }
+
+  drop_file(
+    tab,
+    "Readings",
+    "both.csv",
+    steady_readings(headings: ",最大風速,風速", cells: ",9.0,2.0"),
+  )
+  tab.click("Find the peaks")
+  wait_for(tab, css("#surveys", text: "both"))
+  accept_every_peak(tab)
+  expect tab.texts(css(".figure")) == ["75.6 dB"]
 }
