@@ -69,3 +69,32 @@ test "no file makes the reader panic" (cells: List<(u8, u8, Text)>) {
   log = read("time,level\n{rows.join("\n")}") catch _ { return }
   for i in 1..log.readings.size { expect log.readings[i - 1].at < log.readings[i].at }
 }
+
+// "wind" with each letter in either case and either width, as two bits of `style` say.
+fn spelled_wind(style: u8) -> Text {
+  forms = [
+    ["w", "W", "ｗ", "Ｗ"],
+    ["i", "I", "ｉ", "Ｉ"],
+    ["n", "N", "ｎ", "Ｎ"],
+    ["d", "D", "ｄ", "Ｄ"],
+  ]
+  List.filled_by(4, i => forms[i][(style >> (2 * i)) & 3]).join("")
+}
+
+test "a file that names the wind is never read as if it had none" (style: u8) {
+  word = each(spelled_wind(style), "風速")
+  heading = each("", "Max ", "平均", "head")
+    + word
+    + each("", " speed", " (m/s)", "（ｋｍ\u{ff0f}ｈ）", "_kt", "2")
+  text = each(
+    "time,level,{heading}\n9:00,45,9\n9:01,78,9",
+    "{heading},Note,time,level\n9,,9:00,45\n9,,9:01,78",
+  )
+
+  log = read(text) catch problem {
+    expect problem.message.contains("“{heading}”") and problem.message.contains("in m/s")
+    return
+  }
+
+  expect log.readings.map(it => it.wind) == [9.0, 9.0]
+}
