@@ -18,6 +18,8 @@ const wind_lasts = minute
 
 pub fn read(text: Str) -> MeterLog {
   var rows = Sheet(text, [:time, :level])
+  refuse_unread_wind(rows)
+
   var readings = List<Reading>(), blanks = 0
   var first: Stamp? = none
   var previous: Time? = none
@@ -41,6 +43,16 @@ pub fn read(text: Str) -> MeterLog {
   }
 
   MeterLog { date: first?.date, readings, blanks }
+}
+
+// To pass over a wind column would let passes count in any wind.
+fn refuse_unread_wind(rows: Sheet) {
+  if rows.has(:wind) { return }
+  quoted = rows.headings_with(["wind", "風速"]).map(heading => "“{heading}”")
+  if quoted.is_empty() { return }
+  fail Problem {
+    message: "The wind can't be read from {quoted.join(" or ")}. Give it in m/s, in a column headed “wind” or “風速”.",
+  }
 }
 
 // Finds a row's time, counted from the midnight before the first row.

@@ -24,8 +24,13 @@ test "a heading that's typed in full-width characters is the same heading" {
   expect read("時刻,{level},{wind}\n9:00,45,2\n9:01,78,9").readings.map(it => it.wind) == [2.0, 9.0]
 }
 
-test "wind in other units isn't read" {
-  expect read("time,level,Wind (km/h)\n9:00,45,20\n9:01,45,20").readings.all(it => it.wind is none)
+test "wind in other units is refused, with each heading that might be the wind's" {
+  expect problem_in("time,level,Wind direction,Wind (km/h)\n9:00,45,N,20\n9:01,45,N,20")
+    .starts_with("The wind can't be read from “Wind direction” or “Wind (km/h)”.")
+}
+
+test "a heading isn't taken for the wind's if its words only run together to spell it" {
+  expect problem_in("time,level,Twin data,風向\n9:00,45,1,N\n9:01,45,1,N") == "none"
 }
 
 test "a wind speed stands for a minute" {

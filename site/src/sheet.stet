@@ -16,21 +16,36 @@ pub table Column | title: Str  | names: Str {
   direction      | "direction" | "direction 方向 上下"
 }
 
-pub type Sheet { reader: csv.Reader, positions: List<Size?> }
+pub type Sheet { reader: csv.Reader, headings: List<Text>, positions: List<Size?> }
 
 pub fn Sheet.new(text: Str, required: [Column]) -> Sheet {
-  var sheet = Sheet { reader: csv.reader(text, csv.guess_separator(text)), positions: [] }
+  var sheet = Sheet {
+    reader: csv.reader(text, csv.guess_separator(text)),
+    headings: [],
+    positions: [],
+  }
+
   if not sheet.next() { fail Problem { message: "The file is empty." } }
 
-  headings = sheet.reader.row.map(simplify)
-  sheet.positions = Column.all.map(column => column.position_in(headings))
+  sheet.headings = sheet.reader.row.map(heading => heading.trim())
+  simplified = sheet.headings.map(simplify)
+  sheet.positions = Column.all.map(column => column.position_in(simplified))
   for column in required {
-    if sheet.positions[Int(column)] is none {
+    if not sheet.has(column) {
       fail Problem { message: "The first row has no column named “{column.title}”." }
     }
   }
 
   sheet
+}
+
+pub fn Sheet.has(self, column: Column) -> Bool { @positions[Int(column)] is not none }
+
+// The headings, as they're written, that have one of these lowercase words in any case or width.
+pub fn Sheet.headings_with(self, words: [Str]) -> List<Text> {
+  @headings.filter(
+    heading => words.any(word => at_usual_width(heading).lower_ascii().contains(word))
+  )
 }
 
 // Japanese is typed in two widths, so のぞみ１号 is のぞみ1号.
