@@ -179,3 +179,22 @@ test "readings are refused if their wind can't be read, unless another column ha
   accept_every_peak(tab)
   expect tab.texts(css(".figure")) == ["75.6 dB"]
 }
+
+test "two trains with the same name and time are refused, and no survey is added" {
+  tab = open_page()
+  tab.click("Load files")
+  drop_file(tab, "Readings", "meter.csv", steady_readings())
+  drop_file(
+    tab,
+    "Train times",
+    "trains.csv",
+    "train,time\nNozomi,09:01\nNozomi,09:01\nB,09:03\nC,09:05",
+  )
+  tab.click("Find the peaks")
+  expect tab.texts(role(:alert))
+    == ["Nozomi is listed more than once at 09:01:00. Delete one row, or give each its own name."]
+
+  tab.click("Cancel")
+  tab.click(css("#surveys"))
+  expect tab.texts(role(:menuitemradio)) == [sample.site]
+}
