@@ -63,6 +63,11 @@ pub fn place(entries: [Entry], log: MeterLog) -> List<Train> {
   // A train that's listed twice gets one position, or it could supply two passes.
   claim if succeeds { has_each_once(result) }
 
+  // Each row that's kept is a train of its own, or an overlap could be hidden.
+  claim if succeeds {
+    result.size == entries.count(entry => place_one(entry, log) is not none)
+  }
+
   // No train within an hour of the recording is dropped or put on the wrong day, and none is made
   // up.
   claim if succeeds {
