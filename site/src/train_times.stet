@@ -60,7 +60,7 @@ spec fn is_copied_from(train: Train, entry: Entry, log: MeterLog) -> Bool {
 
 // Puts the trains that ran around the time of a recording on its clock.
 pub fn place(entries: [Entry], log: MeterLog) -> List<Train> {
-  // A train that's listed twice gets one position, or it could supply two passes.
+  // No train is listed twice, or it could supply two passes.
   claim if succeeds { has_each_once(result) }
 
   // Each row that's kept is a train of its own, or an overlap could be hidden.
@@ -96,9 +96,9 @@ pub fn place(entries: [Entry], log: MeterLog) -> List<Train> {
   }
 
   listed = entries.filter_map(entry => place_one(entry, log))
-  if running_both_ways(listed) is some(train) {
+  if first_repeat(listed) is some(train) {
     fail Problem {
-      message: "{train.name} is listed at {clock(train.at)} as both up and down. If those are two trains, give each its own name.",
+      message: "{train.name} is listed more than once at {clock(train.at)}. Delete one row, or give each its own name.",
     }
   }
 
@@ -109,7 +109,7 @@ pub fn place(entries: [Entry], log: MeterLog) -> List<Train> {
     }
   }
 
-  without_repeats(listed)
+  listed
 }
 
 fn place_one(entry: Entry, log: MeterLog) -> Train? {
@@ -131,44 +131,23 @@ fn place_one(entry: Entry, log: MeterLog) -> Train? {
   }
 }
 
-// To take an up and a down train for one would hide their overlap.
-fn running_both_ways(trains: [Train]) -> Train? {
-  claim (result is none) == every up in trains {
-    every down in trains {
-      not (up.direction == :up
-        and down.direction == :down
-        and up.name == down.name
-        and up.at == down.at)
-    }
-  }
+// The first train that has the name and time of an earlier one.
+fn first_repeat(trains: [Train]) -> Train? {
+  claim (result is none) == has_each_once(trains)
 
-  going_up = trains.filter(train => train.direction == :up)
-  trains.first_where(train => {
-    train.direction == :down and going_up.any(up => up.at == train.at and up.name == train.name)
-  })
-}
-
-fn without_repeats(listed: [Train]) -> List<Train> {
-  claim has_each_once(result)
-  claim every train in result { listed.has(train) }
-  claim every train in listed {
-    any kept in result { kept.name == train.name and kept.at == train.at }
-  }
-
-  var trains = List<Train>()
   var seen = Set<(Text, Time)>()
-  for train in listed {
-    invariant every kept in trains { seen.has((kept.name, kept.at)) }
+  for i, train in trains {
+    invariant has_each_once(trains[..i])
+    invariant every earlier in 0..i { seen.has((trains[earlier].name, trains[earlier].at)) }
     invariant every pair in seen {
-      any kept in trains { (kept.name, kept.at) == pair }
+      any earlier in 0..i { (trains[earlier].name, trains[earlier].at) == pair }
     }
 
-    if seen.has((train.name, train.at)) { continue }
+    if seen.has((train.name, train.at)) { return train }
     seen.add((train.name, train.at))
-    trains.push(train)
   }
 
-  trains
+  none
 }
 
 // A time with no date is on whichever of the recording's two days brings it nearer.

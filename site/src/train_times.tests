@@ -20,20 +20,19 @@ test "a train has a name, a time and perhaps a direction" {
   ]
 }
 
-test "trains on other days, far-off trains and repeated rows are left out" {
-  text =
-    "train,time\nA,2026-11-11 9:30\nB,2026-11-12 9:30\nB,9:30\nC,7:59\nD,8:00\nE,2026-11-13 9:30"
+test "trains on other days and far-off trains are left out" {
+  text = "train,time\nA,2026-11-11 9:30\nB,2026-11-12 9:30\nC,7:59\nD,8:00\nE,2026-11-13 9:30"
   expect trains_in(text).map(train => train.name) == ["B", "D"]
 }
 
-test "a train that's repeated in characters of another width is one train" {
+test "a train that's repeated in characters of another width is still a repeat" {
   again = each(
     "のぞみ１号,9:05:30,下り",
     "のぞみ1号\u{3000},9:05:30,下り\u{3000}",
     "のぞみ1号,9:05:30,ｄｏｗｎ",
   )
-  expect trains_in("列車,時刻,上下\nのぞみ1号,9:05:30,下り\n{again}").map(train => train.name)
-    == ["のぞみ1号"]
+  expect problem_in("列車,時刻,上下\nのぞみ1号,9:05:30,下り\n{again}")
+    .starts_with("のぞみ1号 is listed more than once at 09:05:30.")
 }
 
 test "a train after midnight is on the recording's second day" {
@@ -50,10 +49,15 @@ test "a train that's listed for the minute in which the readings begin is during
   expect problem_in("train,time\nA,9:00", readings: "time,level\n9:00:10,45\n9:03,45") == "none"
 }
 
-test "an up and a down train aren't taken for one, which would hide their overlap" {
-  expect problem_in("train,time,direction\nNozomi,9:30,\nNozomi,9:30,up\nNozomi,9:30,down")
-    == "Nozomi is listed at 09:30:00 as both up and down. If those are two trains, give each its own name."
-  expect trains_in("train,time,direction\nA,9:30,up\nA,9:30,\nA,9:30:00,up\nA,9:40,down").size == 2
+test "a name and time can't be repeated, whatever the directions and however the time is written" {
+  again = each("9:30", "09:30:00", "33:30") + each(",", ",up", ",down")
+  expect problem_in("train,time,direction\nNozomi,9:30,up\nB,9:40:10,\nNozomi,{again}")
+    == "Nozomi is listed more than once at 09:30:00. Delete one row, or give each its own name."
+}
+
+test "a repeat is no fault unless both rows are the survey's, with one name and one time" {
+  expect trains_in("train,time\nA,9:30\nB,9:30\nA,9:40\nC,18:00\nC,18:00").size == 3
+  expect trains_in("train,time\nA,2026-11-12 9:30\nA,2026-11-13 9:30\nA,2026-11-13 9:30").size == 1
 }
 
 // Ways to write a time that's known only to the minute, as it may come back from a spreadsheet.
@@ -72,7 +76,8 @@ test "times that are all on the minute are never taken as exact, however they're
   first: (u8, u8),
   rest: List<(u8, u8)>,
 ) {
-  rows = ([first] + rest).map(((minutes, style)) => "Train,{written(minutes, style)}")
+  times = ([first] + rest).map(((minutes, style)) => written(minutes, style))
+  rows = List.filled_by(times.size, i => "Train {i},{times[i]}")
   expect trains_in("train,time\n{rows.join("\n")}").all(train => train.is_to_the_minute)
 }
 
