@@ -31,6 +31,8 @@ pub view LoadDialog(on.close) {
   var rise: Rise? = detection.usual_rise
   var problem = ""
 
+  live shared_names = names_to_warn_of(@readings, @trains)
+
   action choose_readings(file: File) {
     restart if running
 
@@ -110,6 +112,11 @@ pub view LoadDialog(on.close) {
         </label>
         <label>"A peak rises at least (dB)" <input inputmode="decimal" value={edit @rise}/></label>
       </div>
+      if not @shared_names.is_empty() {
+        <p class="alert warning" role="status">
+          "Listed at more than one time: {@shared_names.join(", ")}. Each time is taken as another train, and can supply its own pass."
+        </p>
+      }
       if @problem != "" { <p class="alert danger" role="alert">{@problem}</p> }
       <footer>
         <button type="button" on.click={on.close()}>"Cancel"</button>
@@ -119,6 +126,17 @@ pub view LoadDialog(on.close) {
       </footer>
     </form>
   </dialog.AlertDialog>
+}
+
+// The readings say which trains are the survey's, so a name that comes back on another day is no
+// cause for a warning.
+fn names_to_warn_of(readings: Choice<Frozen<MeterLog>>, trains: Choice<List<Entry>>) -> List<Text> {
+  :good(_, log) = readings else return []
+  :good(_, entries) = trains else return []
+
+  // If the trains are refused, "Find the peaks" says why.
+  placed = train_times.place(entries, log) catch _ { return [] }
+  train_times.shared_names(placed)
 }
 
 fn describe(log: MeterLog) -> Text {

@@ -198,3 +198,22 @@ test "two trains with the same name and time are refused, and no survey is added
   tab.click(css("#surveys"))
   expect tab.texts(role(:menuitemradio)) == [sample.site]
 }
+
+test "a name that two of the survey's trains have is a warning, and the loading goes on" {
+  tab = open_page()
+  tab.click("Load files")
+  drop_file(tab, "Train times", "unique.csv", three_trains)
+  drop_file(tab, "Readings", "meter.csv", steady_readings())
+  expect tab.count(css(".load .warning")) == 0
+
+  trains = "train,time\nNozomi 17,09:01:05\nNozomi 17,09:03:05\nC,09:05:05"
+  drop_file(tab, "Train times", "trains.csv", trains + each("", "\nC,18:00:00"))
+  expect tab.texts(css(".load .warning")) == [
+    "Listed at more than one time: Nozomi 17. Each time is taken as another train, and can supply its own pass.",
+  ]
+
+  tab.click("Find the peaks")
+  wait_for(tab, css("#surveys", text: "meter"))
+  accept_every_peak(tab)
+  expect tab.texts(css(".figure")) == ["75.6 dB"]
+}

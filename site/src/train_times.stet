@@ -150,6 +150,13 @@ fn first_repeat(trains: [Train]) -> Train? {
   none
 }
 
+// The names that two or more trains have, each once.
+pub fn shared_names(trains: [Train]) -> List<Text> {
+  var counts = Map<Text, Int>()
+  for train in trains { counts.get_or_insert(train.name, 0) += 1 }
+  counts.keys().filter(name => counts[name] > 1)
+}
+
 // A time with no date is on whichever of the recording's two days brings it nearer.
 fn time_of(stamp: Stamp, log: MeterLog) -> Int {
   at = stamp.after_midnight

@@ -97,3 +97,13 @@ test "a bad file is refused with its reason" {
     readings: "time,level\n9:00,45\n10:00,45",
   ).contains("several dates")
 }
+
+type Service = nozomi | hikari | kodama
+
+test "a name is shared just if two trains have it" (services: List<Service>) {
+  shared = shared_names(services.map(service => Train { name: service.name, at: 0 }))
+  for service in Service.all {
+    is_shared = services.count(other => other == service) >= 2
+    expect shared.count(name => name == service.name) == if is_shared { 1 } else { 0 }
+  }
+}
