@@ -217,3 +217,25 @@ test "a name that two of the survey's trains have is a warning, and the loading 
   accept_every_peak(tab)
   expect tab.texts(css(".figure")) == ["75.6 dB"]
 }
+
+test "a train file that dates only each day's first row is refused at its first undated line" {
+  tab = open_page()
+  tab.click("Load files")
+  drop_file(
+    tab,
+    "Readings",
+    "meter.csv",
+    steady_readings(headings: ",wind,date", cells: ",2.0,2027-01-08"),
+  )
+  drop_file(
+    tab,
+    "Train times",
+    "trains.csv",
+    "date,train,time\n2027-01-08,A,09:01:05\n,C,09:05:05\n2027-01-09,D,09:00:30\n,E,09:03:05",
+  )
+  expect tab.texts(css(".slot .danger"))
+    == ["trains.csv Line 3: the train has no date, though others do. Give every row its date."]
+
+  tab.click("Find the peaks")
+  expect tab.texts(role(:alert)) == ["Choose a file of train times."]
+}
