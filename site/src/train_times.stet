@@ -12,6 +12,12 @@ pub data Entry { name: Text, stamp: Stamp, direction: Direction? }
 const longest_delay = hour
 
 pub fn read(text: Str) -> List<Entry> {
+  // No train's day is guessed in a file that gives others theirs.
+  claim if succeeds {
+    (every entry in result { entry.stamp.date is none })
+      or every entry in result { entry.stamp.date is not none }
+  }
+
   var rows = Sheet(text, [:train, :time])
   var entries = List<Entry>()
   while rows.next() {

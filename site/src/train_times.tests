@@ -107,3 +107,27 @@ test "a name is shared just if two trains have it" (services: List<Service>) {
     expect shared.count(name => name == service.name) == if is_shared { 1 } else { 0 }
   }
 }
+
+type Dating = undated | in_its_column | with_the_time | blank_row
+
+test "a file is read just if all of its rows are dated or none is" (
+  first: Bool,
+  rest: List<Dating>,
+) {
+  datings = [if first { Dating.in_its_column } else { :undated }] + rest
+  rows = datings.map(dating => match dating {
+    :undated => ",A,9:30"
+    :in_its_column => "2026-11-12,A,9:30"
+    :with_the_time => ",A,2026-11-13 9:30"
+    :blank_row => ",,"
+  })
+
+  text = "date,train,time\n{rows.join("\n")}"
+  is_any_dated = datings.has(:in_its_column) or datings.has(:with_the_time)
+  if is_any_dated and datings.find(:undated) is some(row) {
+    expect read(text) fails Problem { .. }
+    expect problem_in(text).starts_with("Line {row + 2}: the train has no date")
+  } else {
+    expect read(text).size == datings.count(dating => dating != :blank_row)
+  }
+}
