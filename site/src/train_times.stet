@@ -20,13 +20,25 @@ pub fn read(text: Str) -> List<Entry> {
 
   var rows = Sheet(text, [:train, :time])
   var entries = List<Entry>()
+  var first_undated: Problem? = none
   while rows.next() {
+    invariant first_undated is not none or every entry in entries { entry.stamp.date is not none }
+
     name = rows.words(:train)
     if name.is_empty() { fail rows.problem("the train has no name.") }
-    entries.push(Entry { name, stamp: rows.stamp(), direction: direction_in(rows) })
+    stamp = rows.stamp()
+    if stamp.date is none and first_undated is none {
+      first_undated =
+        rows.problem("the train has no date, though others do. Give every row its date.")
+    }
+
+    entries.push(Entry { name, stamp, direction: direction_in(rows) })
   }
 
   if entries.is_empty() { fail Problem { message: "The file lists no trains." } }
+  if first_undated is some(problem) and entries.any(entry => entry.stamp.date is not none) {
+    fail problem
+  }
 
   // A spreadsheet may write 9:01 as 09:01:00. Times that were measured wouldn't all end that way.
   if entries.all(entry => entry.stamp.after_midnight % minute == 0) {

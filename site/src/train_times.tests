@@ -21,7 +21,7 @@ test "a train has a name, a time and perhaps a direction" {
 }
 
 test "trains on other days and far-off trains are left out" {
-  text = "train,time\nA,2026-11-11 9:30\nB,2026-11-12 9:30\nC,7:59\nD,8:00\nE,2026-11-13 9:30"
+  text = "train,time\nA,2026-11-11 9:30\nB,2026-11-12 9:30\nC,2026-11-12 7:59\nD,2026-11-12 8:00\nE,2026-11-13 9:30"
   expect trains_in(text).map(train => train.name) == ["B", "D"]
 }
 
@@ -61,22 +61,19 @@ test "a repeat is no fault unless both rows are the survey's, with one name and 
 }
 
 // Ways to write a time that's known only to the minute, as it may come back from a spreadsheet.
-fn written(minutes: u8, style: u8) -> Text {
+fn written(minutes: u8, style: u8, is_dated: Bool) -> Text {
   plain = "9:{(minutes % 60).zero_pad(2)}"
-  [
-    "{plain}",
-    "0{plain}:00",
-    "{plain}:00.000",
-    "2026/11/12 {plain}:00",
-    "2026-11-12T0{plain}:00+09:00",
-  ][style % 5]
+  bare = ["{plain}", "0{plain}:00", "{plain}:00.000"][style % 3]
+  if not is_dated { return bare }
+  ["2026/11/12 {bare}", "2026-11-12T{bare}+09:00"][style / 3 % 2]
 }
 
 test "times that are all on the minute are never taken as exact, however they're written" (
   first: (u8, u8),
   rest: List<(u8, u8)>,
+  is_dated: Bool,
 ) {
-  times = ([first] + rest).map(((minutes, style)) => written(minutes, style))
+  times = ([first] + rest).map(((minutes, style)) => written(minutes, style, is_dated))
   rows = List.filled_by(times.size, i => "Train {i},{times[i]}")
   expect trains_in("train,time\n{rows.join("\n")}").all(train => train.is_to_the_minute)
 }
