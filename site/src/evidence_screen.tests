@@ -1,6 +1,6 @@
 import test_tabs { BrowserTab, css }
 import ./test_survey { decide, open_survey, pick, reviewed_survey }
-import ./three_trains { accepted_survey, readings_with_lost_wind, steady_readings }
+import ./three_trains { accepted_survey, readings_with_lost_wind, steady_readings, three_trains }
 
 with test_tabs
 
@@ -101,4 +101,18 @@ test "with no wind at all, passes count unflagged, and the evidence says that it
   rule = "The energy mean of the first 2 valid passes. At least 10.0 dB above the background. Wind wasn't recorded at any peak. Trains within 10 s overlap, and don't count."
   expect downloaded_lines(tab)[2] == "Rule,\"{rule}\""
   expect tab.texts(css(".working p"))[0] == rule
+}
+
+test "the evidence lists a train that made no peak, but not one that wasn't recorded" {
+  readings = steady_readings(peaks: [(65, 70.0), (305, 72.0)])
+  tab = accepted_survey(readings, trains: "{three_trains}\nD,09:30:00")
+  expect downloaded_lines(tab)[4..] == [
+    "09:01:05,A,,70.0,45.0,2.0,Counted,38.7,",
+    "09:05:05,C,,72.0,45.0,2.0,Counted,61.3,",
+    "09:03:05,B,,,,,No peak,,",
+  ]
+
+  tab.set_printing(each(false, true))
+  expect tab.texts(css(".site-level > *"))[..2] == ["Final site level", "71.1 dB"]
+  expect tab.texts(css("[aria-label^=Trains] tbody tr:has(td + td)")) == ["09:03:05 B No peak"]
 }
