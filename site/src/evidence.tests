@@ -1,9 +1,10 @@
 import ./fixtures { peak_from, recording_of, trains_at }
 import ./outcome { conclude }
 import ./passes { assess_all }
-import ./recording { Peak, Train }
+import ./recording { Direction, Peak, Train }
 import ./review { Rejection, Trim }
-import ./units { second }
+import ./train_report
+import ./units { minute, second }
 
 fn file_for(recording: Recording, review: Review) -> List<List<Text>> {
   passes = assess_all(recording, review)
@@ -109,4 +110,43 @@ test "no pass counts in unmeasured wind unless the file says so" (
     expect cells[8].contains("No wind reading") == is_unmeasured
     expect (cells[6] == "Counted") == (is_allowed or not is_unmeasured)
   }
+}
+
+// The readings run from 00:10:00 to 00:20:00, and a train is listed up to five minutes outside
+// that.
+data Listing { at: HalfMinute, is_to_the_minute: Bool, direction: Direction? }
+type HalfMinute = Int where 10 <= it <= 50
+type Listings = List<Listing> where it.size <= 8
+
+test "every train that passed during the readings is in the file, however its peaks are matched" (
+  listings: Listings,
+  matches: List<u8?>,
+) {
+  trains = List.filled_by(listings.size, i => Train {
+    name: "Train {i}",
+    at: listings[i].at * 30 * second,
+    direction: listings[i].direction,
+    is_to_the_minute: listings[i].is_to_the_minute,
+  })
+
+  peaks = [peak_from(660, [70.0]), peak_from(900, [70.0]), peak_from(1140, [70.0])]
+  recording = Recording { start: 10 * minute, end: 20 * minute, peaks, trains }
+  var review = Review(recording, Rule {})
+  for i, choice in matches {
+    review.rematch(i % 3, if choice is some(train) and train < trains.size { train } else { none })
+  }
+
+  review.reject(0, Rejection { reason: :road })
+  file = file_for(recording, review)
+  for train in trains {
+    earliest = if train.is_to_the_minute { 9 * minute + 1 } else { 10 * minute }
+    if earliest <= train.at <= 20 * minute { expect file[4..].any(cells => cells[1] == train.name) }
+  }
+
+  // After the peaks come just those that the Trains screen calls "No peak".
+  passes = assess_all(recording, review)
+  on_screen = train_report.rows(recording, passes, conclude(passes, review.rule), 10)
+  unheard = on_screen.filter(row => row.status == "No peak").sorted_by(row => row.time[..])
+  expect file[7..].map(cells => cells.join("|"))
+    == unheard.map(row => "{row.time}|{row.name}|{row.direction}||||No peak||")
 }
