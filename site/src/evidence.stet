@@ -8,6 +8,7 @@ import ./passes { Pass }
 import ./recording { Recording }
 import ./review { Review }
 import ./rule { Rule }
+import ./train_report
 import ./units { Level, WindSpeed, clock }
 import ./wording
 
@@ -90,6 +91,51 @@ fn notes_on(recording: Recording, review: Review, pass: Pass) -> Text {
   notes.in_words(found, pass, recording.trains)
 }
 
+// A train that may have passed during the readings, but that no peak is matched to.
+pub data TrainRow { position: Size, time: Text, train: Text, direction: Text }
+
+pub TrainRow is fields.Fields
+
+// guarantees.stet ties these to the Trains screen.
+pub fn trains_with_no_peak(recording: Recording, passes: [Pass]) -> List<TrainRow> {
+  spec trains = recording.trains
+  claim every row in result {
+    trains.get(row.position) is some(train)
+      and row.time == clock(train.at)
+      and row.train == train.name
+      and row.direction == (train.direction?.label else "")
+  }
+
+  claim every i in 0..trains.size {
+    (any row in result { row.position == i }) == has_no_peak(i, recording, passes)
+  }
+
+  claim every i in 1..result.size {
+    trains[result[i - 1].position].at <= trains[result[i].position].at
+  }
+
+  List<Size>
+    .filled_by(recording.trains.size, i => i)
+    .filter(i => has_no_peak(i, recording, passes))
+    .sorted_by(i => recording.trains[i].at)
+    .map(i => {
+      train = recording.trains[i]
+      TrainRow {
+        position: i,
+        time: clock(train.at),
+        train: train.name,
+        direction: train.direction?.label else "",
+      }
+    })
+}
+
+fn has_no_peak(train: Size, recording: Recording, passes: [Pass]) -> Bool {
+  require train < recording.trains.size
+
+  recording.trains[train].may_pass_between(recording.start, recording.end)
+    and not passes.any(pass => pass.train == train)
+}
+
 pub fn summary(outcome: Outcome, rule: Rule) -> Text {
   claim match outcome.finding {
     :too_few => result.starts_with("No result")
@@ -123,6 +169,7 @@ pub fn to_csv(
   outcome: Outcome,
   rule: Rule,
   all_rows: [Row],
+  unheard: [TrainRow],
 ) -> Text {
   var out = csv.Writer.for_people(',')
   out.write_row(["Site", title])
@@ -144,6 +191,10 @@ pub fn to_csv(
       row.share?.to_fixed(1) else "",
       row.notes,
     ])
+  }
+
+  for row in unheard {
+    out.write_row([row.time, row.train, row.direction, "", "", "", train_report.no_peak, "", ""])
   }
 
   // Without the byte-order mark, Excel would garble Japanese names.

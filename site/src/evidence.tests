@@ -9,7 +9,14 @@ import ./units { minute, second }
 fn file_for(recording: Recording, review: Review) -> List<List<Text>> {
   passes = assess_all(recording, review)
   outcome = conclude(passes, review.rule)
-  text = to_csv("Fuji", recording, outcome, review.rule, rows(recording, review, passes, outcome))
+  text = to_csv(
+    "Fuji",
+    recording,
+    outcome,
+    review.rule,
+    rows(recording, review, passes, outcome),
+    trains_with_no_peak(recording, passes),
+  )
   csv.rows(text.strip_prefix("\u{feff}") else panic("Excel needs the mark"), ',')
 }
 

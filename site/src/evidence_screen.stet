@@ -4,17 +4,26 @@ import icons { Icon }
 import extra/data_table { Column, column }
 import ./badges { StandingBadge }
 import ./desk
-import ./evidence { Row }
+import ./evidence { Row, TrainRow }
 import ./library
 import ./result_panel { SiteLevel }
+import ./train_report
 import ./units { clock }
 import ./wording
 
 pub view EvidenceScreen() {
   live rows = evidence.rows(desk.recording, desk.current, desk.all_passes, desk.result)
+  live unheard = evidence.trains_with_no_peak(desk.recording, desk.all_passes)
 
   fn download() {
-    text = evidence.to_csv(library.survey.title(), desk.recording, desk.result, desk.rule, @rows)
+    text = evidence.to_csv(
+      library.survey.title(),
+      desk.recording,
+      desk.result,
+      desk.rule,
+      @rows,
+      @unheard,
+    )
     Files.download(File([text], "{library.survey.title()} evidence.csv"))
   }
 
@@ -46,6 +55,8 @@ pub view EvidenceScreen() {
       rows={@rows.filter(row => row.standing != :counted)}
       extra={column("standing", "Standing", width: 145)}
     />
+    <h3>"Trains with no peak"</h3>
+    <TrainTable rows={@unheard}/>
   </div>
 }
 
@@ -93,6 +104,26 @@ view PeakTable(label: Str, empty: Str, rows: List<Row>, extra: Column) {
         "share" => <Share percent={row.share}/>
         else => "{@table.cell_text(row, field)}"
       }
+    }
+  </data_table.Table>
+}
+
+view TrainTable(rows: List<TrainRow>) {
+  live columns = [
+    column("time", "Timed at", width: 110),
+    column("train", "Train", cell_class: "wrap"),
+    column("direction", "Direction"),
+    column("standing", "Standing", sortable: false, has_data: false),
+  ]
+  live table = data_table.table(rows, row => "{row.position}", @columns, is_paged: false)
+
+  <data_table.Table
+    table={@table}
+    label="Trains with no peak"
+    empty="Every train that's timed during the readings has a peak."
+  >
+    view cell(row, field) {
+      if field == "standing" { "{train_report.no_peak}" } else { "{@table.cell_text(row, field)}" }
     }
   </data_table.Table>
 }

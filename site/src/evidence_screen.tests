@@ -31,6 +31,10 @@ test "the evidence lists each pass that's used, the sum, and why the others aren
     "09:15:30 Nozomi 8 Up 68.0 45.0 2.0 To review Matched by hand",
   ]
 
+  // Nozomi 8 has been matched, so it's listed above.
+  expect tab.texts(css("[aria-label^=Trains] tbody tr:has(td + td)"))
+    == ["09:08:04 Nozomi 5 Down No peak"]
+
   tab.click("09:12:00")
   expect tab.texts(css(".peak h2")) == ["Nozomi 7"]
 }
@@ -42,13 +46,14 @@ fn downloaded_lines(tab: BrowserTab) -> List<Text> {
   file.text().lines().map(line => "{line}")
 }
 
-test "the file has the result, the rule and every peak" {
+test "the file has the result, the rule, every peak and each train that has none" {
   lines = downloaded_lines(reviewed_survey())
-  expect lines.size == 13
+  expect lines.size == 15
   expect lines[1] == `Result,"Final, 71.1 dB, 1.1 dB over the 70.0 dB limit"`
   expect lines[2].contains("the loudest 2 of the first 3 valid passes")
   expect lines[4] == "09:01:00,Nozomi 1,Down,70.0,45.0,2.0,Counted,38.7,"
   expect lines[10] == "09:10:00,Nozomi 6,Up,74.0,45.0,7.5,Rejected,,Wind gust. Windy"
+  expect lines[13..] == ["09:08:04,Nozomi 5,Down,,,,No peak,,", "09:14:00,Nozomi 8,Up,,,,No peak,,"]
 }
 
 test "neither the screen nor the file gives a level before there are enough passes" {

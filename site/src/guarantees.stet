@@ -2,8 +2,10 @@
 import ./evidence { Row }
 import ./outcome { Outcome, conclude }
 import ./passes { Pass, assess_all }
-import ./recording { Recording, has_each_once }
+import ./recording { Recording, has_each_once, may_pass_at }
 import ./review { Rejection, Review }
+import ./train_report
+import ./units { Time }
 import ./wording
 
 spec fn valid(passes: [Pass]) -> [Pass] { passes.filter(pass => pass.is_valid()) }
@@ -121,6 +123,44 @@ pub proof fn rows_match_the_result(
 
   passes_follow_the_review(recording, review)
   standings_are_true(recording, review, found)
+}
+
+// A train that may have passed during the readings is named in a peak's row, or has its own.
+pub proof fn every_train_is_named(
+  recording: Recording,
+  review: Review,
+  found: Outcome,
+  train: Size,
+  passed: Time,
+) {
+  require review.fits(recording), train < recording.trains.size
+  require may_pass_at(recording.trains[train], passed), recording.start <= passed <= recording.end
+
+  spec passes = assess_all(recording, review)
+  spec name = recording.trains[train].name
+  claim if evidence.rows(recording, review, passes, found) returns rows {
+    (any i, row in rows { review.decisions[i].train == train and row.train == name })
+      or any row in evidence.trains_with_no_peak(recording, passes) {
+        row.position == train and row.train == name
+      }
+  }
+
+  passes_follow_the_review(recording, review)
+}
+
+// The trains that have their own rows are just those that the Trains screen calls "No peak".
+pub proof fn no_peak_means_the_same(recording: Recording, review: Review, found: Outcome) {
+  require review.fits(recording)
+
+  spec passes = assess_all(recording, review)
+  claim if train_report.rows(
+    recording, passes, found, review.rule.overlap_seconds,
+  ) returns on_screen {
+    every i, shown in on_screen {
+      (shown.status == "No peak")
+        == any row in evidence.trains_with_no_peak(recording, passes) { row.position == i }
+    }
+  }
 }
 
 // When a counted pass is rejected, the others stay, and the first in reserve joins them. If there's

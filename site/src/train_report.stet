@@ -8,6 +8,8 @@ import ./timetable
 import ./units { Level, Time, clock, second }
 import ./wording
 
+pub const no_peak = "No peak"
+
 pub data Row {
   position: Int,
   time: Text,
@@ -68,7 +70,7 @@ fn row_for(
   train = recording.trains[position]
   best = best_pass(passes, position)
   was_recorded = train.may_pass_between(recording.start, recording.end)
-  unheard = if was_recorded { "No peak" } else { "Not recorded" }
+  unheard = if was_recorded { no_peak } else { "Not recorded" }
   others = overlapping_with(recording.trains, passes, position, within)
 
   Row {

@@ -1,4 +1,4 @@
-// Every train, and what has become of it. A train that made no peak shows up only here.
+// Every train, and what has become of it.
 import extra/data_table { DataTable, column }
 import ./badges { FlagBadge }
 import ./desk
