@@ -86,9 +86,10 @@ fn save(review: Review) {
   proved require review.fits(library.open_recording)
 
   before = copy @result
+  rule_before = copy @rule
   library.save_review(review)
   @last_saved = review
-  @news = wording.changes(before, @result, @recording.trains)
+  @news = wording.changes(before, rule_before, @result, @recording.trains)
 }
 
 pub fn undo() {

@@ -87,3 +87,38 @@ test "the mean of two levels is the model's, however far apart they are" {
 test "a louder pass never lowers the mean" (quiet: Level, loud: Level, others: List<Level>) {
   expect mean(others + [min(quiet, loud)]) <= mean(others + [max(quiet, loud)])
 }
+
+// The mean of these is 70.4503, which would be 71 if it were rounded to a tenth first.
+expect mean([70.4, 70.5]) == 70.5 and whole_mean([70.4, 70.5]) == 70.0
+
+test "equal levels round as that level does, with every half going up" {
+  count = each(1, 2, 3, 10, 20, 1000)
+  for units in 0..=1600 {
+    expect whole_mean(List.filled(count, tenths(units))) == tenths((units + 5) / 10 * 10)
+  }
+}
+
+// One level with ten times the energy makes up for ten that have a tenth of it.
+test "unequal levels whose mean is exactly on a half round up" {
+  sets = each(1, 7, 90)
+  for whole in 10..150 {
+    half = 10 * whole + 5
+    levels = List.filled(sets, tenths(half + 100)) + List.filled(10 * sets, tenths(half - 100))
+    expect whole_mean(levels) == tenths(half + 5)
+  }
+}
+
+expect whole_mean(List.filled(999, 70.5) + [70.4]) == 70.0
+
+test "the whole mean is the whole decibel that's nearest to the model's mean" (seed: Int) {
+  var rng = random.new(seed)
+  levels = List.filled_by(1 + rng.below(each(3, 1000)), _ => tenths(600 + rng.below(250)))
+  answer = whole_mean(levels)
+  energy = levels.sum(level => model_energy(level)) / F64(levels.size)
+  expect answer.units % 10 == 0
+
+  // The slack is for the ladder's own rounding, and puts a mean that's on a half above it.
+  expect model_energy(answer, twentieths_more: -10)
+    <= energy * (1.0 + 1e-11)
+    < model_energy(answer, twentieths_more: 10)
+}

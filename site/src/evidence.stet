@@ -139,15 +139,15 @@ fn has_no_peak(train: Size, recording: Recording, passes: [Pass]) -> Bool {
 pub fn summary(outcome: Outcome, rule: Rule) -> Text {
   claim match outcome.finding {
     :too_few => result.starts_with("No result")
-    :provisional(level) => result.starts_with("Provisional, {level} dB")
-    :final(level) => result.starts_with("Final, {level} dB")
+    :provisional(level) => result.starts_with("Provisional, {wording.site_level(level, rule)} dB")
+    :final(level) => result.starts_with("Final, {wording.site_level(level, rule)} dB")
   }
 
   match outcome.finding {
     :too_few => "No result, with {outcome.counted.size} of {rule.passes_needed} valid passes"
-    :provisional(level) => "Provisional, {level} dB, with earlier peaks still to review"
-    :final(level) =>
-      "Final, {level} dB, {wording.against_limit(level, rule.limit).replace("At", "at")}"
+    :provisional(level) =>
+      "Provisional, {wording.site_level(level, rule)} dB, with earlier peaks still to review"
+    :final(level) => "Final, {wording.site_level(level, rule)} dB, {wording.against_limit(level, rule.limit).replace("At", "at")}"
   }
 }
 

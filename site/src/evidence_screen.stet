@@ -77,7 +77,8 @@ view Working() {
             "10" <sup>"{(pass.level.units / 100)}.{(pass.level.units % 100).zero_pad(2)}"</sup>
           </span>
         }
-        ") / {@averaged.size}] = " <strong>"{level} dB"</strong>
+        ") / {@averaged.size}] = "
+        <strong>"{wording.site_level(level, desk.rule)} dB"</strong> {wording.rounding(desk.rule)}
       </p>
     }
   </div>

@@ -1,6 +1,7 @@
 import test_tabs { BrowserTab, css }
-import ./test_survey { decide, open_survey, pick, reviewed_survey }
+import ./test_survey { decide, open_survey, pick, reviewed_survey, wait_for }
 import ./three_trains { accepted_survey, readings_with_lost_wind, steady_readings, three_trains }
+import ./units { Level }
 
 with test_tabs
 
@@ -120,4 +121,50 @@ test "the evidence lists a train that made no peak, but not one that wasn't reco
   tab.set_printing(each(false, true))
   expect tab.texts(css(".site-level > *"))[..2] == ["Final site level", "71.1 dB"]
   expect tab.texts(css("[aria-label^=Trains] tbody tr:has(td + td)")) == ["09:03:05 B No peak"]
+}
+
+fn toggle_whole_decibels(tab: BrowserTab) {
+  tab.click("Edit the rule")
+  tab.click("Round the site's level to a whole decibel.")
+  tab.click("Apply")
+}
+
+test "a whole decibel is rounded once, is shown and judged everywhere, and is said to be rounded" {
+  (first, whole, verdict) = each(
+    (Level(70.4), "70 dB", "At the 70.0 dB limit"),
+    (Level(70.5), "71 dB", "1.0 dB over the 70.0 dB limit"),
+  )
+
+  tab = accepted_survey(steady_readings(peaks: [(65, first), (185, 70.5), (305, 72.0)]))
+  expect tab.texts(css(".site-level p")) == ["70.5 dB", "0.5 dB over the 70.0 dB limit"]
+  toggle_whole_decibels(tab)
+  expect tab.texts(css(".site-level p")) == [whole, verdict]
+  expect tab.count(css(".site-level .danger")) == if whole == "70 dB" { 0 } else { 1 }
+  expect tab.texts(css(".news")) == ["The level was 70.5 dB."]
+
+  method = "The energy mean of the first 2 valid passes, rounded to a whole decibel."
+  lines = downloaded_lines(tab)
+  expect lines[1] == "Result,\"Final, {whole}, {verdict.replace("At", "at")}\""
+  expect lines[2].starts_with("Rule,\"{method}")
+  expect lines[4].starts_with("09:01:05,A,,{first},") and lines[5].starts_with("09:03:05,B,,70.5,")
+  expect tab.texts(css(".site-level p")) == [whole, verdict]
+  expect tab.texts(css(".working strong")) == [method, whole]
+  expect tab.has_text(css(".formula"), "= {whole}, rounded to a whole decibel")
+  expect rows_of(tab, 1)[0].starts_with("09:01:05 A {first} ")
+
+  tab.click("Review")
+  toggle_whole_decibels(tab)
+  expect tab.texts(css(".figure")) == ["70.5 dB"]
+  expect tab.texts(css(".news")) == ["The level was {whole}."]
+}
+
+test "a provisional level is rounded too, and the choice is saved" {
+  tab = accepted_survey(steady_readings())
+  toggle_whole_decibels(tab)
+  decide(tab, "09:03:05", "Reopen")
+  expect tab.has_text(css(".news"), "The level was 76 dB.")
+  tab.reload()
+  wait_for(tab, "Provisional level")
+  expect tab.texts(css(".figure")) == ["71 dB"]
+  expect downloaded_lines(tab)[1].contains("Provisional, 71 dB,")
 }

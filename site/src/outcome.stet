@@ -41,7 +41,12 @@ pub fn conclude(passes: [Pass], rule: Rule) -> Outcome {
   claim (result.finding is :too_few) == (all_valid.size < rule.passes_needed)
   claim if result.finding.level() is some(level) {
     result.averaged == loudest_first(result.counted)[..rule.loudest_averaged]
-      and level == energy.mean(result.averaged.map(pass => pass.level))
+      and level
+        == if rule.rounds_to_whole {
+          energy.whole_mean(result.averaged.map(pass => pass.level))
+        } else {
+          energy.mean(result.averaged.map(pass => pass.level))
+        }
   }
 
   // Nothing is averaged without a level, and no counted pass is passed over for a quieter one.
@@ -73,7 +78,8 @@ pub fn conclude(passes: [Pass], rule: Rule) -> Outcome {
 
   counted = valid[..rule.passes_needed]
   averaged = loudest_first(counted)[..rule.loudest_averaged].list()
-  level = energy.mean(averaged.map(pass => pass.level))
+  levels = averaged.map(pass => pass.level)
+  level = if rule.rounds_to_whole { energy.whole_mean(levels) } else { energy.mean(levels) }
   last = counted[rule.passes_needed - 1]
   skipped = passes.filter(pass => pass.verdict == :waiting and pass.at <= last.at)
   finding: Finding = if skipped.is_empty() { :final(level) } else { :provisional(level) }

@@ -76,7 +76,7 @@ pub view SiteLevel() {
 }
 
 view Figure(level: Level) {
-  <p class="figure">"{level}" <small>" dB"</small></p>
+  <p class="figure">{wording.site_level(level, desk.rule)} <small>" dB"</small></p>
 }
 
 // A bar for each pass that counts, in time order, and an empty place for each that's still needed.

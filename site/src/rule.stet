@@ -25,6 +25,8 @@ pub data Rule {
   // So is a pass with no wind reading.
   counts_unmeasured_wind: Bool = false,
   limit: Level = 70.0,
+  // Whether the site's level is rounded to a whole decibel, and not to a tenth.
+  rounds_to_whole: Bool = false,
 } where loudest_averaged <= passes_needed
 
 pub Rule is Json {
@@ -40,6 +42,7 @@ pub Rule is Json {
       counts_overlaps: old.counts_overlaps,
       counts_unmeasured_wind: true,
       limit: old.limit,
+      rounds_to_whole: false,
     }
   }
 }

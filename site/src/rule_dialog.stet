@@ -14,6 +14,7 @@ pub view RuleDialog(on.close) {
   var counts_overlaps = desk.rule.counts_overlaps
   var counts_unmeasured_wind = desk.rule.counts_unmeasured_wind
   var limit: Level? = desk.rule.limit
+  var rounds_to_whole = desk.rule.rounds_to_whole
 
   live averages_too_many =
     @passes_needed is some(needed) and @loudest_averaged is some(averaged) and averaged > needed
@@ -29,6 +30,7 @@ pub view RuleDialog(on.close) {
       counts_overlaps: @counts_overlaps,
       counts_unmeasured_wind: @counts_unmeasured_wind,
       limit: try @limit,
+      rounds_to_whole: @rounds_to_whole,
     }
   }
 
@@ -66,6 +68,10 @@ pub view RuleDialog(on.close) {
       <label>
         <input type="checkbox" checked={edit @counts_unmeasured_wind}/>
         "Let passes with no wind reading count. They stay flagged."
+      </label>
+      <label>
+        <input type="checkbox" checked={edit @rounds_to_whole}/>
+        "Round the site's level to a whole decibel."
       </label>
       <p class="summary" class.danger={@averages_too_many} role="status">
         if draft() is some(valid) {

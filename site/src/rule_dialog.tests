@@ -55,8 +55,12 @@ test "a rule that makes no sense isn't applied" {
 test "a new survey takes the rule of the one that was open" {
   tab = open_survey()
   set_rule(tab, 5, 3)
+  tab.click("Edit the rule")
+  tab.click("Round the site's level to a whole decibel.")
+  tab.click("Apply")
   load(tab, "Atami")
   expect tab.texts(css(".figure")) == ["0 of 5 valid passes"]
+  expect tab.has_text(css(".result"), "rounded to a whole decibel")
 }
 
 test "the rule can let a pass with no wind reading count, but the next survey's doesn't" {

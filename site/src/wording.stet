@@ -29,7 +29,13 @@ pub fn overlap(trains: [Train], pass: Pass) -> Text {
   "{names} overlap"
 }
 
-pub fn method(rule: Rule) -> Text {
+pub fn method(rule: Rule) -> Text { "{averaging(rule)}{rounding(rule)}" }
+
+pub fn rounding(rule: Rule) -> Str {
+  if rule.rounds_to_whole { ", rounded to a whole decibel" } else { "" }
+}
+
+fn averaging(rule: Rule) -> Text {
   if rule.passes_needed == 1 { return "The level of the first valid pass" }
   passes = "the first {rule.passes_needed} valid passes"
   if rule.loudest_averaged == rule.passes_needed { return "The energy mean of {passes}" }
@@ -54,6 +60,12 @@ fn treatment(do_count: Bool) -> Str {
   if do_count { "are flagged, but count" } else { "don't count" }
 }
 
+// The figure for a level that was worked out under this rule, which has no tenths if it was
+// rounded.
+pub fn site_level(level: Level, rule: Rule) -> Text {
+  if rule.rounds_to_whole { "{level.units / 10}" } else { "{level}" }
+}
+
 pub fn against_limit(level: Level, limit: Level) -> Text {
   if level > limit { return "{level - limit} dB over the {limit} dB limit" }
   if level < limit { return "{limit - level} dB under the {limit} dB limit" }
@@ -61,7 +73,7 @@ pub fn against_limit(level: Level, limit: Level) -> Text {
 }
 
 // Says which passes a change took out of the count and brought in, and what became of the level.
-pub fn changes(before: Outcome, after: Outcome, trains: [Train]) -> Text {
+pub fn changes(before: Outcome, rule_before: Rule, after: Outcome, trains: [Train]) -> Text {
   var sentences = List<Text>()
   if subject(missing_from(after, before.counted), trains) is some((who, is_one)) {
     sentences.push("{who} no longer {if is_one { "counts" } else { "count" }}.")
@@ -73,7 +85,8 @@ pub fn changes(before: Outcome, after: Outcome, trains: [Train]) -> Text {
 
   match (before.finding.level(), after.finding.level()) {
     (some(_), none) => sentences.push("The level is withdrawn.")
-    (some(was), some(now)) if was != now => sentences.push("The level was {was} dB.")
+    (some(was), some(now)) if was != now =>
+      sentences.push("The level was {site_level(was, rule_before)} dB.")
     else => {}
   }
 
