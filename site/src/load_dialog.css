@@ -5,3 +5,4 @@
 .slot pre { padding: 0.5rem 0.7rem; font-size: 0.8rem; }
 [role="status"] { flex: 1; min-height: 3.2rem; margin: 0; overflow-wrap: anywhere; }
 [role="status"] strong { display: block; }
+.warning { max-height: 8rem; overflow-y: auto; }
