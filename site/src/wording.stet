@@ -63,6 +63,11 @@ fn treatment(do_count: Bool) -> Str {
 // The figure for a level that was worked out under this rule, which has no tenths if it was
 // rounded.
 pub fn site_level(level: Level, rule: Rule) -> Text {
+  claim rule.rounds_to_whole or result == "{level}"
+  claim if rule.rounds_to_whole {
+    result.to_int() is some(whole) and 10 * whole <= level.units < 10 * whole + 10
+  }
+
   if rule.rounds_to_whole { "{level.units / 10}" } else { "{level}" }
 }
 
