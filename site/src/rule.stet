@@ -22,7 +22,7 @@ pub data Rule {
   overlap_seconds: OverlapSeconds = 10,
   // Overlapping trains are flagged either way.
   counts_overlaps: Bool = false,
-  // So is a pass with no wind reading.
+  // A pass with no wind reading is flagged either way too.
   counts_unmeasured_wind: Bool = false,
   limit: Level = 70.0,
   // Whether the site's level is rounded to a whole decibel, and not to a tenth.
