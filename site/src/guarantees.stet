@@ -144,8 +144,6 @@ pub proof fn every_train_is_named(
         row.position == train and row.train == name
       }
   }
-
-  passes_follow_the_review(recording, review)
 }
 
 // The trains that have their own rows are just those that the Trains screen calls "No peak".
