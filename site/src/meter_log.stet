@@ -57,6 +57,10 @@ fn refuse_unread_wind(rows: Sheet) {
 
 // Finds a row's time, counted from the midnight before the first row.
 fn place(rows: Sheet, stamp: Stamp, first: Stamp, previous: Time?) -> Time {
+  if first.date is none and stamp.date is not none {
+    fail rows.problem("the reading has a date, though the first has none. Give every row its date.")
+  }
+
   var at = stamp.after_midnight
   if first.date is some(first_date) and stamp.date is some(date) {
     at += time.days_between(first_date, date) * day

@@ -53,6 +53,14 @@ test "a recording can run past midnight" {
   expect read(text).readings.map(it => it.at) == [day - minute, day, day + minute]
 }
 
+test "a date is refused at its line if the first row has none" {
+  refusal = "the reading has a date, though the first has none. Give every row its date."
+  expect problem_in("time,level\n09:00:00,45\n2027-01-08 09:00:01,45") == "Line 3: {refusal}"
+  expect problem_in("date,time,level\n,9:00,\n,9:01,45\n2027/1/8,9:02,45\n2027/1/8,9:03,45")
+    == "Line 4: {refusal}"
+  expect problem_in("time,level\n2027-01-08 09:00:00,45\n09:00:01,45") == "none"
+}
+
 test "a bad file is refused with its line and its reason" {
   expect problem_in("") == "The file is empty."
   expect problem_in("train,time\nNozomi 1,9:00") == "The first row has no column named “level”."
