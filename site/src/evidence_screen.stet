@@ -53,7 +53,7 @@ pub view EvidenceScreen() {
       label="Peaks that don't count"
       empty="Every peak counts."
       rows={@rows.filter(row => row.standing != :counted)}
-      extra={column("standing", "Standing", width: 145)}
+      extra={column("standing", "Standing", width: 170)}
     />
     <h3>"Trains with no peak"</h3>
     <TrainTable rows={@unheard}/>
@@ -97,7 +97,12 @@ view PeakTable(label: Str, empty: Str, rows: List<Row>, extra: Column) {
   ]
   live table = data_table.table(rows, row => "{row.peak}", @columns, is_paged: false)
 
-  <data_table.Table table={@table} label={label} empty={empty}>
+  if rows.is_empty() {
+    <p class="muted">{empty}</p>
+    return
+  }
+
+  <data_table.Table table={@table} label={label}>
     view cell(row, field) {
       match field {
         "time" => <button class="link" on.click={desk.show_peak(row.peak)}>{row.time}</button>
@@ -118,11 +123,12 @@ view TrainTable(rows: List<TrainRow>) {
   ]
   live table = data_table.table(rows, row => "{row.position}", @columns, is_paged: false)
 
-  <data_table.Table
-    table={@table}
-    label="Trains with no peak"
-    empty="Every train that's timed during the readings has a peak."
-  >
+  if rows.is_empty() {
+    <p class="muted">"Every train that's timed during the readings has a peak."</p>
+    return
+  }
+
+  <data_table.Table table={@table} label="Trains with no peak">
     view cell(row, field) {
       if field == "standing" { "{train_report.no_peak}" } else { "{@table.cell_text(row, field)}" }
     }

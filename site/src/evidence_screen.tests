@@ -1,5 +1,5 @@
 import test_tabs { BrowserTab, css }
-import ./test_survey { decide, open_survey, pick, reviewed_survey, wait_for }
+import ./test_survey { decide, load, open_survey, pick, reviewed_survey, set_rule, wait_for }
 import ./three_trains { accepted_survey, readings_with_lost_wind, steady_readings, three_trains }
 import ./units { Level }
 
@@ -167,4 +167,26 @@ test "a provisional level is rounded too, and the choice is saved" {
   wait_for(tab, "Provisional level")
   expect tab.texts(css(".figure")) == ["71 dB"]
   expect downloaded_lines(tab)[1].contains("Provisional, 71 dB,")
+}
+
+test "a table with no rows is one line" {
+  tab = accepted_survey(steady_readings())
+  set_rule(tab, 3, 3)
+  tab.click("Evidence")
+  expect tab.count(css("table")) == 1
+  expect tab.texts(css("h3 + p"))
+    == ["Every peak counts.", "Every train that's timed during the readings has a peak."]
+
+  load(tab, "Mishima")
+  tab.click("Evidence")
+  expect tab.count(css("table")) == 2
+  expect tab.texts(css("h3 + p")) == ["No valid pass has been accepted yet."]
+}
+
+test "the longest badge fits its cell" {
+  tab = accepted_survey(readings_with_lost_wind())
+  tab.click("Evidence")
+  tab.resize(each(1280, 800), 900)
+  expect tab.texts(css("td .standing")) == ["Outside the rule"]
+  expect not tab.overflows_horizontally(css("td:has(.standing)"))
 }
