@@ -10,6 +10,9 @@ pub table Direction | label: Str {
   down              | "Down"
 }
 
+// How a train came by its time.
+pub type Origin = as_listed | moved(listed_at: Time) | added
+
 // `at` is when the train is timed to pass the site. A train is known by its position in the
 // recording's list, since two may share a name or a time.
 pub data Train {
@@ -18,7 +21,11 @@ pub data Train {
   direction: Direction? = none,
   // Whether its time had no seconds, so that it may pass at any moment of that minute.
   is_to_the_minute: Bool = false,
+  origin: Origin = :as_listed,
 }
+
+// A recording is saved with its trains as they were listed. Corrections are saved with its review.
+pub Train is Json { skip origin }
 
 // Whether a train that's listed so may really have passed at that moment.
 pub spec fn may_pass_at(train: Train, moment: Time) -> Bool {

@@ -150,7 +150,7 @@ fn place_one(entry: Entry, log: MeterLog) -> Train? {
 }
 
 // The first train that has the name and time of an earlier one.
-fn first_repeat(trains: [Train]) -> Train? {
+pub fn first_repeat(trains: [Train]) -> Train? {
   claim (result is none) == has_each_once(trains)
 
   var seen = Set<(Text, Time)>()

@@ -1,0 +1,167 @@
+// The engineer's corrections to the train times, and the trains as they stand after them.
+import ./recording { Direction, Recording, Train }
+import ./sheet { Problem }
+import ./train_times
+import ./units { Time, clock, hour, second }
+
+// A train's position changes as it's moved, so a correction names it by its position in the
+// recording as that was loaded, or by the number of its addition.
+pub type TrainId = listed(Size) | added(Size)
+
+const most_seconds_shifted = 3600
+
+// Later is positive. A longer shift would take any train past the limit, wherever it stood.
+pub type Seconds = Int where -2 * most_seconds_shifted <= it <= 2 * most_seconds_shifted
+
+pub data Shift { seconds: Seconds, direction: Direction? = none, from: Time? = none }
+pub data Addition { number: Size, name: Text, at: Time, direction: Direction? = none }
+
+pub type Change =
+  | shift(Shift)
+  | real_time(train: TrainId, at: Time)
+  | add(Addition)
+  | cancel(TrainId)
+
+pub data Correction { change: Change, reason: Text } where not reason.is_blank()
+
+// The one train that a change is about, unless it's a shift.
+pub fn Change.train(self) -> TrainId? {
+  match self {
+    :shift(_) => none
+    :real_time(train, _) | :cancel(train) => train
+    :add(addition) => TrainId.added(addition.number)
+  }
+}
+
+pub fn next_number(corrections: [Correction]) -> Size {
+  (additions(corrections).map(addition => addition.number).max() else 0) + 1
+}
+
+fn additions(corrections: [Correction]) -> List<Addition> {
+  corrections.filter_map(it => if it.change is :add(addition) { addition } else { none })
+}
+
+// A real time takes the place of the train's earlier one.
+pub fn including(corrections: [Correction], correction: Correction) -> List<Correction> {
+  corrections.filter(earlier => not correction.change.replaces(earlier.change)) + [correction]
+}
+
+pub fn Change.replaces(self, earlier: Change) -> Bool {
+  self is :real_time(_, _) and earlier is :real_time(_, _) and @train() == earlier.train()
+}
+
+// An added train takes its real time and its cancellation with it.
+pub fn without(corrections: [Correction], position: Size) -> List<Correction> {
+  require position < corrections.size
+
+  removed = corrections[position].change
+  rest = corrections[..position] + corrections[position + 1..]
+  rest.filter(other => removed is not :add(_) or other.change.train() != removed.train())
+}
+
+pub data Corrected { id: TrainId, train: Train }
+
+// The trains of a recording after some corrections, in time order. A review knows a train by its
+// position among those that run, so a cancelled one can't be matched or overlap anything.
+pub type Roster { pub readonly running: List<Corrected>, pub readonly cancelled: List<Corrected> }
+
+// Fails if the corrections, taken together, aren't allowed.
+pub fn Roster.new(loaded: Recording, corrections: [Correction]) -> Roster {
+  var all = List.filled_by(loaded.trains.size, i => {
+    Corrected { id: :listed(i), train: retimed(loaded.trains[i], i, corrections) }
+  })
+
+  if corrections.is_empty() { return Roster { running: all, cancelled: [] } }
+
+  for addition in additions(corrections) {
+    id = TrainId.added(addition.number)
+    if all.any(other => other.id == id) { fail Problem { message: "A train is added twice." } }
+    at = real_time_of(id, corrections) else addition.at
+    train = Train { name: addition.name, at, direction: addition.direction, origin: :added }
+    all.push(Corrected { id, train })
+  }
+
+  for correction in corrections { check(correction.change, loaded, all) }
+  if train_times.first_repeat(all.map(it => it.train)) is some(train) {
+    fail Problem {
+      message: "Two trains would be named {train.name} and timed at {clock(train.at)}.",
+    }
+  }
+
+  in_order = all.sorted_by(it => it.train.at)
+  Roster {
+    running: in_order.filter(it => not is_cancelled(it.id, corrections)),
+    cancelled: in_order.filter(it => is_cancelled(it.id, corrections)),
+  }
+}
+
+fn check(change: Change, loaded: Recording, all: [Corrected]) {
+  if change.train() is some(id) and not all.any(it => it.id == id) {
+    fail Problem { message: "That train is no longer in the survey." }
+  }
+
+  at = match change {
+    :real_time(_, given) => given
+    :add(addition) => addition.at
+    else => return
+  }
+
+  if at < loaded.start - hour or at > loaded.end + hour {
+    fail Problem {
+      message: "{clock(at)} is over an hour outside the readings, which run from {clock(loaded.start)} to {clock(loaded.end)}.",
+    }
+  }
+}
+
+fn is_cancelled(id: TrainId, corrections: [Correction]) -> Bool {
+  corrections.any(it => it.change == :cancel(id))
+}
+
+fn real_time_of(id: TrainId, corrections: [Correction]) -> Time? {
+  for correction in reverse corrections {
+    if correction.change is :real_time(train, at) and train == id { return at }
+  }
+
+  none
+}
+
+fn Change.seconds_for(self, listed: Train) -> Seconds {
+  :shift(shift) = self else return 0
+  if shift.direction is not none and shift.direction != listed.direction { return 0 }
+  if shift.from is some(from) and listed.at < from { return 0 }
+  shift.seconds
+}
+
+fn retimed(listed: Train, position: Size, corrections: [Correction]) -> Train {
+  real_time = real_time_of(:listed(position), corrections)
+  at = real_time else shifted(listed, corrections)
+  Train {
+    ..listed,
+    at,
+    is_to_the_minute: listed.is_to_the_minute and real_time is none,
+    origin: if at == listed.at { listed.origin } else { :moved(listed.at) },
+  }
+}
+
+fn shifted(listed: Train, corrections: [Correction]) -> Time {
+  total = corrections.sum(it => Int(it.change.seconds_for(listed)))
+  if total.abs() > most_seconds_shifted {
+    fail Problem {
+      message: "{listed.name}'s shifts would total {total.abs()} s, which is over an hour.",
+    }
+  }
+
+  at = listed.at + total * second
+  if at < 0 {
+    fail Problem { message: "{listed.name} would move before the first day's midnight." }
+  }
+
+  Time.of(at)
+    else fail Problem { message: "{listed.name} would move past the end of the second day." }
+}
+
+pub fn Roster.trains(self) -> List<Train> { @running.map(it => it.train) }
+
+pub fn Roster.position_of(self, id: TrainId) -> Size? { @running.find_where(it => it.id == id) }
+
+pub fn Roster.id_at(self, position: Size?) -> TrainId? { @running[try position].id }
