@@ -14,7 +14,20 @@ import ./rule { Rule }
 import ./sample
 
 pub data Survey { site: Text, date: time.Date? = none, review: Review }
-Survey is Json { is_saved = true }
+
+// A page that knows nothing of corrections would match a corrected survey's peaks to the wrong
+// trains, and the version stops it from opening one.
+Survey is Json {
+  is_saved = true
+  version = 2
+
+  fn upgrade(take old: SurveyV1) -> Survey {
+    Survey { site: old.site, date: old.date, review: old.review }
+  }
+}
+
+data SurveyV1 { site: Text, date: time.Date? = none, review: Review }
+SurveyV1 is Json
 
 pub const sample_id = "sample"
 const last_opened_key = "last-opened"

@@ -1,5 +1,6 @@
 // What the engineer has decided about each peak of a recording. A peak is known by its position.
 import json { Json }
+import ./corrections { Correction, Roster }
 import ./recording { Peak, Recording }
 import ./rule { Rule }
 import ./timetable
@@ -22,11 +23,16 @@ pub type Verdict = waiting | accepted | rejected(Rejection)
 // The positions of the first and last readings that are kept, among a peak's own.
 pub data Trim { first: Size, last: Size } where first <= last
 
+// `train` is a position among the corrected trains that run.
 pub data Decision { train: Size?, trim: Trim, verdict: Verdict = :waiting }
 
 pub type Refusal = no_train | train_taken
 
-pub type Review { pub readonly decisions: List<Decision>, pub rule: Rule }
+pub type Review {
+  pub readonly decisions: List<Decision>,
+  pub rule: Rule,
+  pub readonly corrections: List<Correction> = [],
+}
   // An accepted pass has a train, and each train supplies at most one.
   claim every decision in @decisions { decision.verdict != :accepted or decision.train is not none }
   // allow(slow-guard): the inner loop runs once for each accepted pass, and a day has a few hundred.
@@ -45,7 +51,7 @@ pub fn untrimmed(peak: Peak) -> Trim { Trim { first: 0, last: peak.readings.size
 // Every peak starts out waiting, with its likely train.
 pub fn Review.new(recording: Recording, take rule: Rule) -> Review {
   claim result.fits(recording)
-  claim result.rule == rule
+  claim result.rule == rule and result.corrections.is_empty()
   claim every i, decision in result.decisions {
     decision.verdict == :waiting
       and decision.train == timetable.likely_train(recording.trains, recording.peaks[i].at)
@@ -60,16 +66,26 @@ pub fn Review.new(recording: Recording, take rule: Rule) -> Review {
   Review { decisions, rule }
 }
 
-// Whether this could be a review of that recording. One that was saved may have been tampered with.
+// Whether this could be a review of that recording, whose trains have been corrected.
 pub fn Review.fits(self, recording: Recording) -> Bool {
   claim result
     == (@decisions.size == recording.peaks.size and every i in 0..@decisions.size {
       @decisions[i].fits(recording.peaks[i], recording.trains.size)
     })
 
-  if @decisions.size != recording.peaks.size { return false }
+  @decisions_fit(recording.peaks, recording.trains.size)
+}
+
+// The same, for a recording as it was loaded. A review that was saved may have been tampered with.
+pub fn Review.fits_loaded(self, loaded: Recording) -> Bool {
+  roster = Roster(loaded, @corrections) catch _ { return false }
+  @decisions_fit(loaded.peaks, roster.running.size)
+}
+
+fn Review.decisions_fit(self, peaks: [Peak], train_count: Size) -> Bool {
+  if @decisions.size != peaks.size { return false }
   for i, decision in @decisions {
-    if not decision.fits(recording.peaks[i], recording.trains.size) { return false }
+    if not decision.fits(peaks[i], train_count) { return false }
   }
 
   true
@@ -97,6 +113,7 @@ pub fn Review.rival_of(self, peak: Size) -> Size? {
 
 spec fn changes_only(before: Review, after: Review, peak: Size, decision: Decision) -> Bool {
   after.rule == before.rule
+    and after.corrections == before.corrections
     and after.decisions.size == before.decisions.size
     and every i in 0..before.decisions.size {
       after.decisions[i] == if i == peak { decision } else { before.decisions[i] }
@@ -127,6 +144,7 @@ pub fn Review.accept_instead(edit self, peak: Size) {
   spec train = old @decisions[peak].train
   claim succeeds == (train is not none)
   claim if fails { identical(self, old self) }
+  claim @corrections == old @corrections
   claim @rule == old @rule and @decisions.size == old @decisions.size
   claim if succeeds {
     every i, before in old @decisions {
@@ -157,6 +175,7 @@ pub fn Review.reject(edit self, peak: Size, rejection: Rejection) {
 pub fn Decision.is_stray(self) -> Bool { @verdict == :waiting and @train is none }
 
 pub fn Review.reject_strays(edit self) {
+  claim @corrections == old @corrections
   claim @rule == old @rule and @decisions.size == old @decisions.size
   claim every i, before in old @decisions {
     @decisions[i]
@@ -201,6 +220,64 @@ pub fn Review.trim(edit self, peak: Size, trim: Trim) {
   claim changes_only(old self, self, peak, Decision { ..old @decisions[peak], trim })
 
   @decisions[peak].trim = trim
+}
+
+// How many peaks a change to the corrections gives another train, and how many of those it reopens.
+pub data Effect { rematched: Int, reopened: Int }
+
+// Puts other corrections in place of the review's, and takes each peak along. Fails if they aren't
+// allowed.
+pub fn Review.correct(edit self, loaded: Recording, take corrections: List<Correction>) -> Effect {
+  require @fits_loaded(loaded)
+
+  before = Roster(loaded, @corrections)
+  after = Roster(loaded, corrections)
+  (trains_before, trains_after) = (before.trains(), after.trains())
+  decisions = List.filled_by(@decisions.size, i => {
+    at = loaded.peaks[i].at
+    was_likely = timetable.likely_train(trains_before, at)
+    @decisions[i].carried(before, after, was_likely, timetable.likely_train(trains_after, at))
+  })
+
+  peaks = List<Size>.filled_by(decisions.size, i => i)
+  effect = Effect {
+    rematched: peaks.count(
+      i => after.id_at(decisions[i].train) != before.id_at(@decisions[i].train)
+    ),
+    reopened: peaks.count(i => decisions[i].verdict != @decisions[i].verdict),
+  }
+
+  self = Review { ..self, decisions, corrections }
+  effect
+}
+
+fn Decision.carried(
+  self,
+  before: Roster,
+  after: Roster,
+  was_likely: Size?,
+  is_likely: Size?,
+) -> Decision {
+  was = before.id_at(@train)
+  train: Size? = if @train == was_likely {
+    is_likely
+  } else if was is some(id) {
+    if after.position_of(id) is some(position) { position } else { is_likely }
+  } else {
+    none
+  }
+
+  reopens = after.id_at(train) != was and @verdict.rests_on_the_train()
+  Decision { ..self, train, verdict: if reopens { :waiting } else { @verdict } }
+}
+
+// A crow is a crow whichever train is near.
+fn Verdict.rests_on_the_train(self) -> Bool {
+  match self {
+    :waiting => false
+    :accepted => true
+    :rejected(rejection) => rejection.reason is :no_train | :duplicate | :overlap
+  }
 }
 
 // The first peak after this one that's waiting, or else the first of all.
