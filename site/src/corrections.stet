@@ -37,7 +37,7 @@ pub fn next_number(corrections: [Correction]) -> Size {
   (additions(corrections).map(addition => addition.number).max() else 0) + 1
 }
 
-fn additions(corrections: [Correction]) -> List<Addition> {
+pub fn additions(corrections: [Correction]) -> List<Addition> {
   corrections.filter_map(it => if it.change is :add(addition) { addition } else { none })
 }
 
@@ -161,6 +161,11 @@ fn shifted(listed: Train, corrections: [Correction]) -> Time {
 }
 
 pub fn Roster.trains(self) -> List<Train> { @running.map(it => it.train) }
+
+// The recording as the rest of the page sees it.
+pub fn Roster.applied_to(self, loaded: Recording) -> Recording {
+  Recording { ..loaded, trains: @trains() }
+}
 
 pub fn Roster.position_of(self, id: TrainId) -> Size? { @running.find_where(it => it.id == id) }
 

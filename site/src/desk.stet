@@ -1,6 +1,8 @@
 // The review of the open survey, and the peak that's being looked at. Every change to the review is
 // made here, saved at once, and can be undone.
 import extra/undo { History }
+import ./corrections { Roster }
+import ./evidence
 import ./library
 import ./outcome { conclude }
 import ./passes { assess_all }
@@ -9,8 +11,16 @@ import ./review { Reason, Rejection, Review, Trim }
 import ./rule { Rule }
 import ./wording
 
-pub live recording = library.open_recording
 pub live current = library.survey.review
+pub live all_corrections = @current.corrections
+pub live correction_rows = evidence.correction_rows(library.open_recording.trains, @all_corrections)
+
+pub live roster = Roster(library.open_recording, @all_corrections) catch _ {
+  panic("a review isn't opened unless its corrections are allowed")
+}
+
+// Every screen goes by the corrected trains.
+pub live recording = Frozen.of(@roster.applied_to(library.open_recording))
 pub live rule = @current.rule
 pub live all_passes = assess_all(@recording, @current)
 pub live result = conclude(@all_passes, @rule)
@@ -83,13 +93,14 @@ fn change<E>(make_change: fn(edit Review) fails E) fails E {
 }
 
 fn save(review: Review) {
-  proved require review.fits(library.open_recording)
+  proved require review.fits_loaded(library.open_recording)
 
   before = copy @result
   rule_before = copy @rule
+  trains_before = copy @recording.trains
   library.save_review(review)
   @last_saved = review
-  @news = wording.changes(before, rule_before, @result, @recording.trains)
+  @news = wording.changes(before, rule_before, trains_before, @result, @recording.trains)
 }
 
 pub fn undo() {
@@ -104,7 +115,10 @@ pub fn redo() {
 
 fn restore(step: Step) {
   // The history is cleared when another survey is opened, which no proof follows.
-  if not step.review.fits(@recording) { panic("this step is from another survey") }
+  if not step.review.fits_loaded(library.open_recording) {
+    panic("this step is from another survey")
+  }
+
   @chosen = step.peak
   save(step.review)
 }

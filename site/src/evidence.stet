@@ -1,11 +1,12 @@
 // The record of what a result rests on and what was left out, as rows for a table or a file.
 import csv
 import fields
+import ./corrections { Correction }
 import ./energy
 import ./notes
 import ./outcome { Outcome, Standing }
 import ./passes { Pass }
-import ./recording { Recording }
+import ./recording { Recording, Train }
 import ./review { Review }
 import ./rule { Rule }
 import ./train_report
@@ -92,7 +93,7 @@ fn notes_on(recording: Recording, review: Review, pass: Pass) -> Text {
 }
 
 // A train that may have passed during the readings, but that no peak is matched to.
-pub data TrainRow { position: Size, time: Text, train: Text, direction: Text }
+pub data TrainRow { position: Size, time: Text, train: Text, direction: Text, notes: Text }
 
 pub TrainRow is fields.Fields
 
@@ -104,6 +105,7 @@ pub fn trains_with_no_peak(recording: Recording, passes: [Pass]) -> List<TrainRo
       and row.time == clock(train.at)
       and row.train == train.name
       and row.direction == (train.direction?.label else "")
+      and row.notes == wording.origin(train)
   }
 
   claim every i in 0..trains.size {
@@ -125,6 +127,7 @@ pub fn trains_with_no_peak(recording: Recording, passes: [Pass]) -> List<TrainRo
         time: clock(train.at),
         train: train.name,
         direction: train.direction?.label else "",
+        notes: wording.origin(train),
       }
     })
 }
@@ -134,6 +137,26 @@ fn has_no_peak(train: Size, recording: Recording, passes: [Pass]) -> Bool {
 
   recording.trains[train].may_pass_between(recording.start, recording.end)
     and not passes.any(pass => pass.train == train)
+}
+
+pub data CorrectionRow { position: Size, change: Text, reason: Text }
+
+pub CorrectionRow is fields.Fields
+
+// `listed` has the trains as they were loaded.
+pub fn correction_rows(listed: [Train], all: [Correction]) -> List<CorrectionRow> {
+  claim result.size == all.size
+  claim every i, row in result {
+    row.position == i
+      and row.change == wording.correction(all[i].change, listed, all)
+      and row.reason == all[i].reason
+  }
+
+  List.filled_by(all.size, i => CorrectionRow {
+    position: i,
+    change: wording.correction(all[i].change, listed, all),
+    reason: all[i].reason,
+  })
 }
 
 pub fn summary(outcome: Outcome, rule: Rule) -> Text {
@@ -168,6 +191,7 @@ pub fn to_csv(
   recording: Recording,
   outcome: Outcome,
   rule: Rule,
+  corrections: [CorrectionRow],
   all_rows: [Row],
   unheard: [TrainRow],
 ) -> Text {
@@ -178,6 +202,7 @@ pub fn to_csv(
     "Rule",
     "{wording.method(rule)}. {wording.conditions(rule, recording).join(". ")}.",
   ])
+  for row in corrections { out.write_row(["Correction", row.change, row.reason]) }
   out.write_row(headings)
   for row in all_rows {
     out.write_row([
@@ -194,7 +219,17 @@ pub fn to_csv(
   }
 
   for row in unheard {
-    out.write_row([row.time, row.train, row.direction, "", "", "", train_report.no_peak, "", ""])
+    out.write_row([
+      row.time,
+      row.train,
+      row.direction,
+      "",
+      "",
+      "",
+      train_report.no_peak,
+      "",
+      row.notes,
+    ])
   }
 
   // Without the byte-order mark, Excel would garble Japanese names.

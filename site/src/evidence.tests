@@ -1,3 +1,4 @@
+import ./corrections { Addition, Change, Roster, Shift }
 import ./fixtures { peak_from, recording_of, trains_at }
 import ./outcome { conclude }
 import ./passes { assess_all }
@@ -6,7 +7,8 @@ import ./review { Rejection, Trim }
 import ./train_report
 import ./units { minute, second }
 
-fn file_for(recording: Recording, review: Review) -> List<List<Text>> {
+fn file_for(loaded: Recording, review: Review) -> List<List<Text>> {
+  recording = Roster(loaded, review.corrections).applied_to(loaded)
   passes = assess_all(recording, review)
   outcome = conclude(passes, review.rule)
   text = to_csv(
@@ -14,6 +16,7 @@ fn file_for(recording: Recording, review: Review) -> List<List<Text>> {
     recording,
     outcome,
     review.rule,
+    correction_rows(loaded.trains, review.corrections),
     rows(recording, review, passes, outcome),
     trains_with_no_peak(recording, passes),
   )
@@ -64,6 +67,74 @@ test "the file has every cell of a row of each standing, and every kind of note"
     "00:11:40|No train||66.0|45.0|2.0|Rejected||A siren",
     "00:15:00|F||61.0|45.0|2.0|To review||F and G overlap. Matched by hand",
   ]
+}
+
+test "the file lists each kind of correction, and notes the trains that were moved or added" {
+  loaded = Recording {
+    start: minute,
+    end: 20 * minute,
+    peaks: [peak_from(100, [70.0]), peak_from(300, [71.0]), peak_from(500, [72.0])],
+    trains: [
+      Train { name: "Early", at: 50 * second, direction: :down },
+      Train { name: "A", at: 100 * second },
+      Train { name: "B", at: 290 * second, direction: :up },
+      Train { name: "C", at: 700 * second },
+      Train { name: "D", at: 800 * second },
+      Train { name: "Late", at: 1190 * second, direction: :up },
+    ],
+  }
+
+  changes: List<Change> = [
+    :shift(Shift { seconds: 15, direction: :up, from: 200 * second }),
+    :shift(Shift { seconds: -1 }),
+    :real_time(:listed(0), 1000 * second),
+    :real_time(:listed(1), 100 * second),
+    :add(Addition { number: 1, name: "X", at: 500 * second, direction: :down }),
+    :add(Addition { number: 2, name: "Y", at: 900 * second }),
+    :real_time(:added(2), 600 * second),
+    :cancel(:listed(4)),
+  ]
+
+  var review = Review(loaded, Rule {})
+  _ = review.correct(loaded, List.filled_by(changes.size, i => Correction {
+    change: changes[i],
+    reason: "Reason {i}",
+  }))
+
+  lines = file_for(loaded, review).map(cells => cells.join("|"))
+  expect lines[2].starts_with("Rule|") and lines[11].starts_with("Time|")
+  expect lines[3..11] == [
+    "Correction|Shifted up trains 15 s later, if listed at or after 00:03:20|Reason 0",
+    "Correction|Shifted all trains 1 s earlier|Reason 1",
+    "Correction|Gave Early (listed at 00:00:50) the real time 00:16:40|Reason 2",
+    "Correction|Gave A (listed at 00:01:40) the real time 00:01:40|Reason 3",
+    "Correction|Added X (down) at 00:08:20|Reason 4",
+    "Correction|Added Y at 00:15:00|Reason 5",
+    "Correction|Gave Y (added at 00:15:00) the real time 00:10:00|Reason 6",
+    "Correction|Cancelled D (listed at 00:13:20)|Reason 7",
+  ]
+
+  // Early has been moved into the readings, and Late out of them.
+  expect lines[12..] == [
+    "00:01:40|A||70.0|45.0|2.0|To review||",
+    "00:05:00|B|Up|71.0|45.0|2.0|To review||Listed at 00:04:50, corrected to 00:05:04",
+    "00:08:20|X|Down|72.0|45.0|2.0|To review||X was added, at 00:08:20",
+    "00:10:00|Y|||||No peak||Y was added, at 00:10:00",
+    "00:11:39|C|||||No peak||Listed at 00:11:40, corrected to 00:11:39",
+    "00:16:40|Early|Down||||No peak||Listed at 00:00:50, corrected to 00:16:40",
+  ]
+}
+
+test "no reason for a correction can shift a cell of the file, or run as a formula" (typed: Text) {
+  reason = each("", "=", "\"", ",", "\n") + typed + "!"
+  loaded = recording_of([], trains_at([100]))
+  var review = Review(loaded, Rule {})
+  _ = review.correct(loaded, [Correction { change: :cancel(:listed(0)), reason }])
+
+  [_, _, _, cells, _] = file_for(loaded, review) else panic("there should be one correction")
+  expect cells.map(csv.unescape_formula)
+    == ["Correction", "Cancelled Train at 100 (listed at 00:01:40)", reason]
+  expect not cells.any(cell => cell.starts_with("="))
 }
 
 test "no name or note can shift a cell of the file, or run as a formula" (typed: Text) {

@@ -3,6 +3,7 @@ import browser
 import icons { Icon }
 import extra/data_table { Column, column }
 import ./badges { StandingBadge }
+import ./correction_table { CorrectionTable }
 import ./desk
 import ./evidence { Row, TrainRow }
 import ./library
@@ -21,6 +22,7 @@ pub view EvidenceScreen() {
       desk.recording,
       desk.result,
       desk.rule,
+      desk.correction_rows,
       @rows,
       @unheard,
     )
@@ -41,6 +43,8 @@ pub view EvidenceScreen() {
       </button>
     </header>
     <div class="overview"><SiteLevel/><Working/></div>
+    <h3>"Corrections to the train times"</h3>
+    <CorrectionTable/>
     <h3>"Passes that count"</h3>
     <PeakTable
       label="Passes that count"
@@ -117,9 +121,10 @@ view PeakTable(label: Str, empty: Str, rows: List<Row>, extra: Column) {
 view TrainTable(rows: List<TrainRow>) {
   live columns = [
     column("time", "Timed at", width: 110),
-    column("train", "Train", cell_class: "wrap"),
-    column("direction", "Direction"),
-    column("standing", "Standing", sortable: false, has_data: false),
+    column("train", "Train", width: 200, cell_class: "wrap"),
+    column("direction", "Direction", width: 110),
+    column("standing", "Standing", sortable: false, width: 110, has_data: false),
+    column("notes", "Notes", sortable: false, cell_class: "wrap"),
   ]
   live table = data_table.table(rows, row => "{row.position}", @columns, is_paged: false)
 

@@ -170,17 +170,21 @@ test "a provisional level is rounded too, and the choice is saved" {
 }
 
 test "a table with no rows is one line" {
+  uncorrected = "No corrections have been made."
   tab = accepted_survey(steady_readings())
   set_rule(tab, 3, 3)
   tab.click("Evidence")
   expect tab.count(css("table")) == 1
-  expect tab.texts(css("h3 + p"))
-    == ["Every peak counts.", "Every train that's timed during the readings has a peak."]
+  expect tab.texts(css("h3 + p")) == [
+    uncorrected,
+    "Every peak counts.",
+    "Every train that's timed during the readings has a peak.",
+  ]
 
   load(tab, "Mishima")
   tab.click("Evidence")
   expect tab.count(css("table")) == 2
-  expect tab.texts(css("h3 + p")) == ["No valid pass has been accepted yet."]
+  expect tab.texts(css("h3 + p")) == [uncorrected, "No valid pass has been accepted yet."]
 }
 
 test "the longest badge fits its cell" {

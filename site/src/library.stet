@@ -40,14 +40,15 @@ pub live is_ready = @open_id != ""
 
 // The sample isn't saved until its review is changed.
 pub live survey: Survey = match @saved.all.get(@open_id) {
-  some(found) if found.review.fits(@open_recording) => found
+  some(found) if found.review.fits_loaded(@open_recording) => found
   some(found) => Survey { ..found, review: Review(@open_recording, found.review.rule) }
   none => Survey { site: sample.site, review: Review(@open_recording, Rule {}) }
 }
 
 // Only damage to the storage, or another build's sample, can bring this about.
 task report_misfit {
-  run while @saved.all.get(@open_id) is some(found) and not found.review.fits(@open_recording)
+  run while @saved.all.get(@open_id) is some(found)
+    and not found.review.fits_loaded(@open_recording)
   restart on @open_id
 
   toasts.show(
@@ -131,7 +132,7 @@ pub fn add(site: Text, date: time.Date?, take recording: Recording) -> Bool {
 // A review that didn't fit would be shown as a blank one, so every caller has to prove that it
 // does.
 pub fn save_review(take review: Review) {
-  proved require review.fits(@open_recording)
+  proved require review.fits_loaded(@open_recording)
 
   @saved.set(@open_id, Survey { ..@survey, review })
 }

@@ -9,6 +9,7 @@ import ./wording
 pub type Note =
   | rejected(Rejection)
   | flagged(Flag)
+  | corrected(Train)
   | rematched(likely: Size?)
   | trimmed(from: Time, to: Time, untrimmed_level: Level)
   | cut_on_slope
@@ -21,6 +22,8 @@ spec fn applies(note: Note, pass: Pass, peak: Peak, trim: Trim, trains: [Train])
   match note {
     :rejected(rejection) => pass.verdict == :rejected(rejection)
     :flagged(flag) => pass.flags().has(flag)
+    :corrected(train) =>
+      pass.train is some(own) and trains.get(own) == train and train.origin != :as_listed
     :rematched(likely) => likely == timetable.likely_train(trains, pass.at) and pass.train != likely
     :trimmed(from, to, level) => is_trimmed
       and from == peak.readings[trim.first].at
@@ -39,6 +42,10 @@ pub fn on(pass: Pass, peak: Peak, trim: Trim, trains: [Train]) -> List<Note> {
   var notes = List<Note>()
   if pass.verdict is :rejected(rejection) { notes.push(:rejected(rejection)) }
   notes.extend(pass.flags().map(flag => Note.flagged(flag)))
+
+  if pass.train is some(own) and trains[own].origin != :as_listed {
+    notes.push(:corrected(trains[own]))
+  }
 
   likely = timetable.likely_train(trains, pass.at)
   if pass.train != likely { notes.push(:rematched(likely)) }
@@ -62,6 +69,7 @@ fn Note.sentence(self, pass: Pass, trains: [Train]) -> Text {
     :rejected(rejection) => rejection.reason.label
     :flagged(:overlap) => wording.overlap(trains, pass)
     :flagged(flag) => flag.label
+    :corrected(train) => wording.origin(train)
     :rematched(none) => "Matched by hand"
     :rematched(likely) => "Rematched from {wording.train_name(trains, likely)}"
     :trimmed(from, to, level) =>

@@ -1,4 +1,5 @@
-// Puts the rule and the result into words.
+// Puts the rule, the corrections and the result into words.
+import ./corrections { Change, Correction, TrainId, additions }
 import ./outcome { Outcome }
 import ./passes { Pass }
 import ./recording { Recording, Train }
@@ -27,6 +28,44 @@ pub fn overlap(trains: [Train], pass: Pass) -> Text {
   }
 
   "{names} overlap"
+}
+
+// It's empty for a train that's timed as it was listed.
+pub fn origin(train: Train) -> Text {
+  match train.origin {
+    :as_listed => ""
+    :moved(listed_at) => "Listed at {clock(listed_at)}, corrected to {clock(train.at)}"
+    :added => "{train.name} was added, at {clock(train.at)}"
+  }
+}
+
+// `listed` has the trains as they were loaded.
+pub fn correction(change: Change, listed: [Train], all: [Correction]) -> Text {
+  match change {
+    :shift(shift) => {
+      way = if shift.seconds < 0 { "earlier" } else { "later" }
+      which = if shift.from is some(from) { ", if listed at or after {clock(from)}" } else { "" }
+      "Shifted {shift.direction?.name else "all"} trains {shift.seconds.abs()} s {way}{which}"
+    }
+    :real_time(train, at) => "Gave {identify(train, listed, all)} the real time {clock(at)}"
+    :add(addition) => {
+      direction = if addition.direction is some(known) { " ({known.name})" } else { "" }
+      "Added {addition.name}{direction} at {clock(addition.at)}"
+    }
+    :cancel(train) => "Cancelled {identify(train, listed, all)}"
+  }
+}
+
+// Two trains may share a name, so its first time is given too.
+fn identify(train: TrainId, listed: [Train], all: [Correction]) -> Text {
+  match train {
+    :listed(position) => "{listed[position].name} (listed at {clock(listed[position].at)})"
+    :added(number) => {
+      addition = additions(all).first_where(it => it.number == number)
+        else panic("a train's corrections are removed with it")
+      "{addition.name} (added at {clock(addition.at)})"
+    }
+  }
 }
 
 pub fn method(rule: Rule) -> Text { "{averaging(rule)}{rounding(rule)}" }
@@ -78,9 +117,15 @@ pub fn against_limit(level: Level, limit: Level) -> Text {
 }
 
 // Says which passes a change took out of the count and brought in, and what became of the level.
-pub fn changes(before: Outcome, rule_before: Rule, after: Outcome, trains: [Train]) -> Text {
+pub fn changes(
+  before: Outcome,
+  rule_before: Rule,
+  trains_before: [Train],
+  after: Outcome,
+  trains: [Train],
+) -> Text {
   var sentences = List<Text>()
-  if subject(missing_from(after, before.counted), trains) is some((who, is_one)) {
+  if subject(missing_from(after, before.counted), trains_before) is some((who, is_one)) {
     sentences.push("{who} no longer {if is_one { "counts" } else { "count" }}.")
   }
 
