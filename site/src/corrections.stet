@@ -132,6 +132,14 @@ fn Change.seconds_for(self, listed: Train) -> Seconds {
   shift.seconds
 }
 
+// How many trains a shift would move. Those with a real time stay where they are.
+pub fn count_moved(shift: Shift, listed: [Train], corrections: [Correction]) -> Int {
+  List<Size>.filled_by(listed.size, i => i).count(i => {
+    Change.shift(shift).seconds_for(listed[i]) != 0
+      and real_time_of(:listed(i), corrections) is none
+  })
+}
+
 fn retimed(listed: Train, position: Size, corrections: [Correction]) -> Train {
   real_time = real_time_of(:listed(position), corrections)
   at = real_time else shifted(listed, corrections)

@@ -1,13 +1,13 @@
 // The review of the open survey, and the peak that's being looked at. Every change to the review is
 // made here, saved at once, and can be undone.
 import extra/undo { History }
-import ./corrections { Roster }
+import ./corrections { Correction, Roster }
 import ./evidence
 import ./library
 import ./outcome { conclude }
 import ./passes { assess_all }
 import ./plot
-import ./review { Reason, Rejection, Review, Trim }
+import ./review { Effect, Reason, Rejection, Review, Trim }
 import ./rule { Rule }
 import ./wording
 
@@ -172,6 +172,16 @@ pub fn rematch(peak: Size, train: Size?) {
 pub fn trim(peak: Size, kept: Trim) {
   if kept.last >= @recording.peaks[peak].readings.size { panic("a trim can only narrow a peak") }
   change(review => review.trim(peak, kept))
+}
+
+pub fn correct(proposed: [Correction]) {
+  change(review => _ = review.correct(library.open_recording, proposed))
+}
+
+// What `correct` would do, or why it would refuse.
+pub fn effect_of(proposed: [Correction]) -> Effect {
+  var trial = copy @current
+  trial.correct(library.open_recording, proposed)
 }
 
 pub fn set_rule(new_rule: Rule) { change(review => review.rule = new_rule) }

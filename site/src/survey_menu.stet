@@ -11,7 +11,7 @@ action ask_to_remove() {
   is_sure = if id == library.sample_id {
     await dialog.confirm(
       "Start the sample again?",
-      detail: "Its decisions and its rule will be reset.",
+      detail: "Its decisions, its corrections and its rule will be reset.",
       accept: "Start again",
       is_destructive: true,
     )

@@ -13,6 +13,8 @@ pub const no_peak = "No peak"
 pub data Row {
   position: Int,
   time: Text,
+  // It's empty unless the train was moved or added.
+  listed: Text,
   name: Text,
   direction: Text,
   status: Text,
@@ -76,12 +78,21 @@ fn row_for(
   Row {
     position,
     time: clock(train.at),
+    listed: listing(train),
     name: train.name,
     direction: train.direction?.label else "",
     status: if best is some(pass) { outcome.standing(pass).label } else { unheard },
     peak: best?.peak,
     level: best?.level,
     overlaps: wording.train_names(recording.trains, others),
+  }
+}
+
+fn listing(train: Train) -> Text {
+  match train.origin {
+    :as_listed => ""
+    :moved(listed_at) => clock(listed_at)
+    :added => "Added"
   }
 }
 

@@ -182,12 +182,18 @@ fn time_of(stamp: Stamp, log: MeterLog) -> Int {
     return at + time.days_between(first, date) * day
   }
 
+  on_nearer_day(at, log.start(), log.end())
+}
+
+pub fn on_nearer_day(at: Int, start: Time, end: Time) -> Int {
   other = if at < day { at + day } else { at - day }
-  if distance(other, log) < distance(at, log) { other } else { at }
+  if time_outside(other, start, end) < time_outside(at, start, end) { other } else { at }
 }
 
 fn distance(at: Int, log: MeterLog) -> Int {
   claim (result == 0) == (log.start() <= at <= log.end())
 
-  max(max(log.start() - at, at - log.end()), 0)
+  time_outside(at, log.start(), log.end())
 }
+
+fn time_outside(at: Int, start: Time, end: Time) -> Int { max(max(start - at, at - end), 0) }

@@ -1,14 +1,20 @@
 // Every train, and what has become of it.
+import icons { Icon }
 import extra/data_table { DataTable, column }
 import ./badges { FlagBadge }
+import ./correction_dialogs { ShiftDialog }
+import ./correction_table { CorrectionTable }
 import ./desk
 import ./train_report
 
 pub view TrainsScreen() {
+  var is_shifting = false
+
   live rows =
     train_report.rows(desk.recording, desk.all_passes, desk.result, desk.rule.overlap_seconds)
   live columns = [
     column("time", "Timed at"),
+    column("listed", "Listed at"),
     column("name", "Train"),
     column("direction", "Direction", filter: true),
     column("status", "Status", filter: true),
@@ -25,7 +31,13 @@ pub view TrainsScreen() {
           "Each supplies at most one pass. One with no peak may have run late, been too quiet, or been lost in another's."
         </p>
       </hgroup>
+      <button on.click={@is_shifting = true}>
+        <Icon name={icons.move_horizontal}/>"Shift trains"
+      </button>
     </header>
+    <h3>"Corrections"</h3>
+    <CorrectionTable can_remove={true}/>
+    <h3>"Timetable"</h3>
     <DataTable table={@table} label="Trains">
       view cell(row, field) {
         if field == "status" and row.peak is some(peak) {
@@ -43,5 +55,6 @@ pub view TrainsScreen() {
         }
       }
     </DataTable>
+    if @is_shifting { <ShiftDialog on.close={@is_shifting = false}/> }
   </div>
 }

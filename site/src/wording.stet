@@ -3,6 +3,7 @@ import ./corrections { Change, Correction, TrainId, additions }
 import ./outcome { Outcome }
 import ./passes { Pass }
 import ./recording { Recording, Train }
+import ./review { Effect }
 import ./rule { Rule }
 import ./units { Level, Time, clock, length_text, second }
 
@@ -66,6 +67,10 @@ fn identify(train: TrainId, listed: [Train], all: [Correction]) -> Text {
       "{addition.name} (added at {clock(addition.at)})"
     }
   }
+}
+
+pub fn effect(effect: Effect) -> Text {
+  "{effect.rematched.with_noun("peak", "peaks")} will change train, and {effect.reopened} will reopen."
 }
 
 pub fn method(rule: Rule) -> Text { "{averaging(rule)}{rounding(rule)}" }

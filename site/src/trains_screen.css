@@ -1,0 +1,1 @@
+h3 { margin: 0.75rem 0 -0.4rem; }

@@ -1,0 +1,39 @@
+// Reads what's typed into the forms for corrections. Names and times are read as they are in a
+// train file with no dates.
+import ./corrections { Change, Seconds, Shift }
+import ./recording { Direction, Recording }
+import ./sheet { Problem }
+import ./stamps { Stamp }
+import ./train_times
+import ./units { Time }
+
+pub type Way = later | earlier
+
+// A blank `from` chooses trains whenever they're listed.
+pub fn shift(
+  amount: Str,
+  way: Way,
+  direction: Direction?,
+  from: Str,
+  recording: Recording,
+) -> Change {
+  count = amount.trim().parse_digits(10) else 0
+  if count == 0 {
+    fail Problem { message: "Give a whole number of seconds, such as 90." }
+  }
+
+  seconds = Seconds.of(if way == :later { count } else { -count })
+    else fail Problem { message: "A train's shifts can't total over an hour." }
+  start: Time? = if from.is_blank() { none } else { on_the_clock(undated(from), recording) }
+  :shift(Shift { seconds, direction, from: start })
+}
+
+fn undated(text: Str) -> Stamp {
+  stamp = stamps.parse(text.trim()) else fail Problem { message: "Give a time such as 09:14:02." }
+  if stamp.date is not none { fail Problem { message: "Give the time without its date." } }
+  stamp
+}
+
+fn on_the_clock(stamp: Stamp, recording: Recording) -> Time {
+  train_times.on_nearer_day(stamp.after_midnight, recording.start, recording.end)
+}
