@@ -1,12 +1,13 @@
 // The forms that make and remove corrections. Each says what it will do to the peaks.
 import unicode
 import widgets/dialog
-import ./corrections { Change, Correction }
+import ./corrections { Change, Corrected, Correction }
 import ./desk
 import ./library
 import ./recording { Direction }
 import ./sheet { Problem }
 import ./typed_corrections { Way }
+import ./units { clock }
 import ./wording
 
 // What has come of reading a form, or of trying its change.
@@ -38,13 +39,7 @@ pub view ShiftDialog(on.close) {
           <option value="later">"Later"</option><option value="earlier">"Earlier"</option>
         </select>
       </label>
-      <label>
-        "Which trains"
-        <select value={edit @direction}>
-          <option value="">"All"</option>
-          for choice in Direction.all { <option value={choice.name}>{choice.label}</option> }
-        </select>
-      </label>
+      <DirectionField label="Which trains" neither="All" direction={edit @direction}/>
       <label>"Listed at or after" <input placeholder="Any time" value={edit @from}/></label>
     </div>
     if @draft is :good(:shift(shift)) {
@@ -52,6 +47,65 @@ pub view ShiftDialog(on.close) {
       <p class="muted">"This moves {moved.with_noun("train", "trains")}."</p>
     }
   </CorrectionForm>
+}
+
+pub view RealTimeDialog(chosen: Corrected, suggested: Str = "", on.close) {
+  var time: Text = suggested
+
+  live draft = attempt(() => typed_corrections.real_time(chosen.id, @time, desk.recording))
+
+  <CorrectionForm
+    title="Give {chosen.train.name} its real time"
+    confirm="Set the time"
+    draft={@draft}
+    on.close={on.close()}
+  >
+    <p class="muted">
+      "It's now timed at {clock(chosen.train.at)}. A real time replaces any earlier one, and no shift moves it."
+    </p>
+    <label>"Real time" <input autofocus value={edit @time}/></label>
+  </CorrectionForm>
+}
+
+pub view AdditionDialog(on.close) {
+  var name = ""
+  var time = ""
+  var direction: Direction? = none
+
+  live draft = attempt(() => {
+    typed_corrections.addition(@name, @time, @direction, desk.recording, desk.all_corrections)
+  })
+
+  <CorrectionForm title="Add a train" confirm="Add it" draft={@draft} on.close={on.close()}>
+    <label>"Name" <input autofocus value={edit @name}/></label>
+    <div class="fields">
+      <label>"Real time" <input value={edit @time}/></label>
+      <DirectionField label="Its direction" neither="Not known" direction={edit @direction}/>
+    </div>
+  </CorrectionForm>
+}
+
+pub view CancellationDialog(chosen: Corrected, on.close) {
+  <CorrectionForm
+    title="Cancel {chosen.train.name}"
+    confirm="Cancel the train"
+    draft={:good(:cancel(chosen.id))}
+    on.close={on.close()}
+  >
+    <p class="muted">
+      "It's timed at {clock(chosen.train.at)}. A train that didn't run can't be matched, and overlaps nothing."
+    </p>
+  </CorrectionForm>
+}
+
+view DirectionField(label: Str, neither: Str, edit direction: Direction?) {
+  <label>
+    {label}
+    <select value={edit @direction}>
+      <option value="">{neither}</option>
+      for choice in Direction.all { <option value={choice.name}>{choice.label}</option> }
+    </select>
+  </label>
 }
 
 view CorrectionForm(title: Str, confirm: Str, draft: Attempt<Change>, on.close, children: view()) {

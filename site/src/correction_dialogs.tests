@@ -1,6 +1,6 @@
 // The owner's cases for corrections, on the survey in three_trains.tests.
-import test_tabs { BrowserTab, css }
-import ./test_survey { load, open_page, pick, set_rule, wait_for }
+import test_tabs { BrowserTab, becomes_true, css, role }
+import ./test_survey { decide, load, open_page, pick, set_rule, wait_for }
 import ./three_trains { accepted_survey, steady_readings }
 
 with test_tabs
@@ -174,4 +174,176 @@ test "shifts of over an hour are refused, and so is a removal that would leave t
   tab.click("Remove: Shifted all trains 1 s earlier")
   expect tab.texts(css(".outlook")) == ["A's shifts would total 3601 s, which is over an hour."]
   expect tab.is_disabled("Remove it")
+}
+
+fn give_real_time(tab: BrowserTab, train: Str, time: Str) -> Text {
+  tab.click("Trains")
+  tab.click("Give {train} its real time")
+  tab.type("Real time", time)
+  confirm(tab)
+}
+
+fn add(tab: BrowserTab, train: Str, time: Str, direction: Str = "Not known") -> Text {
+  tab.click("Trains")
+  tab.click("Add a train")
+  tab.type("Name", train)
+  tab.type("Real time", time)
+  tab.type("Its direction", direction)
+  confirm(tab)
+}
+
+fn cancel(tab: BrowserTab, train: Str, reason: Str = "Checked") -> Text {
+  tab.click("Trains")
+  tab.click("Cancel {train}")
+  confirm(tab, reason: reason)
+}
+
+const awaiting_b = "Provisional level: 71.1 dB"
+const one_reopens = "1 peak will change train, and 1 will reopen."
+
+test "a shifted time to the minute still stands for sixty seconds, and a real time is exact" {
+  set_time_limit(120s)
+  tab = usual_survey(trains: "train,time\nA,09:01\nD,09:02\nB,09:03\nC,09:05")
+  expect level(tab) == without_b
+  expect shift(tab, -5) == no_change
+  expect queue(tab)[1] == "B 78.0 09:03:05 Outside the rule Overlap" and level(tab) == without_b
+
+  expect give_real_time(tab, "D", "09:02:20") == no_change
+  expect queue(tab)[1] == "B 78.0 09:03:05 Counted" and level(tab) == with_b
+  expect download(tab).last()
+    == `09:02:20,D,,,,,No peak,,"Listed at 09:02:00, corrected to 09:02:20"`
+  expect rows_of(tab, "Trains with no peak")
+    == ["09:02:20 D No peak Listed at 09:02:00, corrected to 09:02:20"]
+}
+
+test "a cancelled train overlaps nothing, can't be picked, and is never No peak" {
+  set_time_limit(120s)
+  tab = usual_survey(trains: "{down_trains}\nD,09:03:09,up")
+  expect level(tab) == without_b
+  expect cancel(tab, "D") == no_change
+  expect rows_of(tab, "Trains")[1..] == [
+    "09:03:05 B Down Counted 78.0",
+    "09:03:09 D Up Cancelled",
+    "09:05:05 C Down In reserve 72.0",
+  ]
+  expect tab.is_visible("Cancel C") and not tab.is_visible("Cancel D")
+  expect level(tab) == with_b
+
+  pick(tab, "09:03:05")
+  expect tab.texts(css(".choice strong")) == ["A", "B"] and tab.texts(css(".train-mark")) == ["B"]
+  tab.type("Find another train", "09:03")
+  expect tab.texts(role(:option)) == ["B, 09:03:05"]
+  tab.press("escape")
+  lines = download(tab)
+  expect lines[3] == "Correction,Cancelled D (listed at 09:03:09),Checked"
+  expect not lines.any(line => line.contains("No peak"))
+
+  tab.click("Undo")
+  expect cancel(tab, "B") == one_reopens
+  expect queue(tab) == ["A 70.0 09:01:05 Counted", "D 78.0 09:03:05", "C 72.0 09:05:05 Counted"]
+  expect level(tab) == awaiting_b
+}
+
+test "an added train reopens a peak that had none, and leaves it to review when it's removed" {
+  set_time_limit(120s)
+  tab = unreviewed_survey("train,time\nA,09:01:05\nC,09:05:05")
+  for button in ["Accept", "No train", "Accept"] { tab.click(button) }
+  expect level(tab) == without_b
+  expect add(tab, "X", "09:03:05", direction: "Up") == one_reopens
+  expect rows_of(tab, "Trains")[1] == "09:03:05 Added X Up To review 78.0"
+  expect level(tab) == awaiting_b
+
+  decide(tab, "09:03:05", "Accept")
+  expect level(tab) == with_b
+  expect download(tab)[6] == `09:03:05,X,Up,78.0,45.0,2.0,Counted,86.3,"X was added, at 09:03:05"`
+
+  expect remove(tab, "Added X (up) at 09:03:05") == one_reopens
+  expect queue(tab)[1] == "No train 78.0 09:03:05" and level(tab) == awaiting_b
+  expect tab.texts(css(".news"))
+    == ["X at 09:03:05 no longer counts. C at 09:05:05 now counts. The level was 75.6 dB."]
+}
+
+test "a match that was made by hand stands until its train is cancelled" {
+  set_time_limit(120s)
+  tab = unreviewed_survey("train,time\nA,09:01:05\nB,09:07:00\nC,09:05:05")
+  tab.click("Accept")
+  tab.type("Find another train", "B")
+  tab.press("enter")
+  for _ in 0..2 { tab.click("Accept") }
+  expect shift(tab, 20) == no_change
+  expect queue(tab)[1] == "B 78.0 09:03:05 Counted" and level(tab) == with_b
+  expect add(tab, "X", "09:03:05") == no_change
+  expect queue(tab)[1] == "B 78.0 09:03:05 Outside the rule Overlap" and level(tab) == without_b
+  pick(tab, "09:03:05")
+  expect tab.has_text(css(".remarks"), "X and B overlap.")
+  expect cancel(tab, "B") == one_reopens
+  expect queue(tab)[1] == "X 78.0 09:03:05" and level(tab) == awaiting_b
+}
+
+test "a correction that's refused says why, and changes nothing" {
+  set_time_limit(120s)
+  tab = usual_survey()
+  before = download(tab)
+  expect add(tab, "A", "09:01:05") == "Two trains would be named A and timed at 09:01:05."
+  tab.click("Go back")
+  expect give_real_time(tab, "B", "10:10:00")
+    == "10:10:00 is over an hour outside the readings, which run from 09:00:00 to 09:09:59."
+  tab.click("Go back")
+  expect give_real_time(tab, "B", "09:03") == "A real time needs its seconds, as in 09:14:02."
+  tab.click("Go back")
+  _ = cancel(tab, "C", reason: " \u{3000}")
+  expect tab.texts(css("dialog [role=alert]")) == ["A correction needs a written reason."]
+  tab.click("Go back")
+  expect download(tab) == before
+
+  // The last step is still the third peak's verdict.
+  tab.click("Undo")
+  expect queue(tab)[2] == "C 72.0 09:05:05"
+}
+
+test "a peak offers its own time as its train's real time, and keeps its trim" {
+  set_time_limit(120s)
+  tab = usual_survey(trains: "train,time\nA,09:01:05\nB,09:02:30\nC,09:05:05")
+  pick(tab, "09:03:05")
+  tab.press_in("Trim the end", "left")
+  tab.click("Give B its real time")
+  expect tab.value("Real time") == "09:03:05"
+  tab.press_in("Go back", "r")
+  expect confirm(tab) == no_change
+  expect tab.texts(css(".choice[aria-pressed=true]")) == ["B on time"]
+  expect tab.value("Trim the end") == "3" and level(tab) == with_b
+
+  tab.click("Match no train")
+  expect not tab.is_visible("Give B its real time")
+}
+
+test "removing an added train removes its other corrections, and says so first" {
+  set_time_limit(120s)
+  tab = usual_survey()
+  _ = add(tab, "X", "09:07:00")
+  _ = give_real_time(tab, "X", "09:08:00")
+  _ = cancel(tab, "X")
+  expect rows_of(tab, "Trains")[3] == "09:08:00 Added X Cancelled"
+  tab.click("Remove: Added X at 09:07:00")
+  expect tab.is_visible("The train's other corrections will be removed with it.")
+  tab.click("Remove it")
+  expect rows_of(tab, "Trains").size == 3 and tab.is_visible("No corrections have been made.")
+}
+
+test "a form that's open goes by what another tab has corrected meanwhile" {
+  set_time_limit(120s)
+  first = usual_survey()
+  _ = add(first, "X", "09:00:30")
+  _ = shift(first, 1)
+  (second, third) = (open_page(), open_page())
+  for tab in [first, second, third] { tab.click("Trains") }
+  first.click("Cancel B")
+  second.click("Remove: Shifted all trains 1 s later")
+  _ = remove(third, "Added X at 09:00:30")
+  expect becomes_true(20s, () => second.count(css("dialog")) == 0)
+  expect becomes_true(20s, () => rows_of(first, "Corrections").size == 1)
+
+  expect confirm(first) == one_reopens
+  expect rows_of(first, "Corrections")
+    == ["Shifted all trains 1 s later Checked", "Cancelled B (listed at 09:03:05) Checked"]
 }

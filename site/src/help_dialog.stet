@@ -18,7 +18,7 @@ pub view HelpDialog(on.close) {
         </li>
         <li>
           <strong>"Trim or rematch it"</strong>
-          " if it needs that, and then accept it or reject it with a reason. Each train supplies at most one pass."
+          " if it needs that, and then accept it or reject it with a reason. Each train supplies at most one pass. If the train times are out, correct them on the Trains screen."
         </li>
         <li>
           <strong>"Read the result."</strong>

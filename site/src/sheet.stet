@@ -49,7 +49,7 @@ pub fn Sheet.headings_with(self, words: [Str]) -> List<Text> {
 }
 
 // Japanese is typed in two widths, so のぞみ１号 is のぞみ1号.
-fn at_usual_width(text: Str) -> Text { unicode.trim(unicode.nfkc(text)) }
+pub fn at_usual_width(text: Str) -> Text { unicode.trim(unicode.nfkc(text)) }
 
 // Only the units that the page works in are dropped, so that "Wind (km/h)" isn't taken for m/s.
 fn simplify(heading: Str) -> Text {

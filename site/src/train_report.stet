@@ -12,6 +12,7 @@ pub const no_peak = "No peak"
 
 pub data Row {
   position: Int,
+  at: Time,
   time: Text,
   // It's empty unless the train was moved or added.
   listed: Text,
@@ -77,6 +78,7 @@ fn row_for(
 
   Row {
     position,
+    at: train.at,
     time: clock(train.at),
     listed: listing(train),
     name: train.name,
@@ -86,6 +88,24 @@ fn row_for(
     level: best?.level,
     overlaps: wording.train_names(recording.trains, others),
   }
+}
+
+// Puts the cancelled trains among those that run. Their positions follow those of the others.
+pub fn with_cancelled(running: [Row], cancelled: [Train]) -> List<Row> {
+  others = List.filled_by(cancelled.size, i => Row {
+    position: running.size + i,
+    at: cancelled[i].at,
+    time: clock(cancelled[i].at),
+    listed: listing(cancelled[i]),
+    name: cancelled[i].name,
+    direction: cancelled[i].direction?.label else "",
+    status: "Cancelled",
+    peak: none,
+    level: none,
+    overlaps: "",
+  })
+
+  (running + others).sorted_by(row => row.at)
 }
 
 fn listing(train: Train) -> Text {

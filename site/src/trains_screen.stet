@@ -2,16 +2,21 @@
 import icons { Icon }
 import extra/data_table { DataTable, column }
 import ./badges { FlagBadge }
-import ./correction_dialogs { ShiftDialog }
+import ./correction_dialogs { AdditionDialog, CancellationDialog, RealTimeDialog, ShiftDialog }
 import ./correction_table { CorrectionTable }
+import ./corrections { Corrected }
 import ./desk
 import ./train_report
 
-pub view TrainsScreen() {
-  var is_shifting = false
+type Form = shift | addition | real_time(Corrected) | cancellation(Corrected)
 
-  live rows =
-    train_report.rows(desk.recording, desk.all_passes, desk.result, desk.rule.overlap_seconds)
+pub view TrainsScreen() {
+  var form: Form? = none
+
+  live rows = train_report.with_cancelled(
+    train_report.rows(desk.recording, desk.all_passes, desk.result, desk.rule.overlap_seconds),
+    desk.roster.cancelled.map(it => it.train),
+  )
   live columns = [
     column("time", "Timed at"),
     column("listed", "Listed at"),
@@ -19,7 +24,8 @@ pub view TrainsScreen() {
     column("direction", "Direction", filter: true),
     column("status", "Status", filter: true),
     column("level", "Level (dB)"),
-    column("overlaps", "Overlaps with", width: 300, cell_class: "wrap"),
+    column("overlaps", "Overlaps with", width: 260, cell_class: "wrap"),
+    column("correct", "Correct", sortable: false, width: 100, has_data: false),
   ]
   live table = data_table.table(@rows, row => "{row.position}", @columns, is_paged: false)
 
@@ -31,9 +37,10 @@ pub view TrainsScreen() {
           "Each supplies at most one pass. One with no peak may have run late, been too quiet, or been lost in another's."
         </p>
       </hgroup>
-      <button on.click={@is_shifting = true}>
+      <button on.click={@form = :shift}>
         <Icon name={icons.move_horizontal}/>"Shift trains"
       </button>
+      <button on.click={@form = :addition}><Icon name={icons.plus}/>"Add a train"</button>
     </header>
     <h3>"Corrections"</h3>
     <CorrectionTable can_remove={true}/>
@@ -50,11 +57,30 @@ pub view TrainsScreen() {
           </button>
         } else if field == "overlaps" and row.overlaps != "" {
           <FlagBadge flag={:overlap}/> " {row.overlaps}"
+        } else if field == "correct" {
+          if desk.roster.running.get(row.position) is some(train) {
+            <RowButton label="Give {row.name} its real time" on.click={@form = :real_time(train)}>
+              <Icon name={icons.clock}/>
+            </RowButton>
+            <RowButton label="Cancel {row.name}" on.click={@form = :cancellation(train)}>
+              <Icon name={icons.ban}/>
+            </RowButton>
+          }
         } else {
           "{@table.cell_text(row, field)}"
         }
       }
     </DataTable>
-    if @is_shifting { <ShiftDialog on.close={@is_shifting = false}/> }
+    match @form {
+      none => {}
+      some(:shift) => <ShiftDialog on.close={@form = none}/>
+      some(:addition) => <AdditionDialog on.close={@form = none}/>
+      some(:real_time(train)) => <RealTimeDialog chosen={train} on.close={@form = none}/>
+      some(:cancellation(train)) => <CancellationDialog chosen={train} on.close={@form = none}/>
+    }
   </div>
+}
+
+view RowButton(label: Str, children: view(), ...button) {
+  <button class="ghost icon small" aria-label={label} data-tip={label} ...>children()</button>
 }

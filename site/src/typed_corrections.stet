@@ -1,6 +1,6 @@
 // Reads what's typed into the forms for corrections. Names and times are read as they are in a
 // train file with no dates.
-import ./corrections { Change, Seconds, Shift }
+import ./corrections { Addition, Change, Correction, Seconds, Shift, TrainId }
 import ./recording { Direction, Recording }
 import ./sheet { Problem }
 import ./stamps { Stamp }
@@ -26,6 +26,32 @@ pub fn shift(
     else fail Problem { message: "A train's shifts can't total over an hour." }
   start: Time? = if from.is_blank() { none } else { on_the_clock(undated(from), recording) }
   :shift(Shift { seconds, direction, from: start })
+}
+
+pub fn real_time(train: TrainId, time: Str, recording: Recording) -> Change {
+  :real_time(train, exact(time, recording))
+}
+
+pub fn addition(
+  typed_name: Str,
+  time: Str,
+  direction: Direction?,
+  recording: Recording,
+  so_far: [Correction],
+) -> Change {
+  name = sheet.at_usual_width(typed_name)
+  if name.is_empty() { fail Problem { message: "Give the train a name." } }
+  number = corrections.next_number(so_far)
+  :add(Addition { number, name, at: exact(time, recording), direction })
+}
+
+fn exact(text: Str, recording: Recording) -> Time {
+  stamp = undated(text)
+  if stamp.is_to_the_minute {
+    fail Problem { message: "A real time needs its seconds, as in 09:14:02." }
+  }
+
+  on_the_clock(stamp, recording)
 }
 
 fn undated(text: Str) -> Stamp {

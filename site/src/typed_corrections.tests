@@ -32,3 +32,20 @@ test "a shift's time needs no seconds, has no date, and goes on the nearer day" 
     message: "Give a time such as 09:14:02.",
   }
 }
+
+test "a real time needs its seconds, and is exact even on the minute" {
+  expect real_time(:listed(0), "0:10:00", night) == :real_time(:listed(0), day + 10 * minute)
+  expect real_time(:listed(0), "23:10:00.5", night)
+    == :real_time(:listed(0), 23 * hour + 10 * minute + 500)
+  refusal = Problem { message: "A real time needs its seconds, as in 09:14:02." }
+  expect real_time(:listed(0), "0:10", night) fails Problem { message: refusal.message }
+  expect addition("X", "0:10", none, night, []) fails Problem { message: refusal.message }
+}
+
+test "an added train's name is read as in a file" {
+  expect addition("\u{3000}のぞみ１号 ", "23:00:00", :up, night, [])
+    == :add(Addition { number: 1, name: "のぞみ1号", at: 23 * hour, direction: :up })
+  expect addition(each("", " \u{3000}"), "23:00:00", none, night, []) fails Problem {
+    message: "Give the train a name.",
+  }
+}
