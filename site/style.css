@@ -53,6 +53,7 @@
 
 .report { display: grid; flex: none; grid-template-columns: minmax(0, 1fr); gap: 1rem; width: min(100%, 74rem); margin-inline: auto; padding: 1.5rem 1.25rem 3rem; }
 .report > header { display: flex; flex-wrap: wrap; align-items: center; gap: 0.5rem; }
+.report > p { margin-bottom: 0; }
 .report hgroup { flex: 1 1 26rem; }
 .report hgroup > * { margin: 0; overflow-wrap: anywhere; }
 .report h2:is(hgroup *) { font-size: 1.6rem; }

@@ -50,14 +50,14 @@ pub view EvidenceScreen() {
       label="Passes that count"
       empty="No valid pass has been accepted yet."
       rows={@rows.filter(row => row.standing == :counted)}
-      extra={column("share", "Share of energy", width: 145)}
+      extra={column("share", "Share of energy", width: 160)}
     />
     <h3>"Peaks that don't count"</h3>
     <PeakTable
       label="Peaks that don't count"
       empty="Every peak counts."
       rows={@rows.filter(row => row.standing != :counted)}
-      extra={column("standing", "Standing", width: 170)}
+      extra={column("standing", "Standing", width: 160)}
     />
     <h3>"Trains with no peak"</h3>
     <TrainTable rows={@unheard}/>

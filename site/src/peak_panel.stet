@@ -1,5 +1,8 @@
 // The peak that's being reviewed.
+import icons { Icon }
 import ./badges { StandingBadge }
+import ./correction_dialogs { RealTimeDialog }
+import ./corrections { Corrected }
 import ./decision_bar { DecisionBar }
 import ./desk
 import ./passes { Pass }
@@ -13,6 +16,7 @@ pub view PeakPanel(pass: Pass) {
     <header>
       <h2>{desk.train_name(pass.train)}</h2>
       <StandingBadge standing={desk.result.standing(pass)}/>
+      <RealTimeButton key={pass.peak} pass={pass}/>
       <p class="place">"{clock(pass.at)} · peak {pass.peak + 1} of {desk.all_passes.size}"</p>
     </header>
     <Facts pass={pass}/>
@@ -21,6 +25,23 @@ pub view PeakPanel(pass: Pass) {
     <TrainPicker key={pass.peak} pass={pass}/>
     <DecisionBar pass={pass}/>
   </article>
+}
+
+view RealTimeButton(pass: Pass) {
+  var chosen: Corrected? = none
+
+  if pass.train is some(matched) {
+    <button
+      class="small"
+      aria-label="Give {desk.train_name(matched)} its real time"
+      on.click={@chosen = desk.roster.running[matched]}
+    >
+      <Icon name={icons.clock}/>"Real time"
+    </button>
+  }
+  if @chosen is some(train) {
+    <RealTimeDialog chosen={train} suggested={clock(pass.at)} on.close={@chosen = none}/>
+  }
 }
 
 view Facts(pass: Pass) {

@@ -5,4 +5,3 @@
 .choice[aria-pressed="true"] { border-color: var(--chart-1); background: var(--selected); }
 .choice small { color: var(--muted-foreground); }
 .search { flex: 1 1 9rem; width: 9rem; height: auto; min-height: 2.8rem; border-color: var(--border); }
-.retime { height: auto; min-height: 2.8rem; }

@@ -1,9 +1,6 @@
 // Shows which train a peak is matched to, and offers the others.
-import icons { Icon }
 import text_search
 import widgets/combobox
-import ./correction_dialogs { RealTimeDialog }
-import ./corrections { Corrected }
 import ./desk
 import ./passes { Pass }
 import ./timetable
@@ -15,7 +12,6 @@ const most_search_results = 30
 
 pub view TrainPicker(pass: Pass) {
   var query = ""
-  var retiming: Corrected? = none
   live trains = desk.recording.trains
   live nearest = timetable.by_nearness(@trains, pass.at)
   live found = first(
@@ -68,19 +64,7 @@ pub view TrainPicker(pass: Pass) {
     >
       view row(i) { "{@trains[i].name}, {clock(@trains[i].at)}" }
     </combobox.Combobox>
-    if pass.train is some(matched) {
-      <button
-        class="retime"
-        aria-label="Give {@trains[matched].name} its real time"
-        on.click={@retiming = desk.roster.running[matched]}
-      >
-        <Icon name={icons.clock}/>"Real time"
-      </button>
-    }
   </div>
-  if @retiming is some(train) {
-    <RealTimeDialog chosen={train} suggested={clock(pass.at)} on.close={@retiming = none}/>
-  }
 }
 
 fn first(most: Size, positions: [Size]) -> List<Size> { positions[..min(most, positions.size)] }

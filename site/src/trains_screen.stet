@@ -18,12 +18,12 @@ pub view TrainsScreen() {
     desk.roster.cancelled.map(it => it.train),
   )
   live columns = [
-    column("time", "Timed at"),
-    column("listed", "Listed at"),
-    column("name", "Train"),
-    column("direction", "Direction", filter: true),
+    column("time", "Timed at", width: 110),
+    column("listed", "Listed at", width: 110),
+    column("name", "Train", cell_class: "wrap"),
+    column("direction", "Direction", filter: true, width: 110),
     column("status", "Status", filter: true),
-    column("level", "Level (dB)"),
+    column("level", "Level (dB)", width: 120),
     column("overlaps", "Overlaps with", width: 260, cell_class: "wrap"),
     column("correct", "Correct", sortable: false, width: 100, has_data: false),
   ]
