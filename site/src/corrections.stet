@@ -1,5 +1,5 @@
 // The engineer's corrections to the train times, and the trains as they stand after them.
-import ./recording { Direction, Recording, Train }
+import ./recording { Direction, Recording, Train, has_each_once }
 import ./sheet { Problem }
 import ./train_times
 import ./units { Time, clock, hour, second }
@@ -64,16 +64,74 @@ pub data Corrected { id: TrainId, train: Train }
 // The trains of a recording after some corrections, in time order. A review knows a train by its
 // position among those that run, so a cancelled one can't be matched or overlap anything.
 pub type Roster { pub readonly running: List<Corrected>, pub readonly cancelled: List<Corrected> }
+  claim has_each_id_once(@running)
+
+spec fn has_each_id_once(trains: [Corrected]) -> Bool {
+  every later in 0..trains.size {
+    every earlier in 0..later { trains[earlier].id != trains[later].id }
+  }
+}
 
 // Fails if the corrections, taken together, aren't allowed.
 pub fn Roster.new(loaded: Recording, corrections: [Correction]) -> Roster {
-  var all = List.filled_by(loaded.trains.size, i => {
+  claim if corrections.is_empty() { succeeds and result.trains() == loaded.trains }
+
+  // A train runs unless it's cancelled, and no listed train is lost.
+  claim if succeeds {
+    (every it in result.running { not is_cancelled(it.id, corrections) })
+      and every it in result.cancelled { is_cancelled(it.id, corrections) }
+  }
+
+  claim if succeeds {
+    every i in 0..loaded.trains.size {
+      any it in result.running + result.cancelled {
+        it.id == :listed(i) and is_retimed(it.train, loaded.trains[i], i, corrections)
+      }
+    }
+  }
+
+  claim if succeeds and not corrections.is_empty() {
+    every i in 1..result.running.size {
+      result.running[i - 1].train.at <= result.running[i].train.at
+    }
+  }
+
+  claim if succeeds and has_each_once(loaded.trains) { has_each_once(result.trains()) }
+
+  listed = List.filled_by(loaded.trains.size, i => {
     Corrected { id: :listed(i), train: retimed(loaded.trains[i], i, corrections) }
   })
 
-  if corrections.is_empty() { return Roster { running: all, cancelled: [] } }
+  if corrections.is_empty() { return Roster { running: listed, cancelled: [] } }
 
+  all = with_additions(listed, corrections)
+  for correction in corrections { check(correction.change, loaded, all) }
+  if train_times.first_repeat(trains_of(all)) is some(train) {
+    fail Problem {
+      message: "Two trains would be named {train.name} and timed at {clock(train.at)}.",
+    }
+  }
+
+  in_time_order(all, corrections)
+}
+
+// It's none if the corrections aren't allowed.
+pub fn count_running(loaded: Recording, corrections: [Correction]) -> Size? {
+  if corrections.is_empty() { return loaded.trains.size }
+  roster = Roster(loaded, corrections) catch _ { return none }
+  roster.running.size
+}
+
+fn with_additions(listed: [Corrected], corrections: [Correction]) -> List<Corrected> {
+  proved require has_each_id_once(listed)
+  claim if succeeds {
+    has_each_id_once(result) and result.size >= listed.size and result[..listed.size] == listed
+  }
+
+  var all = listed.list()
   for addition in additions(corrections) {
+    invariant has_each_id_once(all) and all.size >= listed.size and all[..listed.size] == listed
+
     id = TrainId.added(addition.number)
     if all.any(other => other.id == id) { fail Problem { message: "A train is added twice." } }
     at = real_time_of(id, corrections) else addition.at
@@ -81,18 +139,43 @@ pub fn Roster.new(loaded: Recording, corrections: [Correction]) -> Roster {
     all.push(Corrected { id, train })
   }
 
-  for correction in corrections { check(correction.change, loaded, all) }
-  if train_times.first_repeat(all.map(it => it.train)) is some(train) {
-    fail Problem {
-      message: "Two trains would be named {train.name} and timed at {clock(train.at)}.",
-    }
+  all
+}
+
+fn in_time_order(all: [Corrected], corrections: [Correction]) -> Roster {
+  proved require has_each_id_once(all)
+  claim every it in result.running { not is_cancelled(it.id, corrections) }
+  claim every it in result.cancelled { is_cancelled(it.id, corrections) }
+  claim every i in 1..result.running.size {
+    result.running[i - 1].train.at <= result.running[i].train.at
   }
 
+  claim every it in all { result.running.has(it) or result.cancelled.has(it) }
+  claim if has_each_once(trains_of(all)) { has_each_once(result.trains()) }
+
   in_order = all.sorted_by(it => it.train.at)
+  proof permutation_distinct(in_order, all, it => it.id)
+  proof permutation_distinct(in_order, all, it => (it.train.name, it.train.at))
+  prove has_each_id_once(in_order)
+  prove if has_each_once(trains_of(all)) { has_each_once(trains_of(in_order)) }
   Roster {
     running: in_order.filter(it => not is_cancelled(it.id, corrections)),
     cancelled: in_order.filter(it => is_cancelled(it.id, corrections)),
   }
+}
+
+// Whether a train is timed as the corrections say that a listed one should be.
+spec fn is_retimed(train: Train, listed: Train, position: Size, corrections: [Correction]) -> Bool {
+  total = corrections.sum(it => Int(it.change.seconds_for(listed)))
+  train.name == listed.name
+    and train.direction == listed.direction
+    and (train.at == listed.at or train.origin == :moved(listed.at))
+    and match real_time_of(:listed(position), corrections) {
+      some(at) => train.at == at and not train.is_to_the_minute
+      none => train.at == listed.at + 1000 * total
+        and -3600 <= total <= 3600
+        and train.is_to_the_minute == listed.is_to_the_minute
+    }
 }
 
 fn check(change: Change, loaded: Recording, all: [Corrected]) {
@@ -118,6 +201,11 @@ fn is_cancelled(id: TrainId, corrections: [Correction]) -> Bool {
 }
 
 fn real_time_of(id: TrainId, corrections: [Correction]) -> Time? {
+  claim match result {
+    some(at) => any it in corrections { it.change == :real_time(id, at) }
+    none => every it in corrections { it.change is not :real_time(_, _) or it.change.train() != id }
+  }
+
   for correction in reverse corrections {
     if correction.change is :real_time(train, at) and train == id { return at }
   }
@@ -126,6 +214,13 @@ fn real_time_of(id: TrainId, corrections: [Correction]) -> Time? {
 }
 
 fn Change.seconds_for(self, listed: Train) -> Seconds {
+  claim match self {
+    :shift(it)
+      if (it.direction is none or it.direction == listed.direction)
+        and listed.at >= (it.from else 0) => result == it.seconds
+    else => result == 0
+  }
+
   :shift(shift) = self else return 0
   if shift.direction is not none and shift.direction != listed.direction { return 0 }
   if shift.from is some(from) and listed.at < from { return 0 }
@@ -141,6 +236,9 @@ pub fn count_moved(shift: Shift, listed: [Train], corrections: [Correction]) -> 
 }
 
 fn retimed(listed: Train, position: Size, corrections: [Correction]) -> Train {
+  claim if succeeds { is_retimed(result, listed, position, corrections) }
+  claim if corrections.is_empty() { succeeds and result == listed }
+
   real_time = real_time_of(:listed(position), corrections)
   at = real_time else shifted(listed, corrections)
   Train {
@@ -168,7 +266,9 @@ fn shifted(listed: Train, corrections: [Correction]) -> Time {
     else fail Problem { message: "{listed.name} would move past the end of the second day." }
 }
 
-pub fn Roster.trains(self) -> List<Train> { @running.map(it => it.train) }
+pub fn Roster.trains(self) -> List<Train> { trains_of(@running) }
+
+pub fn trains_of(all: [Corrected]) -> List<Train> { all.map(it => it.train) }
 
 // The recording as the rest of the page sees it.
 pub fn Roster.applied_to(self, loaded: Recording) -> Recording {

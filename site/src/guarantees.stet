@@ -1,4 +1,5 @@
 // What's proved about the whole way from a recording and its review to the site's result.
+import ./corrections { Roster }
 import ./evidence { Row }
 import ./outcome { Outcome, conclude }
 import ./passes { Pass, assess_all }
@@ -42,6 +43,19 @@ pub proof fn no_train_is_accepted_twice(recording: Recording, review: Review, a:
     and review.decisions[b].train is some(second)
     and (recording.trains[first].name != recording.trains[second].name
       or recording.trains[first].at != recording.trains[second].at)
+}
+
+// The proofs in this file are about a recording and a review that fits it. These are what the page
+// gives them, whatever the corrections, and with none the recording is just as it was loaded.
+pub proof fn reviews_fit_the_corrected_trains(loaded: Recording, review: Review) {
+  require review.fits_loaded(loaded)
+  claim Roster(loaded, review.corrections) returns roster and review.fits(roster.applied_to(loaded))
+}
+
+pub proof fn no_corrections_change_nothing(loaded: Recording, review: Review) {
+  require review.corrections.is_empty()
+  claim review.fits_loaded(loaded) == review.fits(loaded)
+  claim Roster(loaded, review.corrections) returns roster and roster.applied_to(loaded) == loaded
 }
 
 // A pass never counts without a wind reading of its own unless the evidence says so: either that no

@@ -1,6 +1,6 @@
 // What the engineer has decided about each peak of a recording. A peak is known by its position.
 import json { Json }
-import ./corrections { Correction, Roster }
+import ./corrections { Correction, Roster, count_running }
 import ./recording { Peak, Recording }
 import ./rule { Rule }
 import ./timetable
@@ -78,11 +78,19 @@ pub fn Review.fits(self, recording: Recording) -> Bool {
 
 // The same, for a recording as it was loaded. A review that was saved may have been tampered with.
 pub fn Review.fits_loaded(self, loaded: Recording) -> Bool {
-  roster = Roster(loaded, @corrections) catch _ { return false }
-  @decisions_fit(loaded.peaks, roster.running.size)
+  claim result
+    == (count_running(loaded, @corrections) is some(count)
+      and @decisions.size == loaded.peaks.size
+      and every i in 0..@decisions.size { @decisions[i].fits(loaded.peaks[i], count) })
+
+  count_running(loaded, @corrections) is some(count) and @decisions_fit(loaded.peaks, count)
 }
 
 fn Review.decisions_fit(self, peaks: [Peak], train_count: Size) -> Bool {
+  claim result
+    == (@decisions.size == peaks.size
+      and every i in 0..@decisions.size { @decisions[i].fits(peaks[i], train_count) })
+
   if @decisions.size != peaks.size { return false }
   for i, decision in @decisions {
     if not decision.fits(peaks[i], train_count) { return false }
@@ -113,7 +121,7 @@ pub fn Review.rival_of(self, peak: Size) -> Size? {
 
 spec fn changes_only(before: Review, after: Review, peak: Size, decision: Decision) -> Bool {
   after.rule == before.rule
-    and after.corrections == before.corrections
+    and identical(after.corrections, before.corrections)
     and after.decisions.size == before.decisions.size
     and every i in 0..before.decisions.size {
       after.decisions[i] == if i == peak { decision } else { before.decisions[i] }
@@ -144,7 +152,7 @@ pub fn Review.accept_instead(edit self, peak: Size) {
   spec train = old @decisions[peak].train
   claim succeeds == (train is not none)
   claim if fails { identical(self, old self) }
-  claim @corrections == old @corrections
+  claim identical(@corrections, old @corrections)
   claim @rule == old @rule and @decisions.size == old @decisions.size
   claim if succeeds {
     every i, before in old @decisions {
@@ -175,7 +183,7 @@ pub fn Review.reject(edit self, peak: Size, rejection: Rejection) {
 pub fn Decision.is_stray(self) -> Bool { @verdict == :waiting and @train is none }
 
 pub fn Review.reject_strays(edit self) {
-  claim @corrections == old @corrections
+  claim identical(@corrections, old @corrections)
   claim @rule == old @rule and @decisions.size == old @decisions.size
   claim every i, before in old @decisions {
     @decisions[i]
@@ -229,6 +237,34 @@ pub data Effect { rematched: Int, reopened: Int }
 // allowed.
 pub fn Review.correct(edit self, loaded: Recording, take corrections: List<Correction>) -> Effect {
   require @fits_loaded(loaded)
+  claim if fails { identical(self, old self) }
+  claim if succeeds {
+    @corrections == corrections and @rule == old @rule and @fits_loaded(loaded)
+  }
+
+  claim if succeeds {
+    every i, earlier in old @decisions {
+      follows(
+        earlier,
+        @decisions[i],
+        loaded.peaks[i],
+        Roster(loaded, old @corrections),
+        Roster(loaded, corrections),
+      )
+    }
+  }
+
+  // No peak becomes accepted, and none stays so for another train, or for one that's cancelled.
+  claim if succeeds {
+    every i, earlier in old @decisions {
+      if @decisions[i].verdict == :accepted {
+        earlier.verdict == :accepted
+          and Roster(loaded, corrections).id_at(@decisions[i].train) is some(id)
+          and Roster(loaded, old @corrections).id_at(earlier.train) == id
+          and every it in corrections { it.change != :cancel(id) }
+      }
+    }
+  }
 
   before = Roster(loaded, @corrections)
   after = Roster(loaded, corrections)
@@ -249,6 +285,32 @@ pub fn Review.correct(edit self, loaded: Recording, take corrections: List<Corre
 
   self = Review { ..self, decisions, corrections }
   effect
+}
+
+// Whether a peak's later decision is what the owner's rule makes of its earlier one.
+spec fn follows(
+  earlier: Decision,
+  later: Decision,
+  peak: Peak,
+  before: Roster,
+  after: Roster,
+) -> Bool {
+  had = before.id_at(earlier.train)
+  has = after.id_at(later.train)
+  was_by_hand = earlier.train != timetable.likely_train(before.trains(), peak.at)
+  can_keep = had is none or any it in after.running { it.id == had }
+  is_in_doubt = earlier.verdict == :accepted
+    or (earlier.verdict is :rejected(it)
+      and (it.reason == :no_train or it.reason == :duplicate or it.reason == :overlap))
+
+  (if was_by_hand and can_keep {
+    has == had
+  } else {
+    later.train == timetable.likely_train(after.trains(), peak.at)
+  })
+    and later.verdict
+      == (if has != had and is_in_doubt { Verdict.waiting } else { earlier.verdict })
+    and later.trim == earlier.trim
 }
 
 fn Decision.carried(

@@ -92,6 +92,15 @@ fn row_for(
 
 // Puts the cancelled trains among those that run. Their positions follow those of the others.
 pub fn with_cancelled(running: [Row], cancelled: [Train]) -> List<Row> {
+  claim result.size == running.size + cancelled.size and every row in running { result.has(row) }
+  claim every train in cancelled {
+    any row in result {
+      row.name == train.name and row.at == train.at and row.status == "Cancelled"
+    }
+  }
+
+  claim every i in 1..result.size { result[i - 1].at <= result[i].at }
+
   others = List.filled_by(cancelled.size, i => Row {
     position: running.size + i,
     at: cancelled[i].at,

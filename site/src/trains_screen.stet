@@ -15,7 +15,7 @@ pub view TrainsScreen() {
 
   live rows = train_report.with_cancelled(
     train_report.rows(desk.recording, desk.all_passes, desk.result, desk.rule.overlap_seconds),
-    desk.roster.cancelled.map(it => it.train),
+    corrections.trains_of(desk.roster.cancelled),
   )
   live columns = [
     column("time", "Timed at", width: 110),
