@@ -1,6 +1,6 @@
 import test_tabs { BrowserTab, css, role, wait }
 import ./test_survey { decide, load, open_page, open_survey, pick, set_rule, wait_for }
-import ./three_trains { readings_with_lost_wind, three_trains }
+import ./three_trains { readings_with_lost_wind, steady_readings, three_trains }
 
 with test_tabs
 
@@ -158,4 +158,34 @@ test "an older survey keeps every part of its rule" {
     counts_unmeasured_wind: true,
     limit: 75.0,
   }
+}
+
+// This is how the page saved a survey before it had corrections. B's peak is matched to C by
+// hand.
+const before_corrections = `{"site":"Fuji","review":{"decisions":[{"train":0,"trim":{"first":0,"last":4},"verdict":"accepted"},{"train":2,"trim":{"first":1,"last":4},"verdict":"accepted"},{"train":2,"trim":{"first":0,"last":4},"verdict":"waiting"}],"rule":{"stet_version":2,"passes_needed":2,"loudest_averaged":2,"least_margin":10.0,"most_wind":5.0,"overlap_seconds":10,"counts_overlaps":true,"counts_unmeasured_wind":false,"limit":70.0,"rounds_to_whole":false}}}`
+
+fn reopened_with(survey: Str) -> BrowserTab {
+  tab = open_page()
+  load(tab, "Atami", readings: steady_readings(), trains: three_trains)
+  tab.reload()
+  wait_for(tab, css("#surveys", text: "Atami"))
+  tab.store_file("surveys/{id_in(tab)}", survey.bytes)
+  tab.reload()
+  wait_for(tab, css("#surveys", text: "Fuji"))
+  tab
+}
+
+test "a survey from before there were corrections keeps its decisions and its result" {
+  tab = reopened_with(before_corrections)
+  expect tab.texts(css(".site-level > *"))[..2] == ["Final site level", "75.6 dB"]
+  expect tab.texts(css(".peak-row"))
+    == ["A 70.0 09:01:05 Counted", "C 78.0 09:03:05 Counted Overlap", "C 72.0 09:05:05"]
+}
+
+test "saved corrections that aren't allowed, or that the decisions don't fit, are reported" {
+  change = each(`{"shift":{"seconds":3601}}`, `{"cancel":{"listed":3}}`, `{"cancel":{"listed":2}}`)
+  corrections = `"corrections":[{"change":` + change + `,"reason":"Edited"}],"rule":`
+  tab = reopened_with(before_corrections.replace(`"rule":`, corrections))
+  wait_for(tab, misfit_notice.replace("Mishima", "Fuji"))
+  expect tab.texts(css(".figure")) == ["0 of 2 valid passes"]
 }
