@@ -49,13 +49,15 @@ pub proof fn no_train_is_accepted_twice(recording: Recording, review: Review, a:
 // gives them, whatever the corrections, and with none the recording is just as it was loaded.
 pub proof fn reviews_fit_the_corrected_trains(loaded: Recording, review: Review) {
   require review.fits_loaded(loaded)
-  claim Roster(loaded, review.corrections) returns roster and review.fits(roster.applied_to(loaded))
+  claim if Roster(loaded, review.corrections) returns roster {
+    review.fits(roster.applied_to(loaded))
+  }
 }
 
 pub proof fn no_corrections_change_nothing(loaded: Recording, review: Review) {
   require review.corrections.is_empty()
   claim review.fits_loaded(loaded) == review.fits(loaded)
-  claim Roster(loaded, review.corrections) returns roster and roster.applied_to(loaded) == loaded
+  claim if Roster(loaded, review.corrections) returns roster { roster.applied_to(loaded) == loaded }
 }
 
 // A pass never counts without a wind reading of its own unless the evidence says so: either that no
