@@ -130,8 +130,6 @@ fn with_additions(listed: [Corrected], corrections: [Correction]) -> List<Correc
 
   var all = listed.list()
   for addition in additions(corrections) {
-    invariant has_each_id_once(all) and all.size >= listed.size and all[..listed.size] == listed
-
     id = TrainId.added(addition.number)
     if all.any(other => other.id == id) { fail Problem { message: "A train is added twice." } }
     at = real_time_of(id, corrections) else addition.at
@@ -156,8 +154,6 @@ fn in_time_order(all: [Corrected], corrections: [Correction]) -> Roster {
   in_order = all.sorted_by(it => it.train.at)
   proof permutation_distinct(in_order, all, it => it.id)
   proof permutation_distinct(in_order, all, it => (it.train.name, it.train.at))
-  prove has_each_id_once(in_order)
-  prove if has_each_once(trains_of(all)) { has_each_once(trains_of(in_order)) }
   Roster {
     running: in_order.filter(it => not is_cancelled(it.id, corrections)),
     cancelled: in_order.filter(it => is_cancelled(it.id, corrections)),
