@@ -1,0 +1,77 @@
+// Accepts the peaks that have nothing wrong with them, in one go.
+import ./passes { Flag, Pass, assess_all }
+import ./recording { Recording }
+import ./review { Decision, Review }
+
+spec fn is_plain(pass: Pass) -> Bool {
+  pass.verdict == :waiting
+    and pass.train is not none
+    and every flag: Flag { not pass.has_flag(flag) }
+}
+
+// A train supplies one pass, and only their traces can tell which of two plain peaks is its own.
+spec fn is_offered(all: [Pass], peak: Size) -> Bool {
+  is_plain(all[peak]) and every i, other in all {
+    i == peak
+      or other.train != all[peak].train
+      or not (other.verdict == :accepted or is_plain(other))
+  }
+}
+
+fn bids_for_its_train(pass: Pass) -> Bool {
+  pass.verdict == :accepted
+    or (pass.verdict == :waiting and pass.train is not none and pass.flags().is_empty())
+}
+
+// Says of each peak whether it would be accepted.
+pub fn offered(all: [Pass]) -> List<Bool> {
+  claim result.size == all.size
+  claim every i in 0..all.size { result[i] == is_offered(all, i) }
+
+  var bids = Map<Size?, Int>()
+  for done, pass in all {
+    invariant every train: Size? {
+      (bids.get(train) else 0)
+        == all[..done].count(it => it.train == train and bids_for_its_train(it))
+    }
+
+    if bids_for_its_train(pass) { bids.get_or_insert(pass.train, 0) += 1 }
+  }
+
+  all.map(
+    pass => pass.verdict == :waiting and bids_for_its_train(pass) and bids.get(pass.train) == 1
+  )
+}
+
+pub fn count(all: [Pass]) -> Size { offered(all).count(it => it) }
+
+pub fn accept(edit review: Review, recording: Recording) {
+  require review.fits(recording)
+  spec before = assess_all(recording, old review)
+  claim succeeds
+  claim identical(review.corrections, old review.corrections)
+  claim review.rule == old review.rule and review.decisions.size == old review.decisions.size
+  claim every i, earlier in old review.decisions {
+    review.decisions[i]
+      == if is_offered(before, i) { Decision { ..earlier, verdict: :accepted } } else { earlier }
+  }
+
+  // No match, trim or verdict that was given is changed, and no flagged peak is accepted.
+  claim every i, earlier in old review.decisions {
+    later = review.decisions[i]
+    later.train == earlier.train
+      and later.trim == earlier.trim
+      and (later.verdict == earlier.verdict
+        or (earlier.verdict == :waiting and before[i].flags().is_empty()))
+  }
+
+  // The number that's offered is the number that's accepted.
+  claim review.decisions.count(it => it.verdict == :accepted)
+    == (old review.decisions).count(it => it.verdict == :accepted) + count(before)
+  claim review.decisions.count(it => it.verdict == :waiting)
+    == (old review.decisions).count(it => it.verdict == :waiting) - count(before)
+
+  for peak, is_chosen in offered(assess_all(recording, review)) {
+    if is_chosen { review.accept(peak) }
+  }
+}
