@@ -1,21 +1,15 @@
 // The owner's cases for corrections, on the survey in three_trains.tests.
 import test_tabs { BrowserTab, becomes_true, css, role }
-import ./test_survey { decide, load, open_page, pick, set_rule, wait_for }
-import ./three_trains { accepted_survey, steady_readings }
+import ./test_survey { decide, load, open_page, pick, wait_for }
+import ./three_trains {
+  accepted_survey, awaiting_b, down_trains, download, level, queue, steady_readings,
+  unreviewed_survey, with_b, without_b,
+}
 
 with test_tabs
 
-const down_trains = "train,time,direction\nA,09:01:05,down\nB,09:03:05,down\nC,09:05:05,down"
-
 fn usual_survey(trains: Str = down_trains) -> BrowserTab {
   accepted_survey(steady_readings(), trains: trains)
-}
-
-fn unreviewed_survey(trains: Str) -> BrowserTab {
-  tab = open_page()
-  load(tab, "Fuji", readings: steady_readings(), trains: trains)
-  set_rule(tab, 2, 2)
-  tab
 }
 
 // Gives the open form its reason and confirms it. Returns what it said beforehand.
@@ -54,25 +48,6 @@ fn rows_of(tab: BrowserTab, table: Str) -> List<Text> {
   tab.texts(css("table[aria-label=\"{table}\"] tbody tr:has(td + td)"))
 }
 
-fn queue(tab: BrowserTab) -> List<Text> {
-  tab.click("Review")
-  tab.texts(css(".peak-row"))
-}
-
-fn level(tab: BrowserTab) -> Text {
-  tab.click("Review")
-  tab.texts(css(".site-level > *"))[..2].join(": ")
-}
-
-fn download(tab: BrowserTab) -> List<Text> {
-  tab.click("Evidence")
-  tab.click("Download CSV")
-  file = tab.downloads().last() else panic("nothing was downloaded")
-  file.text().lines().map(line => "{line}")
-}
-
-const with_b = "Final site level: 75.6 dB"
-const without_b = "Final site level: 71.1 dB"
 const no_change = "0 peaks will change train, and 0 will reopen."
 
 test "a shift gives peaks their right trains and reopens them, in one step of Undo" {
@@ -198,7 +173,6 @@ fn cancel(tab: BrowserTab, train: Str, reason: Str = "Checked") -> Text {
   confirm(tab, reason: reason)
 }
 
-const awaiting_b = "Provisional level: 71.1 dB"
 const one_reopens = "1 peak will change train, and 1 will reopen."
 
 test "a shifted time to the minute still stands for sixty seconds, and a real time is exact" {

@@ -6,14 +6,19 @@ import ./test_survey { load, open_page, set_rule }
 import ./units { Decibels, Level, clock, hour, second }
 
 pub const three_trains = "train,time\nA,09:01:05\nB,09:03:05\nC,09:05:05"
+pub const down_trains = "train,time,direction\nA,09:01:05,down\nB,09:03:05,down\nC,09:05:05,down"
+
+pub const with_b = "Final site level: 75.6 dB"
+pub const without_b = "Final site level: 71.1 dB"
+pub const awaiting_b = "Provisional level: 71.1 dB"
 
 // Each peak's top, in seconds after 09:00, and its level.
-const usual_peaks: List<(Int, Level)> = [(65, 70.0), (185, 78.0), (305, 72.0)]
+pub const usual_peaks: List<(Int, Level)> = [(65, 70.0), (185, 78.0), (305, 72.0)]
 
 // Each peak is five readings long, and falls by 4 dB a second on each side.
 fn level_at(seconds: Int, peaks: [(Int, Level)]) -> Decibels {
-  (at, level) = peaks.first_where(peak => (peak.0 - seconds).abs() <= 2) else return 45.0
-  level - Decibels.units(40 * (at - seconds).abs())
+  (at, top) = peaks.first_where(peak => (peak.0 - seconds).abs() <= 2) else return 45.0
+  top - Decibels.units(40 * (at - seconds).abs())
 }
 
 // `headings` and `cells` are all that follows the time and the level.
@@ -47,4 +52,28 @@ pub fn accepted_survey(readings: Str, trains: Str = three_trains) -> BrowserTab 
   load(tab, "Fuji", readings: readings, trains: trains)
   accept_every_peak(tab)
   tab
+}
+
+pub fn unreviewed_survey(trains: Str, readings: Str = steady_readings()) -> BrowserTab {
+  tab = open_page()
+  load(tab, "Fuji", readings: readings, trains: trains)
+  set_rule(tab, 2, 2)
+  tab
+}
+
+pub fn queue(tab: BrowserTab) -> List<Text> {
+  tab.click("Review")
+  tab.texts(css(".peak-row"))
+}
+
+pub fn level(tab: BrowserTab) -> Text {
+  tab.click("Review")
+  tab.texts(css(".site-level > *"))[..2].join(": ")
+}
+
+pub fn download(tab: BrowserTab) -> List<Text> {
+  tab.click("Evidence")
+  tab.click("Download CSV")
+  file = tab.downloads().last() else panic("nothing was downloaded")
+  file.text().lines().map(line => "{line}")
 }
