@@ -54,4 +54,7 @@ test "a whole day's readings can be reviewed" {
   tab.press("a")
   expect tab.texts(css(".figure")) == ["75.0 dB"]
   expect tab.texts(css(".tally dd")) == ["340", "20", "0", "0", "0"]
+  tab.click("Accept the 340 unflagged…")
+  tab.click("Accept 340 peaks")
+  expect tab.texts(css(".tally dd")) == ["0", "20", "340", "0", "0"]
 }

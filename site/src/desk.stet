@@ -9,6 +9,7 @@ import ./passes { assess_all }
 import ./plot
 import ./review { Effect, Reason, Rejection, Review, Trim }
 import ./rule { Rule }
+import ./unflagged
 import ./wording
 
 pub live current = library.survey.review
@@ -24,6 +25,7 @@ pub live recording = Frozen.of(@roster.applied_to(library.open_recording))
 pub live rule = @current.rule
 pub live all_passes = assess_all(@recording, @current)
 pub live result = conclude(@all_passes, @rule)
+pub live unflagged_count = unflagged.count(@all_passes)
 pub live level_axis = plot.level_axis(@recording)
 
 pub table Screen | label: Str {
@@ -71,8 +73,10 @@ pub fn start_over() {
   forget_history()
   cancel_note()
   @screen = :review
-  @chosen = @all_passes.find_where(pass => pass.verdict == :waiting) else 0
+  @chosen = first_waiting() else 0
 }
+
+fn first_waiting() -> Size? { @all_passes.find_where(pass => pass.verdict == :waiting) }
 
 // To undo after another tab has changed this review would erase its work.
 pub fn notice_outside_change() {
@@ -141,6 +145,14 @@ pub fn can_accept(peak: Size) -> Bool {
 pub fn accept(peak: Size) { decide(peak, review => review.accept(peak)) }
 
 pub fn accept_instead(peak: Size) { decide(peak, review => review.accept_instead(peak)) }
+
+// Does nothing, and returns false, if another tab has changed the number since it was shown.
+pub fn accept_unflagged(confirmed: Size) -> Bool {
+  if confirmed != @unflagged_count { return false }
+  change(review => unflagged.accept(edit review, @recording))
+  @chosen = first_waiting() else @chosen
+  true
+}
 
 pub fn reject_as(peak: Size, reason: Reason) {
   if reason == :other {

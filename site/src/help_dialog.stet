@@ -21,6 +21,10 @@ pub view HelpDialog(on.close) {
           " if it needs that, and then accept it or reject it with a reason. Each train supplies at most one pass. If the train times are out, correct them on the Trains screen."
         </li>
         <li>
+          <strong>"Accept the unflagged peaks"</strong>
+          " in one go, with the button under the queue, once you've looked through them. It asks first, and one Undo takes it back. It leaves you those that have a flag or no train, or compete for the same train."
+        </li>
+        <li>
           <strong>"Read the result."</strong>
           " The first valid passes count, in time order, and later ones wait in reserve. The level is final once no earlier peak is left to review."
         </li>

@@ -3,6 +3,8 @@
 .segmented button { flex: 1 1 auto; padding-inline: 0.4rem; white-space: nowrap; }
 .segmented small { color: var(--muted-foreground); }
 .sweep { flex: none; margin: 0.5rem 0.75rem; }
+.sweep ~ .sweep { margin-top: 0; }
+form p { margin: 0; }
 .nothing { margin: 1rem; color: var(--muted-foreground); text-align: center; }
 
 ol { flex: 1; margin: 0; padding: 0; list-style: none; overflow-y: auto; }

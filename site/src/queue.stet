@@ -66,12 +66,41 @@ pub view Queue() {
         <li><Row pass={pass} is_selected={pass.peak == @selected_peak}/></li>
       }
     </ol>
+    if desk.unflagged_count > 0 { <AcceptUnflagged count={desk.unflagged_count}/> }
     if @strays > 1 {
       <button class="small sweep" on.click={ask_to_reject_strays(@strays)}>
         "Reject the {@strays} with no train…"
       </button>
     }
   </section>
+}
+
+// The question is drawn here, and not by `dialog.confirm`, so that its numbers follow what another
+// tab does while it's open.
+view AcceptUnflagged(count: Size) {
+  var is_asking = false
+  live left = desk.all_passes.count(pass => pass.verdict == :waiting) - count
+
+  <button class="small sweep" on.click={@is_asking = true}>"Accept the {count} unflagged…"</button>
+  if @is_asking {
+    <dialog.AlertDialog aria-label="Accept the unflagged peaks?" on.close={@is_asking = false}>
+      <form on.submit={if desk.accept_unflagged(count) { @is_asking = false }}>
+        <h2>"Accept the unflagged peaks?"</h2>
+        <p role="status">
+          "{count.with_noun("peak", "peaks")} will be accepted, and {@left} will be left to review."
+        </p>
+        if @left > 0 {
+          <p class="muted">
+            "A peak is left for you if it has a flag or no train, or if its train has an accepted pass or another unflagged peak to review."
+          </p>
+        }
+        <footer>
+          <button type="button" on.click={@is_asking = false}>"Go back"</button>
+          <button class="primary">"Accept {count.with_noun("peak", "peaks")}"</button>
+        </footer>
+      </form>
+    </dialog.AlertDialog>
+  }
 }
 
 view Row(pass: Pass, is_selected: Bool) {
