@@ -18,13 +18,14 @@ spec fn is_offered(all: [Pass], peak: Size) -> Bool {
   }
 }
 
+// Whether a peak is its train's pass already, or could become so by the button.
 fn bids_for_its_train(pass: Pass) -> Bool {
   pass.verdict == :accepted
     or (pass.verdict == :waiting and pass.train is not none and pass.flags().is_empty())
 }
 
 // Says of each peak whether it would be accepted.
-pub fn offered(all: [Pass]) -> List<Bool> {
+fn offered(all: [Pass]) -> List<Bool> {
   claim result.size == all.size
   claim every i in 0..all.size { result[i] == is_offered(all, i) }
 
