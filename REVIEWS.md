@@ -53,3 +53,47 @@ Each of these follows the rules as they're written, or has no rule, and could hu
   - A rise of 15 dB, with A at 58 dB. The rule would count A, but it has no peak.
 
 Smaller things: Evidence opens scrolled as far down as Trains was, and on a phone the help opens scrolled to its end.
+
+## 2027-01-09, second review, of 19860e3
+
+The code is as it was for the review above, so its bugs stand, and I looked elsewhere. In Chromium I tried:
+
+- About 45 more pairs of files, with changing rates, lost readings, other headings and layouts, and surveys over midnight.
+- Keys behind dialogs and menus, held keys, keys during a drag, Japanese input, and odd numbers in the rule.
+- Surveys saved by builds of 66da7a4 and 10af7d1, with the old tab still open. Also the Back button, a reload just after a verdict, and deleting one of three surveys with one name.
+- One peak of five hours, a survey of 15,390 peaks, and printing in dark mode.
+- Some 1,600 random clicks and keys in two tabs, which raised no error.
+
+The four bugs are all in reading the files and finding the peaks. No proved claim failed. The cases start from the same survey as above, with the unflagged peaks accepted.
+
+### Bugs, worst first
+
+1. **A pass whose top is missing can count with no Gap, depending on the rest of the file.**
+   - Input: the level is `--.-` from 09:03:04 to 09:03:06. After 09:09:59, the file goes on at 45 dB with a reading every ten seconds until 12:00:00.
+   - Right: B is flagged Gap and doesn't count, so it's a provisional 71.1 dB, over the limit. The page does just that if the file ends at 09:09:59.
+   - Seen: B has no flag, and counts at 70.0 dB. It's a final 70.0 dB, "At the 70.0 dB limit", and the evidence has no note. The load dialog says only "Left out 3 rows with no level".
+   - A failing meter gives the same result. Keep a row each second to 09:09:59, and from 09:02:00 write `--.-` in three rows of every four, keeping 09:02:03, 09:02:07 and so on.
+2. **With down and up trains side by side, the second list is dropped, and its overlaps aren't flagged.**
+   - Input: the headings are `train,time,direction,train,time,direction`. The rows are `A,09:01:05,down,D,09:03:07,up`, `B,09:03:05,down,,,` and `C,09:05:05,down,,,`.
+   - Right: the file is refused, or B is flagged Overlap, for a provisional 71.1 dB, as it is when D has its own row. SPEC.md says that overlapping trains are always flagged.
+   - Seen: it loads as "3 trains", with no warning. B counts, it's a final 75.6 dB, and D is nowhere in the evidence.
+3. **A date column can be passed over, so that another day's train supplies a pass.**
+   - Input: the readings are dated 2026-11-12. The trains' headings are `Date (yyyy-mm-dd),train,time`. A and C are dated 2026-11-12, and in place of B there's `2026-11-13,X,09:03:05`.
+   - Right: the file is refused, or X is left out, for a provisional 71.1 dB, as it is when the heading is `date`. README.md excuses only a file with no dates, and this one dates every row.
+   - Seen: X counts at 78.0 dB, with no warning, and it's a final 75.6 dB. The headings `Service date`, 運転日 and 年月日 do the same. So do readings that are dated under 測定日, with a train file that's all for the next day.
+4. **Rows with more cells than headings are read without a word, and a level's tenths become the wind.**
+   - Input: the headings are `time,level,wind`, and the numbers have unquoted decimal commas, as in `09:00:00,45,0,2,0`. The wind is `9,0` from 09:03:01 to 09:03:09.
+   - Right: the file is refused, since its rows have five cells under three headings.
+   - Seen: it loads "with wind", and every pass has a wind of 0.0. B counts in 9 m/s, and it's a final 75.6 dB.
+
+### For the owner to decide
+
+- **Should cancelling a train reopen a peak that was rejected for overlapping it?** List D at 09:03:09, reject B as "Overlapping trains", and cancel D. The page says that 0 will reopen, as README.md's rule has it. The level stays a final 71.1 dB, where B would make it 75.6. The evidence gives B's reason as "Overlapping trains", though it now overlaps nothing.
+- **Should a meter's hundredths be kept?** Each reading is rounded to a tenth as it's loaded, which README.md doesn't say. With A and B both at 70.45 dB, and the rule rounding to a whole decibel, it's a final 71 dB, over the limit. README.md says that the level is rounded once, "so 70.45 dB is 70". Likewise a wind of 5.04 m/s isn't Windy.
+- **Which time should win, of 時刻 and 通過時刻?** With both in a train file, the page takes 時刻 and doesn't say so. If that has D at 09:02:20, and 通過時刻 has it passing at 09:03:07, B counts with no flag.
+- **Is a short loss at a fast meter's top a Gap?** At ten readings a second, with `--.-` in the three rows at B's top, B counts at 77.2 dB with no flag. README.md doesn't mention this allowance.
+- **Should a train's name or note be allowed to span lines?** With a ditto mark (`"`) in a notes column on B's row and on the next, D's at 09:03:07, D is lost in B's note. That's valid CSV, but B counts with no flag.
+- **Should a train just before the first midnight still be left out?** With readings from 00:00:00, a train at 00:00:04 counts with no flag, though another is listed at 23:59:59.
+- **Should surveys with one name be told apart?** README.md advises loading an older survey's files again. The two then read the same in the menu and in "Delete site?", and deleting can't be undone.
+
+Smaller things: sorting Trains by "Timed at" puts 00:01:05 before the previous evening's 23:57:05. Undo stops after 200 steps, which README.md doesn't say, and each press of an arrow key on a trim handle is a step.
