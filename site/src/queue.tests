@@ -175,6 +175,37 @@ test "a truck and a train that have the same match are both left, until one is r
   expect sweeps(tab) == []
 }
 
+test "a truck is left while its train's own peak is flagged, and once that's rejected for its gust" {
+  set_time_limit(120s)
+  readings = readings_with(",wind", usual_peaks + [(155, 64.0)], i => {
+    if i == 187 { ",7.5" } else { ",2.0" }
+  })
+
+  tab = unreviewed_survey(down_trains, readings: readings)
+  expect sweeps(tab) == ["Accept the 2 unflagged…"]
+  expect accept_unflagged(tab, 2) == "2 peaks will be accepted, and 2 will be left to review."
+  expect queue(tab)[1..3] == ["B 64.0 09:02:35", "B 78.0 09:03:05 Windy"]
+  expect level(tab) == awaiting_b
+  decide(tab, "09:03:05", "Wind gust")
+  expect sweeps(tab) == [] and level(tab) == awaiting_b
+  decide(tab, "09:02:35", "Truck or traffic")
+  expect level(tab) == without_b
+}
+
+test "a train is left until a faint peak with the same match is rejected as a truck" {
+  set_time_limit(120s)
+  tab = unreviewed_survey(
+    down_trains,
+    readings: steady_readings(peaks: usual_peaks + [(155, 53.0)]),
+  )
+  expect queue(tab)[1] == "B 53.0 09:02:35 Faint" and sweeps(tab) == ["Accept the 2 unflagged…"]
+  _ = accept_unflagged(tab, 2)
+  expect level(tab) == awaiting_b
+  decide(tab, "09:02:35", "Truck or traffic")
+  _ = accept_unflagged(tab, 1)
+  expect level(tab) == with_b
+}
+
 test "the question follows what another tab decides, and accepts the number that it gives" {
   set_time_limit(120s)
   first = unreviewed_survey(down_trains)
