@@ -66,6 +66,19 @@ pub fn accept(edit review: Review, recording: Recording) {
         or (earlier.verdict == :waiting and before[i].flags().is_empty()))
   }
 
+  // A peak is taken for its train's pass only if the engineer has ruled out every other with that
+  // train, as some other sound.
+  claim every i, earlier in old review.decisions {
+    if review.decisions[i].verdict != earlier.verdict {
+      every j, other in old review.decisions {
+        j == i
+          or other.train != earlier.train
+          or (other.verdict is :rejected(it)
+            and it.reason is :road | :bird | :duplicate | :no_train)
+      }
+    }
+  }
+
   // The number that's offered is the number that's accepted.
   claim review.decisions.count(it => it.verdict == :accepted)
     == (old review.decisions).count(it => it.verdict == :accepted) + count(before)
