@@ -22,7 +22,7 @@ pub view HelpDialog(on.close) {
         </li>
         <li>
           <strong>"Accept the unflagged peaks"</strong>
-          " in one go, with the button under the queue, once you've looked through them. It asks first, and one Undo takes it back. It leaves you those that have a flag or no train, or compete for the same train."
+          " in one go, with the button under the queue, once you've looked through them. It asks first, and one Undo takes it back. It leaves you those that have a flag or no train. It also leaves a peak if another with its train is accepted, is still to review, or was rejected as “Wind gust”, “Overlapping trains” or “Other”. It can't tell a truck from a train, so it takes a truck that's a train's only match."
         </li>
         <li>
           <strong>"Read the result."</strong>

@@ -91,7 +91,7 @@ view AcceptUnflagged(count: Size) {
         </p>
         if @left > 0 {
           <p class="muted">
-            "A peak is left for you if it has a flag or no train, or if its train has an accepted pass or another unflagged peak to review."
+            "A peak is left for you if it has a flag or no train, or if another with its train is accepted, is still to review, or was rejected as “Wind gust”, “Overlapping trains” or “Other”."
           </p>
         }
         <footer>

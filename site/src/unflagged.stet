@@ -9,19 +9,25 @@ spec fn is_plain(pass: Pass) -> Bool {
     and every flag: Flag { not pass.has_flag(flag) }
 }
 
-// A train supplies one pass, and only their traces can tell which of two plain peaks is its own.
+// Whether the engineer has said that a peak isn't its train's own sound.
+spec fn is_ruled_out(pass: Pass) -> Bool {
+  pass.verdict is :rejected(it) and it.reason is :road | :bird | :duplicate | :no_train
+}
+
+// A train supplies one pass, and only their traces can tell which of two peaks is its own.
 spec fn is_offered(all: [Pass], peak: Size) -> Bool {
   is_plain(all[peak]) and every i, other in all {
-    i == peak
-      or other.train != all[peak].train
-      or not (other.verdict == :accepted or is_plain(other))
+    i == peak or other.train != all[peak].train or is_ruled_out(other)
   }
 }
 
-// Whether a peak is its train's pass already, or could become so by the button.
-fn bids_for_its_train(pass: Pass) -> Bool {
-  pass.verdict == :accepted
-    or (pass.verdict == :waiting and pass.train is not none and pass.flags().is_empty())
+// A peak that's rejected for a gust, an overlap or a reason of the engineer's own may still be the
+// sound of its train, and any other peak with that train would then be something else.
+fn may_be_its_train(pass: Pass) -> Bool {
+  match pass.verdict {
+    :waiting | :accepted => true
+    :rejected(rejection) => rejection.reason is :gust | :overlap | :other
+  }
 }
 
 // Says of each peak whether it would be accepted.
@@ -29,19 +35,22 @@ fn offered(all: [Pass]) -> List<Bool> {
   claim result.size == all.size
   claim every i in 0..all.size { result[i] == is_offered(all, i) }
 
-  var bids = Map<Size?, Int>()
+  var candidates = Map<Size?, Int>()
   for done, pass in all {
     invariant every train: Size? {
-      (bids.get(train) else 0)
-        == all[..done].count(it => it.train == train and bids_for_its_train(it))
+      (candidates.get(train) else 0)
+        == all[..done].count(it => it.train == train and may_be_its_train(it))
     }
 
-    if bids_for_its_train(pass) { bids.get_or_insert(pass.train, 0) += 1 }
+    if may_be_its_train(pass) { candidates.get_or_insert(pass.train, 0) += 1 }
   }
 
-  all.map(
-    pass => pass.verdict == :waiting and bids_for_its_train(pass) and bids.get(pass.train) == 1
-  )
+  all.map(pass => {
+    pass.verdict == :waiting
+      and pass.train is not none
+      and pass.flags().is_empty()
+      and candidates.get(pass.train) == 1
+  })
 }
 
 pub fn count(all: [Pass]) -> Size { offered(all).count(it => it) }
@@ -66,8 +75,8 @@ pub fn accept(edit review: Review, recording: Recording) {
         or (earlier.verdict == :waiting and before[i].flags().is_empty()))
   }
 
-  // A peak is taken for its train's pass only if the engineer has ruled out every other with that
-  // train, as some other sound.
+  // A peak is taken for its train's pass only if every other with that train has been ruled out. So
+  // none of those is still to review.
   claim every i, earlier in old review.decisions {
     if review.decisions[i].verdict != earlier.verdict {
       every j, other in old review.decisions {

@@ -1,5 +1,5 @@
 import ./fixtures { peak_from, recording_of, trains_at }
-import ./review { Rejection, Trim, Verdict }
+import ./review { Reason, Rejection, Trim, Verdict }
 import ./rule { Rule }
 
 const lenient = Rule { counts_overlaps: true, counts_unmeasured_wind: true }
@@ -41,7 +41,7 @@ test "peaks that have the same train are left, until just one of them is in ques
   expect newly_accepted(review, recording) == [1, 3]
 }
 
-test "a flagged peak holds back another with its train only once it's accepted" {
+test "a flagged peak holds back another with its train, until it's rejected as some other sound" {
   windy = each(0, 1)
   peaks = List.filled_by(2, i => {
     peak_from(100 + 20 * i, [70.0], wind: if i == windy { 9.0 } else { 2.0 })
@@ -49,9 +49,14 @@ test "a flagged peak holds back another with its train only once it's accepted" 
 
   recording = recording_of(peaks, trains_at([100]))
   var review = Review(recording, Rule {})
-  expect newly_accepted(review, recording) == [1 - windy]
+  expect newly_accepted(review, recording) == []
   review.accept(windy)
   expect newly_accepted(review, recording) == []
+
+  reason = each(Reason.all)
+  review.reject(windy, Rejection { reason, note: "Seen on the trace" })
+  holds_back = reason.label is "Wind gust" | "Overlapping trains" | "Other"
+  expect newly_accepted(review, recording) == if holds_back { [] } else { [1 - windy] }
 }
 
 expect count([]) == 0
@@ -84,14 +89,21 @@ test "the button does what accepting each uncontested, unflagged peak by hand do
     }
   }
 
-  plain = List<Size>.filled_by(sounds.size, i => i).filter(i => {
+  positions = List<Size>.filled_by(sounds.size, i => i)
+  plain = positions.filter(i => {
     review.decisions[i].verdict == :waiting
       and (sounds[i].is_trimmed or not sounds[i].ends_in_a_gust)
   })
 
+  in_question = positions.filter(i => match review.decisions[i].verdict {
+    :waiting => true
+    :accepted => false
+    :rejected(rejection) => rejection.reason.label is "Wind gust" | "Overlapping trains" | "Other"
+  })
+
   var by_hand = copy review, accepted = 0
   for i in plain {
-    if plain.count(other => sounds[other].train == sounds[i].train) > 1 { continue }
+    if in_question.count(other => sounds[other].train == sounds[i].train) > 1 { continue }
     by_hand.accept(i) catch _ { continue }
     accepted += 1
   }
