@@ -1,7 +1,7 @@
 import test_tabs { BrowserTab, css }
 import ./test_survey { decide, load, open_page, open_survey, pick, reviewed_survey, wait_for }
 import ./three_trains {
-  accept_every_peak, awaiting_b, down_trains, download, level, queue, readings_with,
+  accept_every_peak, accept_unflagged, awaiting_b, down_trains, download, level, question, queue, readings_with,
   steady_readings, unreviewed_survey, usual_peaks, with_b, without_b,
 }
 
@@ -44,17 +44,7 @@ const all_accepted: List<Text> = [
 
 fn sweeps(tab: BrowserTab) -> List<Text> { tab.texts(css(".sweep")) }
 
-fn question(tab: BrowserTab) -> Text { tab.texts(css("dialog [role=status]")).join("") }
-
 fn selected_time(tab: BrowserTab) -> Text { tab.texts(css(".peak .place"))[0].first_bytes(8) }
-
-// Returns what it asked beforehand.
-fn accept_unflagged(tab: BrowserTab, count: Int) -> Text {
-  tab.click("Accept the {count} unflagged…")
-  asked = question(tab)
-  tab.click("Accept {count.with_noun("peak", "peaks")}")
-  asked
-}
 
 test "going back from accepting the unflagged peaks changes nothing" {
   tab = unreviewed_survey(down_trains)

@@ -61,6 +61,16 @@ pub fn unreviewed_survey(trains: Str, readings: Str = steady_readings()) -> Brow
   tab
 }
 
+pub fn question(tab: BrowserTab) -> Text { tab.texts(css("dialog [role=status]")).join("") }
+
+// Returns what it asked beforehand.
+pub fn accept_unflagged(tab: BrowserTab, count: Int) -> Text {
+  tab.click("Accept the {count} unflagged…")
+  asked = question(tab)
+  tab.click("Accept {count.with_noun("peak", "peaks")}")
+  asked
+}
+
 pub fn queue(tab: BrowserTab) -> List<Text> {
   tab.click("Review")
   tab.texts(css(".peak-row"))

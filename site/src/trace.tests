@@ -1,5 +1,9 @@
-import test_tabs { BrowserTab, css }
-import ./test_survey { open_survey, pick }
+import test_tabs { BrowserTab, css, open_blank_tab }
+import ./test_survey { load, open_survey, pick, set_rule, wait_for }
+import ./three_trains {
+  accept_unflagged, level, steady_readings, three_trains, usual_peaks, with_b,
+}
+import ./units { hour, second }
 
 with test_tabs
 
@@ -70,4 +74,93 @@ test "a drag is one change, which is made when it's let go" {
   expect facts(tab)[0] == "72.0 dB"
   tab.click("Undo")
   expect facts(tab)[0] == "80.0 dB" and tab.is_disabled("Undo")
+}
+
+// The rest of this file is about what moves a handle, and what mustn't.
+const track = ".trim"
+
+// The owner's three trains, on a phone, with B selected. It's 66 dB from 09:03:03 to 09:03:13,
+// apart from 78 dB at 09:03:05.
+fn long_pass_on_a_phone() -> BrowserTab {
+  var rows = steady_readings().lines().map(line => "{line}")
+  for i in 183..=193 {
+    rows[i + 1] = "{clock(9 * hour + i * second)},{if i == 185 { 78 } else { 66 }},2.0"
+  }
+
+  on_a_phone(rows.join("\n"))
+}
+
+fn on_a_phone(readings: Str) -> BrowserTab {
+  tab = open_blank_tab()
+  tab.add_touch_screen()
+  tab.resize(390, 844)
+  tab.visit("/")
+  wait_for(tab, css(".queue"))
+  load(tab, "Fuji", readings: readings, trains: three_trains)
+  set_rule(tab, 2, 2)
+  _ = accept_unflagged(tab, 3)
+  pick(tab, "09:03:05")
+  tab
+}
+
+// The point that's some way along the slider's line, and then some pixels further.
+fn along(tab: BrowserTab, fraction: F64, pixels: F64 = 0.0) -> (F64, F64) {
+  (line, slider) = (tab.bounding_box(css(track)), tab.bounding_box(css(".trim-slider")))
+  (line.width * fraction + pixels, slider.y - line.y + slider.height / 2.0)
+}
+
+fn chart_top(tab: BrowserTab) -> Text { tab.texts(css(".top"))[0] }
+
+test "a swipe from the slider's line only scrolls, and a click there does nothing" {
+  set_time_limit(120s)
+  tab = long_pass_on_a_phone()
+  (x, y) = along(tab, 0.4)
+  before = tab.bounding_box(css(track)).y
+  tab.finger_down(css(track), x, y)
+  tab.finger_move(css(track), x, y - 200.0)
+  tab.finger_up()
+  expect tab.bounding_box(css(track)).y < before
+  expect chart_top(tab) == "78.0 dB" and level(tab) == with_b
+
+  tab.point_at(css(track), x, y)
+  tab.pointer_down()
+  tab.pointer_up()
+  expect chart_top(tab) == "78.0 dB" and level(tab) == with_b
+  tab.reload()
+  wait_for(tab, "Final site level")
+  expect level(tab) == with_b
+}
+
+test "dragging a handle by finger or mouse trims the pass, as one step of Undo" {
+  set_time_limit(120s)
+  tab = long_pass_on_a_phone()
+  (from, y) = along(tab, 0.0, pixels: -8.0)
+  (to, _) = along(tab, 0.4, pixels: -8.0)
+  if each(true, false) {
+    tab.finger_down(css(track), from, y)
+    tab.finger_move(css(track), to, y)
+    tab.finger_up()
+  } else {
+    tab.point_at(css(track), from, y)
+    tab.pointer_down()
+    for x in [(from + to) / 2.0, to] { tab.point_at(css(track), x, y) }
+    tab.pointer_up()
+  }
+
+  expect tab.has_text(css("figcaption"), "Keeping 09:03:07.0 to 09:03:13.0.")
+  expect chart_top(tab) == "66.0 dB" and level(tab) == "Final site level: 68.4 dB"
+  tab.click("Undo")
+  expect chart_top(tab) == "78.0 dB" and level(tab) == with_b
+}
+
+test "a drag that's interrupted leaves the chart showing the trim that's counted" {
+  set_time_limit(120s)
+  tab = long_pass_on_a_phone()
+  (from, y) = along(tab, 0.0, pixels: -8.0)
+  tab.finger_down(css(track), from, y)
+  tab.finger_move(css(track), along(tab, 0.4, pixels: -8.0).0, y)
+  expect chart_top(tab) == "66.0 dB"
+  tab.cancel_touch()
+  expect chart_top(tab) == "78.0 dB" and tab.value("Trim the start") == "0"
+  expect level(tab) == with_b
 }
