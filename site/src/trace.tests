@@ -3,7 +3,7 @@ import ./test_survey { load, open_survey, pick, set_rule, wait_for }
 import ./three_trains {
   accept_unflagged, level, steady_readings, three_trains, usual_peaks, with_b,
 }
-import ./units { hour, second }
+import ./units { Decibels, hour, second }
 
 with test_tabs
 
@@ -163,4 +163,66 @@ test "a drag that's interrupted leaves the chart showing the trim that's counted
   tab.cancel_touch()
   expect chart_top(tab) == "78.0 dB" and tab.value("Trim the start") == "0"
   expect level(tab) == with_b
+}
+
+type Gesture = click | tap | swipe | slanted_swipe | interrupted_touch | interrupted_drag
+
+fn make(tab: BrowserTab, gesture: Gesture, x: F64, y: F64) {
+  if gesture == :click {
+    tab.point_at(css(track), x, y)
+    tab.pointer_down()
+    tab.pointer_up()
+    return
+  }
+
+  tab.finger_down(css(track), x, y)
+  match gesture {
+    :swipe => tab.finger_move(css(track), x, y - 60.0)
+    :slanted_swipe => tab.finger_move(css(track), x + 25.0, y - 60.0)
+    :interrupted_drag => tab.finger_move(css(track), x + 40.0, y)
+    else => {}
+  }
+
+  if gesture is :interrupted_touch | :interrupted_drag {
+    tab.cancel_touch()
+  } else {
+    tab.finger_up()
+  }
+}
+
+// B has ten readings a second for twenty seconds, so that a slip of a pixel or two is a trim. Its
+// level rises all the way, so the chart's top and the pass's level each tell where it ends.
+fn dense_pass_on_a_phone() -> BrowserTab {
+  rows = steady_readings(peaks: [usual_peaks[0], usual_peaks[2]]).lines().map(line => "{line}")
+  pass = List.filled_by(201, i => {
+    "{clock_with_tenths(9 * hour + 165 * second + 100 * i)},{Decibels.units(580 + i)},2.0"
+  })
+
+  on_a_phone((rows[..166] + pass + rows[187..]).join("\n"))
+}
+
+fn trim_shown(tab: BrowserTab) -> List<Text> {
+  [tab.value("Trim the start"), tab.value("Trim the end"), chart_top(tab), facts(tab)[0]]
+}
+
+test "nothing but a finished drag or a key moves a handle, wherever it begins" {
+  set_time_limit(180s)
+  gesture = each(Gesture.all)
+  tab = dense_pass_on_a_phone()
+  tab.type("Trim the start", "50")
+  tab.type("Trim the end", "150")
+
+  // These are each handle's edges and middle, and the line around them.
+  spots = [-40.0, -20.0, -14.0, -8.0, -2.0, 4.0].flat_map(pixels => {
+    [along(tab, 0.25, pixels: pixels), along(tab, 0.75, pixels: -pixels)]
+  })
+
+  for (x, y) in spots + [along(tab, 0.5)] {
+    make(tab, gesture, x, y)
+    expect trim_shown(tab) == ["50", "150", "73.0 dB", "73.0 dB"]
+    tab.scroll_by(css(".facts"), 0.0, -500.0)
+  }
+
+  tab.press_in("Trim the end", "left")
+  expect trim_shown(tab) == ["50", "149", "72.9 dB", "72.9 dB"]
 }
