@@ -18,7 +18,7 @@ pub view HelpDialog(on.close) {
         </li>
         <li>
           <strong>"Trim or rematch it"</strong>
-          " if it needs that, and then accept it or reject it with a reason. Each train supplies at most one pass. If the train times are out, correct them on the Trains screen."
+          " if it needs that, and then accept it or reject it with a reason. To trim, drag a handle sideways or use its arrow keys. Pressing the line or scrolling never moves one. Each train supplies at most one pass. If the train times are out, correct them on the Trains screen."
         </li>
         <li>
           <strong>"Accept the unflagged peaks"</strong>

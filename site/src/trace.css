@@ -30,9 +30,7 @@ path { fill: none; stroke-linecap: round; stroke-linejoin: round; vector-effect:
 .times { position: relative; height: 1.3rem; color: var(--muted-foreground); }
 .times span { position: absolute; top: 0.1rem; translate: -50%; }
 
-/* The thumbs' inner edges point at their values, so the slider is a thumb wider on each side. */
 .trim { min-height: 1.5rem; }
-.trim-slider { width: calc(100% + 32px); max-width: none; margin-inline: -16px; }
 figcaption { margin: 0; color: var(--muted-foreground); font-size: 0.8rem; text-align: center; }
 
 @media (width < 36rem) {

@@ -1,10 +1,10 @@
 // The chart of a peak's level and wind, and the slider that trims it.
-import widgets/range_slider { Range }
 import ./desk
 import ./passes { Pass, kept }
 import ./plot { Axis }
 import ./recording { Peak, Reading, loudest }
 import ./review { Trim, untrimmed }
+import ./trim_slider { TrimSlider }
 import ./units { clock, clock_with_tenths, to_float }
 
 pub view Trace(pass: Pass) {
@@ -13,15 +13,9 @@ pub view Trace(pass: Pass) {
   live readings = plot.trace_of(@peak)
   live times = plot.time_axis(@readings[0].at, @readings[@readings.size - 1].at)
 
-  // The chart follows the slider as it moves, but the review changes only when it's let go.
-  var range = Range { low: 0, high: 0 }
-  live trim = Trim { first: @range.low, last: @range.high }
-
-  task follow_review {
-    restart on @saved_trim
-
-    @range = Range { low: @saved_trim.first, high: @saved_trim.last }
-  }
+  // The chart follows a handle as it's dragged, but the review changes only when it's let go.
+  var dragged: Trim? = none
+  live trim = @dragged else @saved_trim
 
   <figure class="trace">
     <LevelLane pass={pass} readings={@readings} inside={kept(@peak, @trim)} times={@times}/>
@@ -37,14 +31,11 @@ pub view Trace(pass: Pass) {
       style.margin-right="{100.0 - @times.x(@peak.end())}%"
     >
       if @peak.readings.size > 1 {
-        <range_slider.Slider
-          class="trim-slider"
-          aria-label="Trim"
-          low_label="Trim the start"
-          high_label="Trim the end"
-          max={@peak.readings.size - 1}
-          value={edit @range}
-          on.change={desk.trim(pass.peak, @trim)}
+        <TrimSlider
+          saved={@saved_trim}
+          dragged={edit @dragged}
+          last={@peak.readings.size - 1}
+          on.trim={desk.trim(pass.peak, value)}
         />
       }
     </div>

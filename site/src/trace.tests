@@ -62,11 +62,11 @@ test "trimming off a gust clears its flag, and cutting into the train is pointed
 test "a drag is one change, which is made when it's let go" {
   tab = open_survey()
   pick(tab, "09:04:03")
-  box = tab.bounding_box("Trim the end")
-  tab.point_at("Trim the end", box.width - 8.0, box.height / 2.0)
+  (x, y) = along(tab, 1.0, pixels: 8.0)
+  tab.point_at(css(track), x, y)
   tab.pointer_down()
   for fifths in [4.0, 3.0] {
-    tab.point_at("Trim the end", 8.0 + (box.width - 16.0) * fifths / 5.0, box.height / 2.0)
+    tab.point_at(css(track), along(tab, fifths / 5.0, pixels: 8.0).0, y)
   }
 
   expect tab.texts(css(".top")) == ["72.0 dB"] and facts(tab)[0] == "80.0 dB"
@@ -163,6 +163,37 @@ test "a drag that's interrupted leaves the chart showing the trim that's counted
   tab.cancel_touch()
   expect chart_top(tab) == "78.0 dB" and tab.value("Trim the start") == "0"
   expect level(tab) == with_b
+}
+
+test "a dragged handle stops at the other one and at the peak's end, and then has the keys" {
+  tab = open_survey()
+  pick(tab, "09:04:03")
+  tab.press_in("Trim the start", "right")
+  (x, y) = along(tab, 1.0, pixels: 8.0)
+  tab.point_at(css(track), x, y)
+  tab.pointer_down()
+  tab.point_at(css(track), x + 100.0, y - 100.0)
+  expect trim_shown(tab) == ["1", "5", "80.0 dB", "80.0 dB"]
+  tab.point_at(css(track), -100.0, y - 100.0)
+  tab.pointer_up()
+  expect trim_shown(tab) == ["1", "1", "68.0 dB", "68.0 dB"]
+  tab.press("right")
+  expect trim_shown(tab) == ["1", "2", "72.0 dB", "72.0 dB"]
+}
+
+test "Undo in the middle of a drag ends it" {
+  tab = open_survey()
+  pick(tab, "09:04:03")
+  trim_end(tab, 1)
+  (x, y) = along(tab, 0.8, pixels: 8.0)
+  tab.point_at(css(track), x, y)
+  tab.pointer_down()
+  tab.point_at(css(track), along(tab, 0.2, pixels: 8.0).0, y)
+  expect trim_shown(tab) == ["0", "1", "68.0 dB", "72.0 dB"]
+  tab.press("ctrl+z")
+  tab.point_at(css(track), along(tab, 0.4, pixels: 8.0).0, y)
+  tab.pointer_up()
+  expect trim_shown(tab) == ["0", "5", "80.0 dB", "80.0 dB"]
 }
 
 type Gesture = click | tap | swipe | slanted_swipe | interrupted_touch | interrupted_drag
