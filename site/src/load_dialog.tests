@@ -2,7 +2,9 @@ import test_tabs { css, role }
 import ./test_survey {
   drop_file, load, open_page, open_survey, pick, readings_file, trains_file, wait_for,
 }
-import ./three_trains { accept_every_peak, steady_readings, three_trains }
+import ./three_trains {
+  accept_every_peak, awaiting_b, level, queue, steady_readings, swept_survey, three_trains, with_b,
+}
 import ./units { clock, hour, second }
 
 with test_tabs
@@ -238,4 +240,42 @@ test "a train file that dates only each day's first row is refused at its first 
 
   tab.click("Find the peaks")
   expect tab.texts(role(:alert)) == ["Choose a file of train times."]
+}
+
+// The owner's readings, with each row as `rewrite` gives it from its seconds after 09:00.
+fn rewritten_readings(rewrite: fn(Int, Str) -> Text) -> Text {
+  rows = steady_readings().lines().map(line => "{line}")
+  "{rows[0]}\n{List.filled_by(600, i => rewrite(i, rows[i + 1])).join("\n")}"
+}
+
+fn lost(row: Str) -> Text { "{row.cut(',').0},--.-,2.0" }
+
+type Top = in_place | dashes | absent
+
+test "a pass whose top is missing has a Gap, though most of the file's readings are further apart" {
+  set_time_limit(120s)
+  top = each(Top.all)
+  readings = rewritten_readings((seconds, row) => {
+    if top == :in_place or not (184 <= seconds <= 186) { return "{row}" }
+    if top == :dashes { lost(row) } else { "" }
+  })
+
+  slower = List.filled_by(1020, i => "\n{clock(9 * hour + (609 + 10 * i) * second)},45,2.0")
+  tab = swept_survey(readings + slower.join(""), if top == :in_place { 3 } else { 2 })
+  expect (queue(tab)[1], level(tab))
+    == if top == :in_place {
+      ("B 78.0 09:03:05 Counted", with_b)
+    } else {
+      ("B 70.0 09:03:03 Gap", awaiting_b)
+    }
+}
+
+test "passes have a Gap while the meter loses three readings of every four" {
+  readings = rewritten_readings((seconds, row) => {
+    if seconds >= 120 and seconds % 4 != 3 { lost(row) } else { "{row}" }
+  })
+
+  tab = swept_survey(readings, 1)
+  expect queue(tab) == ["A 70.0 09:01:05 Counted", "B 70.0 09:03:03 Gap", "C 64.0 09:05:03 Gap"]
+  expect level(tab) == "No result yet: 1 of 2 valid passes"
 }

@@ -71,6 +71,14 @@ pub fn accept_unflagged(tab: BrowserTab, count: Int) -> Text {
   asked
 }
 
+// A survey in which the button has accepted this many peaks.
+pub fn swept_survey(readings: Str, accepted: Int, trains: Str = three_trains) -> BrowserTab {
+  tab = unreviewed_survey(trains, readings: readings)
+  expect tab.texts(css(".sweep")) == ["Accept the {accepted} unflagged…"]
+  _ = accept_unflagged(tab, accepted)
+  tab
+}
+
 pub fn queue(tab: BrowserTab) -> List<Text> {
   tab.click("Review")
   tab.texts(css(".peak-row"))
