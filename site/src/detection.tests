@@ -91,14 +91,17 @@ test "every loud reading is in just one peak" (sounds: List<(u8, Level)>) {
   expect found == readings.filter(reading => reading.level >= 51.0)
 }
 
-// A meter that's fast or slow and now and then loses readings, in a background that drifts.
+// A meter that's fast or slow, may change its rate, and now and then loses readings, in a
+// background that drifts.
 fn restless_meter(seed: Int) -> List<Reading> {
   var rng = random.new(seed)
-  step = [200, 1000, 2000][rng.below(3)]
+  rates = [200, 1000, 2000]
+  var step = rates[rng.below(3)]
   pauses = [500, 501, 1500, 1501, 2000, 2001, 3000, 3001, 10_000, 10_001, 45_000, 130_000]
   var readings = List<Reading>()
   var at = 9 * hour + rng.below(minute), floor = 600, rise = 0
   for _ in 0..2 + rng.below(120) {
+    if rng.below(50) == 0 { step = rates[rng.below(3)] }
     at += if rng.below(6) == 0 { pauses[rng.below(pauses.size)] } else { step }
     floor += rng.below(5) - 2
     if rng.below(3) == 0 { rise = [0, 0, 0, 60, 61, 250][rng.below(6)] }
@@ -109,9 +112,19 @@ fn restless_meter(seed: Int) -> List<Reading> {
 }
 
 // The model is slow and plain, and shares nothing with the code.
+fn model_around(readings: [Reading], at: Int) -> List<Reading> {
+  readings.filter(reading => (reading.at / 60_000 - at / 60_000).abs() <= 1)
+}
+
 fn model_background(readings: [Reading], at: Int) -> Level {
-  around = readings.filter(reading => (reading.at / 60_000 - at / 60_000).abs() <= 1)
+  around = model_around(readings, at)
   around.map(reading => reading.level).sorted()[around.size / 10]
+}
+
+fn model_usual_step(readings: [Reading], at: Int) -> Int {
+  around = model_around(readings, at)
+  steps = List.filled_by(around.size - 1, i => around[i + 1].at - around[i].at)
+  steps.sorted()[(steps.size - 1) / 2]
 }
 
 // The positions of each peak's loud readings.
@@ -130,22 +143,24 @@ fn model_groups(readings: [Reading]) -> List<List<Int>> {
   groups
 }
 
-fn model_peaks(readings: [Reading]) -> List<Peak> {
-  steps = List.filled_by(readings.size - 1, i => readings[i + 1].at - readings[i].at)
-  usual = steps.sorted()[(steps.size - 1) / 2]
+// `lost` has the times of the rows whose levels are dashes or dots.
+fn model_peaks(readings: [Reading], lost: [Int] = []) -> List<Peak> {
+  neighbors = List.filled_by(readings.size - 1, i => (readings[i].at, readings[i + 1].at))
   model_groups(readings).map(group => {
     (first, last) = (group[0], group[group.size - 1])
     (start, end) = (readings[first].at, readings[last].at)
     own = readings.filter(reading => start <= reading.at <= end)
     top = own.sorted_by(reading => -reading.level.units)[0]
     is_cut_off = first == 0 or readings[last + 1..].size < 2
+    usual = model_usual_step(readings, top.at)
 
     Peak {
       at: top.at,
       readings: own,
       background: model_background(readings, top.at),
-      has_gap: is_cut_off
-        or steps[first - 1..last + 1].any(step => step > 500 and 2 * step > 3 * usual),
+      has_gap: is_cut_off or neighbors[first - 1..last + 1].any(((from, to)) => {
+        to - from > 500 and (2 * (to - from) > 3 * usual or lost.any(at => from < at < to))
+      }),
       before: readings.filter(reading => start - 6000 <= reading.at < start),
       after: readings.filter(reading => end < reading.at <= end + 6000),
     }
@@ -157,4 +172,63 @@ test "each peak has the readings, the background and the gap that a plain model 
 ) {
   readings = restless_meter(seed)
   expect make_recording(readings, []).peaks == model_peaks(readings)
+}
+
+fn row(at: Int, level: Str) -> Text { "{clock(at)}.{(at % second).zero_pad(3)},{level}\n" }
+
+fn gaps_in(rows: Str) -> List<Bool> {
+  peaks_in(meter_log.read("time,level\n{rows}").readings).map(peak => peak.has_gap)
+}
+
+test "among rows of dashes and empty levels, each peak has the gap that the model gives it" (
+  seed: Int,
+) {
+  readings = restless_meter(seed)
+  var rng = random.new(seed ^ 1)
+  var rows = "", lost = List<Int>()
+  for reading in readings {
+    rows.add(row(reading.at, "{reading.level}"))
+    for later in [reading.at + 50, reading.at + 100] {
+      level = ["", " ", "--.-", "-", "..."].get(rng.below(30)) else continue
+      rows.add(row(later, level))
+      if not level.is_blank() { lost.push(later) }
+    }
+  }
+
+  expect gaps_in(rows) == model_peaks(readings, lost: lost).map(peak => peak.has_gap)
+}
+
+// The sound is loud from 09:01:18 to 09:01:42, and loudest at 09:01:30.
+test "whatever else a meter loses, a pass that's lost its top has a gap" (seed: Int) {
+  var rng = random.new(seed)
+  (step, kept_in_four) = (each(300, 1000, 2000), each(1..=4))
+  rows = List.filled_by(3 * minute / step, i => {
+    from_top = (i * step - 90 * second).abs()
+    is_kept = from_top > 0 and (i + rng.below(2)) % 4 < kept_in_four
+    level = if from_top > 12 * second { 45 } else { 78 - from_top / second }
+    row(9 * hour + i * step, if is_kept { "{level}" } else { "--.-" })
+  })
+
+  expect gaps_in(rows.join("")).all(has_gap => has_gap)
+}
+
+test "what the meter does in the rest of the day has no say in a pass's gap" {
+  (is_whole, later_step) = (each(true, false), each(100, 1000, 10_000))
+  var readings = meter(300, [(64, 70.0), (65, 78.0), (66, 70.0)])
+  if not is_whole { _ = readings.remove(65) }
+  for i in 0..1000 {
+    readings.push(Reading { at: 10 * hour + i * later_step, level: 45.0 })
+  }
+
+  expect peaks_in(readings).map(peak => peak.has_gap) == [not is_whole]
+}
+
+test "a loss is no gap if the readings on each side are within half a second" {
+  (next, has_gap) = each((500, false), (501, true))
+  rows = List.filled_by(100, i => {
+    at = 9 * hour + i * 500 + if i > 50 { next - 500 } else { 0 }
+    if i == 50 { row(at, "78") + row(at + 250, "--.-") } else { row(at, "45") }
+  })
+
+  expect gaps_in(rows.join("")) == [has_gap]
 }
