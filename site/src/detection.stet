@@ -13,6 +13,9 @@ const longest_dip = 2 * second
 // Nor does a shorter loss of readings, if the sound is loud on both sides of it.
 const longest_dropout = 10 * second
 
+// A fast meter's clock gets some grace, so a step this short is never a gap.
+const harmless_step = second / 2
+
 const context = 6 * second
 const most_outline_points = 300
 
@@ -37,7 +40,6 @@ pub fn make_recording(readings: [Reading], trains: [Train], rise: Rise = usual_r
 
 fn find_peaks(readings: [Reading], rise: Rise) -> List<Peak> {
   backgrounds = backgrounds_by_minute(readings)
-  longest_step = longest_normal_step(readings)
 
   find_runs(readings, backgrounds, rise).map(run => {
     inside = readings[run.first..run.last + 1]
@@ -48,7 +50,7 @@ fn find_peaks(readings: [Reading], rise: Rise) -> List<Peak> {
       at,
       readings: inside,
       background: backgrounds[at / minute],
-      has_gap: has_gap(readings, run, longest_step),
+      has_gap: has_gap(readings, run, around_minute(readings, at / minute)),
       before: between(readings, start - context, start),
       after: between(readings, end + 1, end + 1 + context),
     }
@@ -74,35 +76,46 @@ fn continues(readings: [Reading], run: Run, next: Size) -> Bool {
   pause <= if next == run.last + 1 { longest_dropout } else { longest_dip }
 }
 
-// The background is L90, the level that's exceeded nine tenths of the time. For each minute that
-// has readings, it's taken over that minute and the one on each side.
+// The readings of one minute and the one on each side.
+fn around_minute(readings: [Reading], number: Int) -> [Reading] {
+  between(readings, (number - 1) * minute, (number + 2) * minute)
+}
+
+// The background is L90, the level that's exceeded nine tenths of the time. It's taken around each
+// minute that has readings.
 fn backgrounds_by_minute(readings: [Reading]) -> Map<Int, Level> {
   var backgrounds = Map<Int, Level>()
   for reading in readings {
     number = reading.at / minute
     if backgrounds.has(number) { continue }
-    around = between(readings, (number - 1) * minute, (number + 2) * minute)
+    around = around_minute(readings, number)
     backgrounds[number] = percentile(around, 10) else panic("this minute has a reading")
   }
 
   backgrounds
 }
 
-// Any longer step between two readings is a gap. A fast meter's clock gets half a second's grace.
+// Any longer step between two readings is a gap.
 pub fn longest_normal_step(readings: [Reading]) -> Int {
   steps = List.filled_by(readings.size - 1, i => readings[i + 1].at - readings[i].at).sorted()
-  max(steps[(steps.size - 1) / 2] * 3 / 2, second / 2)
+  max(steps[(steps.size - 1) / 2] * 3 / 2, harmless_step)
 }
 
-fn has_gap(readings: [Reading], run: Run, longest_step: Int) -> Bool {
+// A meter may change its rate, so its usual spacing is taken from the readings `around` the peak.
+fn has_gap(readings: [Reading], run: Run, around: [Reading]) -> Bool {
   // The last reading can't show that a sound has ended, since a file that's cut short may have 6
   // there for 68.0.
   if run.first == 0 or run.last >= readings.size - 2 { return true }
+
+  var longest = 0
   for i in run.first..=run.last + 1 {
-    if readings[i].at - readings[i - 1].at > longest_step { return true }
+    step = readings[i].at - readings[i - 1].at
+    if step > harmless_step and readings[i].follows_loss { return true }
+    longest = max(longest, step)
   }
 
-  false
+  // The first test saves sorting a fast meter's steps for every peak.
+  longest > harmless_step and longest > longest_normal_step(around)
 }
 
 fn outline(readings: [Reading]) -> List<Level?> {

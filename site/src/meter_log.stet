@@ -20,7 +20,7 @@ pub fn read(text: Str) -> MeterLog {
   var rows = Sheet(text, [:time, :level])
   refuse_unread_wind(rows)
 
-  var readings = List<Reading>(), blanks = 0
+  var readings = List<Reading>(), blanks = 0, follows_loss = false
   var first: Stamp? = none
   var previous: Time? = none
   var wind: (Time, WindSpeed)? = none
@@ -32,9 +32,13 @@ pub fn read(text: Str) -> MeterLog {
     if wind_in(rows) is some(speed) { wind = (at, speed) }
     if wind is some((since, _)) and at - since > wind_lasts { wind = none }
     if level_in(rows) is some(level) {
-      readings.push(Reading { at, level, wind: wind?.1 })
+      readings.push(Reading { at, level, wind: wind?.1, follows_loss })
+      follows_loss = false
     } else {
       blanks += 1
+
+      // A row with an empty level may be another instrument's, but dashes are the meter's own.
+      if not rows.cell(:level).is_empty() { follows_loss = true }
     }
   }
 

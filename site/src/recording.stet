@@ -2,7 +2,16 @@
 import json { Json }
 import ./units { Level, Time, WindSpeed, minute }
 
-pub data Reading { at: Time, level: Level, wind: WindSpeed? = none }
+pub data Reading {
+  at: Time,
+  level: Level,
+  wind: WindSpeed? = none,
+  // Whether the meter marked a reading as lost since the one before this.
+  follows_loss: Bool = false,
+}
+
+// Losses only serve to find each peak's gap, which is saved with the peak.
+pub Reading is Json { skip follows_loss }
 
 // Up trains run toward Tokyo.
 pub table Direction | label: Str {
