@@ -279,3 +279,21 @@ test "passes have a Gap while the meter loses three readings of every four" {
   expect queue(tab) == ["A 70.0 09:01:05 Counted", "B 70.0 09:03:03 Gap", "C 64.0 09:05:03 Gap"]
   expect level(tab) == "No result yet: 1 of 2 valid passes"
 }
+
+test "a gust on a row with no level makes its pass Windy, until it's trimmed off" {
+  readings = rewritten_readings((seconds, row) => {
+    if seconds == 185 { "{row}\n09:03:05.5,,9.0" } else { "{row}" }
+  })
+
+  tab = swept_survey(readings, 2)
+  expect queue(tab)[1] == "B 78.0 09:03:05 Windy" and level(tab) == awaiting_b
+  expect tab.texts(css(".facts dd"))[3] == "9.0 m/s"
+  for _ in 0..2 { tab.press_in("Trim the end", "left") }
+  expect tab.has_text(css("figcaption"), "Keeping 09:03:03.0 to 09:03:05.0.")
+  expect queue(tab)[1] == "B 78.0 09:03:05"
+}
+
+test "an anemometer's calm rows between the meter's flag nothing" {
+  tab = swept_survey(rewritten_readings((_, row) => "{row}\n{row.cut(',').0}.5,,2.0"), 3)
+  expect tab.texts(css(".segmented button"))[2] == "Flagged 0" and level(tab) == with_b
+}
