@@ -1,4 +1,9 @@
-import ./units { second }
+import random
+import ./detection
+import ./passes
+import ./review { Decision, Trim }
+import ./rule { Rule }
+import ./units { clock, second }
 
 fn problem_in(text: Str) -> Text {
   _ = read(text) catch problem { return problem.message }
@@ -110,4 +115,63 @@ test "a file that names the wind is never read as if it had none" (style: u8) {
   }
 
   expect log.readings.map(it => it.wind) == [9.0, 9.0]
+}
+
+data Row { at: Time, level: Level?, wind: WindSpeed? }
+
+// A meter's log merged with an anemometer's, either of which may pause for about a minute.
+fn merged_rows(seed: Int) -> List<Row> {
+  var rng = random.new(seed)
+  pauses = [9000, 30_000, 59_500, 60_000, 60_001]
+  var rows = List<Row>()
+  var at = 9 * hour
+  for i in 0..4 + rng.below(60) {
+    at += if rng.below(8) == 0 { pauses[rng.below(pauses.size)] } else { 500 }
+    level: Level = if rng.below(2) == 0 { 70.0 } else { 45.0 }
+    rows.push(Row {
+      at,
+      level: if i is 2 | 3 or rng.below(2) == 0 { level } else { none },
+      wind: if rng.below(2) == 0 { MetersPerSecond.units(rng.below(100)) } else { none },
+    })
+  }
+
+  rows
+}
+
+fn file_of(rows: [Row]) -> Text {
+  lines = rows.map(row => {
+    level = row.level?.text() else if row.at % 3 == 0 { "--.-" } else { "" }
+    "{clock(row.at)}.{(row.at % second).zero_pad(3)},{level},{row.wind?.text() else ""}"
+  })
+
+  "time,level,wind\n{lines.join("\n")}"
+}
+
+test "however it's trimmed, a pass's wind is at least the strongest in the file during it" (
+  seed: Int,
+) {
+  rows = merged_rows(seed)
+  for peak in detection.make_recording(read(file_of(rows)).readings, []).peaks {
+    for last in 0..peak.readings.size {
+      for first in 0..=last {
+        during = rows.filter(row => peak.readings[first].at <= row.at <= peak.readings[last].at)
+        strongest = during.filter_map(row => row.wind).max() else continue
+        decision = Decision { train: none, trim: Trim { first, last } }
+        pass = passes.assess(0, peak, decision, [], true, Rule {})
+        expect pass.wind is some(wind) and wind >= strongest
+      }
+    }
+  }
+}
+
+test "each reading carries the wind that a plain model gives it" (seed: Int) {
+  rows = merged_rows(seed)
+  times = rows.filter(row => row.level is not none).map(row => row.at)
+  expected = times.map(at => {
+    recent = rows.filter(row => row.wind is not none and at - 60_000 <= row.at <= at)
+    unseen = recent.filter(row => not times.any(other => row.at <= other < at))
+    if unseen.is_empty() { recent.last()?.wind } else { unseen.filter_map(row => row.wind).max() }
+  })
+
+  expect read(file_of(rows)).readings.map(reading => reading.wind) == expected
 }
