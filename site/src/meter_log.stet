@@ -16,6 +16,28 @@ pub fn MeterLog.end(self) -> Time { @readings[@readings.size - 1].at }
 // An anemometer is often logged less often than the meter, so each speed stands for this long.
 const wind_lasts = minute
 
+data Wind { at: Time, speed: WindSpeed }
+
+fn Wind.speed_at(self, time: Time) -> WindSpeed? {
+  if time - @at <= wind_lasts { @speed } else { none }
+}
+
+// The winds that no reading has carried yet, and the latest of all.
+type Anemometer { pending: List<Wind> = [], latest: Wind? = none }
+
+fn Anemometer.record(edit self, wind: Wind) {
+  @pending.push(wind)
+  @latest = wind
+}
+
+// A reading carries the strongest wind since the reading before it, so that a gust on a row with no
+// level isn't lost.
+fn Anemometer.take_for_reading(edit self, at: Time) -> WindSpeed? {
+  strongest = @pending.filter_map(wind => wind.speed_at(at)).max()
+  @pending.clear()
+  if strongest is none { (try @latest).speed_at(at) } else { strongest }
+}
+
 pub fn read(text: Str) -> MeterLog {
   var rows = Sheet(text, [:time, :level])
   refuse_unread_wind(rows)
@@ -23,16 +45,15 @@ pub fn read(text: Str) -> MeterLog {
   var readings = List<Reading>(), blanks = 0, follows_loss = false
   var first: Stamp? = none
   var previous: Time? = none
-  var wind: (Time, WindSpeed)? = none
+  var anemometer = Anemometer {}
   while rows.next() {
     stamp = rows.stamp()
     if first is none { first = stamp }
     at = place(rows, stamp, first else stamp, previous)
     previous = at
-    if wind_in(rows) is some(speed) { wind = (at, speed) }
-    if wind is some((since, _)) and at - since > wind_lasts { wind = none }
+    if wind_in(rows) is some(speed) { anemometer.record(Wind { at, speed }) }
     if level_in(rows) is some(level) {
-      readings.push(Reading { at, level, wind: wind?.1, follows_loss })
+      readings.push(Reading { at, level, wind: anemometer.take_for_reading(at), follows_loss })
       follows_loss = false
     } else {
       blanks += 1
