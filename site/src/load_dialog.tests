@@ -297,3 +297,29 @@ test "an anemometer's calm rows between the meter's flag nothing" {
   tab = swept_survey(rewritten_readings((_, row) => "{row}\n{row.cut(',').0}.5,,2.0"), 3)
   expect tab.texts(css(".segmented button"))[2] == "Flagged 0" and level(tab) == with_b
 }
+
+// What the dialog says of a file.
+fn said_of(slot: Str, text: Str) -> Text {
+  tab = open_page()
+  tab.click("Load files")
+  drop_file(tab, slot, "file.csv", text)
+  tab.texts(css(".slot p", showing: "file.csv"))[0].replace("file.csv ", "")
+}
+
+test "a file is refused if two columns give the same thing" {
+  set_time_limit(120s)
+  side_by_side = """
+    train,time,direction,train,time,direction
+    A,09:01:05,down,D,09:03:07,up
+    B,09:03:05,down,,,
+    C,09:05:05,down,,,
+    """
+
+  expect said_of("Train times", side_by_side) == "Two columns are headed “train”. Keep one."
+  expect said_of("Train times", "列車,時刻,通過時刻\nD,09:02:20,09:03:07")
+    == "Two columns, “時刻” and “通過時刻”, both give the time. Keep one."
+  expect said_of("Readings", steady_readings(headings: ",Wind,Wind speed (m/s)", cells: ",2.0,9.0"))
+    == "Two columns, “Wind” and “Wind speed (m/s)”, both give the wind. Keep one."
+  expect said_of("Readings", steady_readings(headings: ",wind,Wind direction", cells: ",2.0,NW"))
+    == "600 readings from 09:00:00 to 09:09:59, with wind."
+}
