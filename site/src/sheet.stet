@@ -6,7 +6,7 @@ import ./stamps { Stamp }
 // What's wrong with a file, in words for the person who chose it.
 pub data Problem { message: Text }
 
-// The names are as `simplify` leaves them, with the most wanted first.
+// The names are as `simplify` leaves them.
 pub table Column | title: Str  | names: Str {
   date           | "date"      | "date 日付"
   time           | "time"      | "time timestamp datetime starttime 時刻 日時 通過時刻"
@@ -22,14 +22,23 @@ pub fn Sheet.new(text: Str, required: [Column]) -> Sheet {
   var sheet = Sheet {
     reader: csv.reader(text, csv.guess_separator(text)),
     headings: [],
-    positions: [],
+    positions: List.filled(Column.all.size, none),
   }
 
   if not sheet.next() { fail Problem { message: "The file is empty." } }
 
   sheet.headings = sheet.reader.row.map(heading => heading.trim())
-  simplified = sheet.headings.map(simplify)
-  sheet.positions = Column.all.map(column => column.position_in(simplified))
+  for position, heading in sheet.headings {
+    column = column_headed(heading) else continue
+
+    // To read just one of them could drop a list of trains, or the real wind.
+    if sheet.positions[Int(column)] is some(earlier) {
+      fail two_columns_for(column, sheet.headings[earlier], heading)
+    }
+
+    sheet.positions[Int(column)] = position
+  }
+
   for column in required {
     if not sheet.has(column) {
       fail Problem { message: "The first row has no column named “{column.title}”." }
@@ -37,6 +46,16 @@ pub fn Sheet.new(text: Str, required: [Column]) -> Sheet {
   }
 
   sheet
+}
+
+fn two_columns_for(column: Column, first: Str, second: Str) -> Problem {
+  if first == second {
+    return Problem { message: "Two columns are headed “{first}”. Keep one." }
+  }
+
+  Problem {
+    message: "Two columns, “{first}” and “{second}”, both give the {column.title}. Keep one.",
+  }
 }
 
 pub fn Sheet.has(self, column: Column) -> Bool { @positions[Int(column)] is not none }
@@ -67,12 +86,9 @@ fn simplify(heading: Str) -> Text {
   simple
 }
 
-fn Column.position_in(self, headings: [Text]) -> Size? {
-  for name in @names.split(' ') {
-    if headings.find_where(heading => heading == name) is some(position) { return position }
-  }
-
-  none
+fn column_headed(heading: Str) -> Column? {
+  simple = simplify(heading)
+  Column.all.first_where(column => column.names.split(' ').list().has(simple))
 }
 
 // Moves to the next row that has anything in it, and returns false if there's none.
