@@ -1,9 +1,10 @@
 import test_tabs { css, role }
 import ./test_survey {
-  drop_file, load, open_page, open_survey, pick, readings_file, trains_file, wait_for,
+  drop_file, load, open_page, open_survey, pick, readings_file, set_rule, trains_file, wait_for,
 }
 import ./three_trains {
-  accept_every_peak, awaiting_b, level, queue, steady_readings, swept_survey, three_trains, with_b,
+  accept_every_peak, accept_unflagged, awaiting_b, level, queue, steady_readings, swept_survey,
+  three_trains, with_b,
 }
 import ./units { clock, hour, second }
 
@@ -322,4 +323,31 @@ test "a file is refused if two columns give the same thing" {
     == "Two columns, “Wind” and “Wind speed (m/s)”, both give the wind. Keep one."
   expect said_of("Readings", steady_readings(headings: ",wind,Wind direction", cells: ",2.0,NW"))
     == "600 readings from 09:00:00 to 09:09:59, with wind."
+}
+
+const two_days_trains =
+  "運転日,train,time\n2026-11-12,A,09:01:05\n2026-11-13,X,09:03:05\n2026-11-12,C,09:05:05"
+
+test "a file is refused if its only dates are in a column that isn't read" {
+  set_time_limit(120s)
+  expect said_of("Train times", two_days_trains)
+    == "The date in the column “運転日” wouldn't be read. Head it “date” or “日付”."
+
+  readings = steady_readings(headings: ",wind,測定日", cells: ",2.0,2026-11-12")
+  expect said_of("Readings", readings)
+    == "The date in the column “測定日” wouldn't be read. Head it “date” or “日付”."
+  expect said_of("Readings", readings.replace("\n", "\n2026-11-12 "))
+    == "600 readings from 09:00:00 to 09:09:59, with wind."
+}
+
+test "once its column is headed “date”, another day's train is left out" {
+  tab = open_page()
+  tab.click("Load files")
+  drop_file(tab, "Readings", "meter.csv", steady_readings().replace("\n", "\n2026-11-12 "))
+  drop_file(tab, "Train times", "trains.csv", two_days_trains.replace("運転日", "date"))
+  tab.click("Find the peaks")
+  wait_for(tab, css("#surveys", text: "meter, 2026-11-12"))
+  set_rule(tab, 2, 2)
+  _ = accept_unflagged(tab, 2)
+  expect queue(tab)[1] == "No train 78.0 09:03:05" and level(tab) == awaiting_b
 }

@@ -72,8 +72,8 @@ pub fn accept_unflagged(tab: BrowserTab, count: Int) -> Text {
 }
 
 // A survey in which the button has accepted this many peaks.
-pub fn swept_survey(readings: Str, accepted: Int, trains: Str = three_trains) -> BrowserTab {
-  tab = unreviewed_survey(trains, readings: readings)
+pub fn swept_survey(readings: Str, accepted: Int) -> BrowserTab {
+  tab = unreviewed_survey(three_trains, readings: readings)
   expect tab.texts(css(".sweep")) == ["Accept the {accepted} unflagged…"]
   _ = accept_unflagged(tab, accepted)
   tab
