@@ -58,3 +58,49 @@ test "a file loads just if no two columns are for the same thing, or else the re
     expect rivals.any(headings => headings[..2].all(heading => message.contains("“{heading}”")))
   }
 }
+
+type Dating = undated | with_the_time | in_its_column
+
+// Each file's unread columns include those that the page knows only for the other.
+test "a file is never taken for undated while an unread column has its first row's date" {
+  (kind, dating) = (each(FileKind.all), each(Dating.all))
+  heading =
+    each("運転日", "Date (yyyy-mm-dd)", "", if kind == :readings { "Name" } else { "Level" })
+  (cell, is_date) = each(
+    ("2026-11-13", true),
+    (" 2026/1/2 ", true),
+    ("2026/11/13 0:00", true),
+    ("2026-11-13T09:01:05+09:00", true),
+    ("", false),
+    ("09:01:05", false),
+    ("13/11/2026", false),
+    ("2026-02-30", false),
+    ("Checked 2026-11-13", false),
+  )
+
+  date = if dating == :in_its_column { "2026-11-12" } else { "" }
+  time = if dating == :with_the_time { "2026-11-12 9:0#" } else { "9:0#" }
+  (needed, value) = if kind == :readings { ("level", "45") } else { ("train", "A") }
+  (headings, row, number) = each(
+    ("{heading},date,time,{needed}", "{cell},{date},{time},{value}", 1),
+    (
+      "date,time,{needed}{if heading == "" { "" } else { "," }}{heading}",
+      "{date},{time},{value},{cell}",
+      4,
+    ),
+  )
+
+  problem = problem_in(kind, "{headings}\n,,\n{row.replace("#", "1")}\n{row.replace("#", "2")}")
+  if is_date and dating == :undated {
+    column = if heading == "" { "column {number}" } else { "the column “{heading}”" }
+    expect problem == "The date in {column} wouldn't be read. Head it “date” or “日付”."
+  } else {
+    expect problem is none
+  }
+}
+
+test "a date in a column that's read for something else, or in a later row alone, is no fault" {
+  expect problem_in(:trains, "train,time\n2026-11-12,9:01") is none
+  expect problem_in(:trains, "train,time,Note\nA,9:01,\nB,9:02,2026-11-12") is none
+  expect problem_in(:readings, "time,level,Note\n9:01,45,\n9:02,45,2026-11-12") is none
+}
