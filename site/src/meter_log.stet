@@ -48,7 +48,11 @@ pub fn read(text: Str) -> MeterLog {
   var anemometer = Anemometer {}
   while rows.next() {
     stamp = rows.stamp()
-    if first is none { first = stamp }
+    if first is none {
+      rows.refuse_unread_date([:date, :time, :level, :wind])
+      first = stamp
+    }
+
     at = place(rows, stamp, first else stamp, previous)
     previous = at
     if wind_in(rows) is some(speed) { anemometer.record(Wind { at, speed }) }

@@ -123,3 +123,16 @@ pub fn Sheet.stamp(self) -> Stamp {
   text = if @cell(:date).is_empty() { "{@cell(:time)}" } else { "{@cell(:date)} {@cell(:time)}" }
   stamps.parse(text) else fail @unreadable(text, "a time such as 09:14:02 or 2026-11-12 09:14:02")
 }
+
+// Fails if this row gets no date, though it has one outside the columns that are `read`. To take
+// such a file for undated would let another day's train supply a pass.
+pub fn Sheet.refuse_unread_date(self, read: [Column]) {
+  if @stamp().date is not none { return }
+  for position, cell in @reader.row {
+    if read.any(column => @positions[Int(column)] == position) { continue }
+    if not stamps.has_date(cell.trim()) { continue }
+    heading = @headings.get(position) else ""
+    place = if heading.is_empty() { "column {position + 1}" } else { "the column “{heading}”" }
+    fail Problem { message: "The date in {place} wouldn't be read. Head it “date” or “日付”." }
+  }
+}

@@ -27,6 +27,7 @@ pub fn read(text: Str) -> List<Entry> {
     name = rows.words(:train)
     if name.is_empty() { fail rows.problem("the train has no name.") }
     stamp = rows.stamp()
+    if entries.is_empty() { rows.refuse_unread_date([:date, :time, :train, :direction]) }
     if stamp.date is none and first_undated is none {
       first_undated =
         rows.problem("the train has no date, though others do. Give every row its date.")
