@@ -1,4 +1,4 @@
-import test_tabs { css }
+import test_tabs { BrowserTab, css }
 import ./test_survey { load, open_page, reviewed_survey }
 import ./units { clock, hour, second }
 
@@ -57,4 +57,19 @@ test "a whole day's readings can be reviewed" {
   tab.click("Accept the 340 unflagged…")
   tab.click("Accept 340 peaks")
   expect tab.texts(css(".tally dd")) == ["0", "20", "340", "0", "0"]
+}
+
+// Whether the open dialog shows its title, and hasn't scrolled past it.
+fn shows_its_title(tab: BrowserTab) -> Bool {
+  tab.bounding_boxes(css("dialog h2"))[0].y >= max(tab.bounding_box(css("dialog")).y, 0.0)
+}
+
+test "on a phone, the help opens at its title" {
+  tab = open_page()
+  tab.resize(390, 844)
+  for _ in 0..2 {
+    tab.click("Help")
+    expect shows_its_title(tab)
+    tab.click("Close")
+  }
 }
