@@ -5,7 +5,8 @@ import ./keys
 
 pub view HelpDialog(on.close) {
   <dialog.Dialog aria-label="Help" class="help" on.close={on.close()}>
-    <h2>"How a review works"</h2>
+    // Otherwise the focus would start at "Close", and scroll a phone to the end.
+    <h2 tabindex="-1" autofocus>"How a review works"</h2>
     <div class="halves">
       <ol>
         <li>
