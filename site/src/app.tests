@@ -73,3 +73,9 @@ test "on a phone, the help opens at its title" {
     tab.click("Close")
   }
 }
+
+test "the help says how the files are read" {
+  tab = open_page()
+  tab.click("Help")
+  expect tab.texts(css(".help > ul strong")) == ["Gaps.", "Wind.", "Headings.", "Dates."]
+}

@@ -19,7 +19,7 @@ pub view HelpDialog(on.close) {
         </li>
         <li>
           <strong>"Trim or rematch it"</strong>
-          " if it needs that, and then accept it or reject it with a reason. To trim, drag a handle sideways or use its arrow keys. Pressing the line or scrolling never moves one. Each train supplies at most one pass. If the train times are out, correct them on the Trains screen."
+          " if it needs that, and then accept it or reject it with a reason. To trim, drag a handle sideways or use its arrow keys. Pressing the line doesn't move one, and nor does a touch that scrolls or is interrupted. Each train supplies at most one pass. If the train times are out, correct them on the Trains screen."
         </li>
         <li>
           <strong>"Accept the unflagged peaks"</strong>
@@ -32,6 +32,32 @@ pub view HelpDialog(on.close) {
       </ol>
       <shortcuts.Sheet commands={keys.in_review()}/>
     </div>
+    <FileRules/>
     <footer><button class="primary" on.click={on.close()}>"Close"</button></footer>
   </dialog.Dialog>
+}
+
+view FileRules() {
+  <h3>"How your files are read"</h3>
+  <ul>
+    <li>
+      <strong>"Gaps."</strong>
+      " A level such as --.- is a lost reading. A peak has a Gap if one lies in it or next to it, unless the readings on each side are within half a second. Absent rows and empty levels go by the usual spacing in the three minutes around the peak, so a meter that drops most of those rows is taken for a slow one. 0 dB is a reading."
+    </li>
+    <li>
+      <strong>"Wind."</strong>
+      " Each reading carries the strongest wind since the one before it, if that's at most a minute old, or else the latest for a minute. A gust after a pass's last kept reading isn't that pass's. In a merged log, leave the level empty on the anemometer's rows."
+    </li>
+    <li>
+      <strong>"Headings."</strong>
+      " A file is refused if two columns are for the same thing, so list down and up trains one under the other. A second list under headings that the page doesn't know isn't noticed."
+    </li>
+    <li>
+      <strong>"Dates."</strong>
+      " A file is refused if its first row's only date is in a column that isn't read. Head that “date” or “日付”. Only dates written like 2026-11-12 or 2026/11/12 are noticed."
+    </li>
+  </ul>
+  <p class="muted">
+    "A saved survey stays as it was read. To apply these rules to an older one, load its files again."
+  </p>
 }

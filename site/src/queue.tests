@@ -1,8 +1,8 @@
 import test_tabs { BrowserTab, css }
 import ./test_survey { decide, load, open_page, open_survey, pick, reviewed_survey, wait_for }
 import ./three_trains {
-  accept_every_peak, accept_unflagged, awaiting_b, down_trains, download, level, question, queue, readings_with,
-  steady_readings, unreviewed_survey, usual_peaks, with_b, without_b,
+  accept_every_peak, accept_unflagged, awaiting_b, down_trains, download, level, question, queue,
+  readings_with, steady_readings, unreviewed_survey, usual_peaks, with_b, without_b,
 }
 
 with test_tabs
@@ -253,4 +253,5 @@ test "the help describes the button" {
     css(".help"),
     "Accept the unflagged peaks in one go, with the button under the queue",
   )
+  expect tab.has_text(css(".help"), "was rejected as “Wind gust”, “Overlapping trains” or “Other”")
 }
