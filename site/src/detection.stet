@@ -40,17 +40,24 @@ pub fn make_recording(readings: [Reading], trains: [Train], rise: Rise = usual_r
 
 fn find_peaks(readings: [Reading], rise: Rise) -> List<Peak> {
   backgrounds = backgrounds_by_minute(readings)
+  var longest_steps = Map<Int, Int>()
 
   find_runs(readings, backgrounds, rise).map(run => {
     inside = readings[run.first..run.last + 1]
     at = loudest(inside).at
     (start, end) = (readings[run.first].at, readings[run.last].at)
 
+    // A meter may change its rate, so its usual spacing is taken where the background is.
+    number = at / minute
+    if not longest_steps.has(number) {
+      longest_steps[number] = longest_normal_step(around_minute(readings, number))
+    }
+
     Peak {
       at,
       readings: inside,
-      background: backgrounds[at / minute],
-      has_gap: has_gap(readings, run, around_minute(readings, at / minute)),
+      background: backgrounds[number],
+      has_gap: has_gap(readings, run, longest_steps[number]),
       before: between(readings, start - context, start),
       after: between(readings, end + 1, end + 1 + context),
     }
@@ -101,21 +108,16 @@ pub fn longest_normal_step(readings: [Reading]) -> Int {
   max(steps[(steps.size - 1) / 2] * 3 / 2, harmless_step)
 }
 
-// A meter may change its rate, so its usual spacing is taken from the readings `around` the peak.
-fn has_gap(readings: [Reading], run: Run, around: [Reading]) -> Bool {
+fn has_gap(readings: [Reading], run: Run, longest_step: Int) -> Bool {
   // The last reading can't show that a sound has ended, since a file that's cut short may have 6
   // there for 68.0.
   if run.first == 0 or run.last >= readings.size - 2 { return true }
-
-  var longest = 0
   for i in run.first..=run.last + 1 {
-    step = readings[i].at - readings[i - 1].at
-    if step > harmless_step and readings[i].follows_loss { return true }
-    longest = max(longest, step)
+    allowed = if readings[i].follows_loss { harmless_step } else { longest_step }
+    if readings[i].at - readings[i - 1].at > allowed { return true }
   }
 
-  // The first test saves sorting a fast meter's steps for every peak.
-  longest > harmless_step and longest > longest_normal_step(around)
+  false
 }
 
 fn outline(readings: [Reading]) -> List<Level?> {
