@@ -189,3 +189,13 @@ test "saved corrections that aren't allowed, or that the decisions don't fit, ar
   wait_for(tab, misfit_notice.replace("Mishima", "Fuji"))
   expect tab.texts(css(".figure")) == ["0 of 2 valid passes"]
 }
+
+// An older page saved this peak, whose top was lost, with no gap.
+const older_recording = `{"start":0,"end":9000,"outline":[],"peaks":[{"at":3000,"readings":[{"at":3000,"level":70.0,"wind":2.0},{"at":7000,"level":70.0,"wind":2.0}],"background":45.0,"has_gap":false,"before":[],"after":[]}],"trains":[]}`
+
+test "a saved recording keeps its peaks as they were found, and is still written the same way" {
+  var recording = json.decode<Recording>(older_recording)
+  expect recording.peaks.map(peak => peak.has_gap) == [false]
+  recording.peaks[0].readings[1].follows_loss = true
+  expect json.encode(recording) == older_recording
+}
