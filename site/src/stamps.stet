@@ -18,7 +18,9 @@ pub fn parse(text: Str) -> Stamp? {
 }
 
 // Whether it's a date that can be read, alone or before a time.
-pub fn has_date(text: Str) -> Bool { parse_date(text) is not none or parse(text)?.date is not none }
+pub fn has_date(text: Str) -> Bool {
+  parse_date(text) is not none or parse(text)?.date is not none
+}
 
 fn parse_date(text: Str) -> time.Date? {
   [year, month, day_of_month] =

@@ -60,7 +60,13 @@ pub view TrimSlider(saved: Trim, edit dragged: Trim?, last: Size, on.trim: Trim)
 
   fn drop() { (@hold, @dragged) = (none, none) }
 
-  <div class="line" on.pointermove={follow(event)} on.pointerup={let_go(event)} on.pointercancel={drop()} on.lostpointercapture={drop()}>
+  <div
+    class="line"
+    on.pointermove={follow(event)}
+    on.pointerup={let_go(event)}
+    on.pointercancel={drop()}
+    on.lostpointercapture={drop()}
+  >
     <range_slider.Slider
       class="trim-slider"
       aria-label="Trim"
