@@ -225,11 +225,14 @@ fn make(tab: BrowserTab, gesture: Gesture, x: F64, y: F64) {
 // level rises all the way, so the chart's top and the pass's level each tell where it ends.
 fn dense_pass_on_a_phone() -> BrowserTab {
   rows = steady_readings(peaks: [usual_peaks[0], usual_peaks[2]]).lines().map(line => "{line}")
-  pass = List.filled_by(201, i => {
-    "{clock_with_tenths(9 * hour + 165 * second + 100 * i)},{Decibels.units(580 + i)},2.0"
+
+  // The meter is as fast for a second on each side, or the pass would have a Gap.
+  fast = List.filled_by(221, i => {
+    tenths = if 10 <= i <= 210 { 570 + i } else { 450 }
+    "{clock_with_tenths(9 * hour + 164 * second + 100 * i)},{Decibels.units(tenths)},2.0"
   })
 
-  on_a_phone((rows[..166] + pass + rows[187..]).join("\n"))
+  on_a_phone((rows[..165] + fast + rows[188..]).join("\n"))
 }
 
 fn trim_shown(tab: BrowserTab) -> List<Text> {
