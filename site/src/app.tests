@@ -1,5 +1,6 @@
 import test_tabs { BrowserTab, css }
-import ./test_survey { load, open_page, reviewed_survey }
+import ./page_steps { facts, load, open_page, place }
+import ./test_survey { reviewed_survey }
 import ./units { clock, hour, second }
 
 with test_tabs
@@ -9,7 +10,7 @@ test "the sample opens at its first peak, and the queue picks another" {
   expect tab.texts(css(".peak h2")) == ["Nozomi 213"]
   tab.click(css(".peak-row", showing: "Hikari 634"))
   expect tab.texts(css(".peak h2")) == ["Hikari 634"]
-  expect tab.texts(css(".peak .place")) == ["09:04:20 · peak 3 of 38"]
+  expect place(tab) == "09:04:20 · peak 3 of 38"
 }
 
 test "on a phone, every screen fits, and the peak stays in view" {
@@ -42,13 +43,8 @@ test "a whole day's readings can be reviewed" {
 
   trains = List.filled_by(360, i => "Nozomi {i},{clock(6 * hour + (i * 180 + 90) * second)}")
   tab = open_page()
-  load(
-    tab,
-    "Fuji",
-    readings: "time,level\n{readings.join("\n")}",
-    trains: "train,time\n{trains.join("\n")}",
-  )
-  expect tab.texts(css(".facts dd"))[3] == "Not recorded"
+  load(tab, "Fuji", "time,level\n{readings.join("\n")}", "train,time\n{trains.join("\n")}")
+  expect facts(tab)[3] == "Not recorded"
   for _ in 0..19 { tab.press("a") }
   expect tab.texts(css(".figure")) == ["19 of 20 valid passes"]
   tab.press("a")

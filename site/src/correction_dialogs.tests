@@ -1,9 +1,8 @@
 // The owner's cases for corrections, on the survey in three_trains.tests.
 import test_tabs { BrowserTab, becomes_true, css, role }
-import ./test_survey { decide, load, open_page, pick, wait_for }
+import ./page_steps { decide, download, level, load, open_page, pick, queue, rows_of, wait_for }
 import ./three_trains {
-  accepted_survey, awaiting_b, down_trains, download, level, queue, steady_readings,
-  unreviewed_survey, with_b, without_b,
+  accepted_survey, awaiting_b, down_trains, steady_readings, unreviewed_survey, with_b, without_b,
 }
 
 with test_tabs
@@ -42,10 +41,6 @@ fn remove(tab: BrowserTab, correction: Str) -> Text {
   said = tab.texts(css(".outlook"))[0]
   tab.click("Remove it")
   said
-}
-
-fn rows_of(tab: BrowserTab, table: Str) -> List<Text> {
-  tab.texts(css("table[aria-label=\"{table}\"] tbody tr:has(td + td)"))
 }
 
 const no_change = "0 peaks will change train, and 0 will reopen."
@@ -103,7 +98,7 @@ test "shifts add up, are saved with their survey, and are in its evidence" {
     expect rows_of(tab, "Passes that count")[1] == "09:03:05 B Down 78.0 45.0 2.0 86.3% {note}"
   }
 
-  load(tab, "Atami", readings: steady_readings(), trains: down_trains)
+  load(tab, "Atami", steady_readings(), down_trains)
   expect download(tab)[3].starts_with("Time,") and tab.is_visible("No corrections have been made.")
 }
 

@@ -1,11 +1,8 @@
-import test_tabs { BrowserTab, css }
-import ./test_survey { load, open_page, open_survey, pick, wait_for }
+import test_tabs { css }
+import ./page_steps { load, open_page, pick, place, verdicts, wait_for }
+import ./test_survey { open_survey, readings_file, trains_file }
 
 with test_tabs
-
-fn verdicts(tab: BrowserTab) -> List<Text> { tab.texts(css(".peak-row .verdict")) }
-
-fn place(tab: BrowserTab) -> Text { tab.texts(css(".peak .place")).join("") }
 
 test "each verdict moves on to the next peak, and is kept after a reload" {
   tab = open_survey()
@@ -79,7 +76,7 @@ test "Undo goes back to the peak that was decided, and never into another survey
   expect verdicts(tab).is_empty() and place(tab) == "09:01:00 · peak 1 of 9"
   tab.click("Redo")
   expect verdicts(tab) == ["Counted"]
-  load(tab, "Atami")
+  load(tab, "Atami", readings_file(), trains_file)
   expect tab.is_disabled("Undo") and verdicts(tab).is_empty()
 }
 

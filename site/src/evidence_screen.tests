@@ -1,15 +1,10 @@
 import test_tabs { BrowserTab, css }
-import ./test_survey { decide, load, open_survey, pick, reviewed_survey, set_rule, wait_for }
+import ./page_steps { decide, download, load, pick, place, rows_of, set_rule, wait_for }
+import ./test_survey { open_survey, readings_file, reviewed_survey, trains_file }
 import ./three_trains { accepted_survey, readings_with_lost_wind, steady_readings, three_trains }
 import ./units { Level }
 
 with test_tabs
-
-fn rows_of(tab: BrowserTab, number: Int) -> List<Text> {
-  tab.texts(
-    css("[aria-label^={if number == 1 { "Passes" } else { "Peaks" }}] tbody tr:has(button)")
-  )
-}
 
 test "the evidence lists each pass that's used, the sum, and why the others aren't" {
   tab = reviewed_survey()
@@ -17,13 +12,13 @@ test "the evidence lists each pass that's used, the sum, and why the others aren
   tab.click("See the evidence")
   expect tab.texts(css(".formula sup")) == ["7.20", "7.00"]
   expect tab.has_text(css(".formula"), "/ 2] = 71.1 dB")
-  expect rows_of(tab, 1) == [
+  expect rows_of(tab, "Passes that count") == [
     "09:01:00 Nozomi 1 Down 70.0 45.0 2.0 38.7%",
     "09:04:03 Hikari 2 Up 72.0 45.0 2.0 61.3% Trimmed to 09:03:58.0–09:04:02.0, from 80.0 dB",
     "09:06:00 Kodama 3 Down 60.0 45.0 2.0 Not averaged",
   ]
 
-  expect rows_of(tab, 2) == [
+  expect rows_of(tab, "Peaks that don't count") == [
     "09:02:30 No train 62.0 45.0 2.0 Rejected Truck or traffic",
     "09:06:30 Kodama 3 Down 66.0 45.0 2.0 Rejected Same train again",
     "09:08:00 Nozomi 4 Up 78.0 45.0 2.0 Outside the rule Nozomi 4 and Nozomi 5 overlap",
@@ -33,22 +28,14 @@ test "the evidence lists each pass that's used, the sum, and why the others aren
   ]
 
   // Nozomi 8 has been matched, so it's listed above.
-  expect tab.texts(css("[aria-label^=Trains] tbody tr:has(td + td)"))
-    == ["09:08:04 Nozomi 5 Down No peak"]
+  expect rows_of(tab, "Trains with no peak") == ["09:08:04 Nozomi 5 Down No peak"]
 
   tab.click("09:12:00")
   expect tab.texts(css(".peak h2")) == ["Nozomi 7"]
 }
 
-fn downloaded_lines(tab: BrowserTab) -> List<Text> {
-  tab.click("Evidence")
-  tab.click("Download CSV")
-  file = tab.downloads().last() else panic("nothing was downloaded")
-  file.text().lines().map(line => "{line}")
-}
-
 test "the file has the result, the rule, every peak and each train that has none" {
-  lines = downloaded_lines(reviewed_survey())
+  lines = download(reviewed_survey())
   expect lines.size == 15
   expect lines[1] == `Result,"Final, 71.1 dB, 1.1 dB over the 70.0 dB limit"`
   expect lines[2].contains("the loudest 2 of the first 3 valid passes")
@@ -60,7 +47,7 @@ test "the file has the result, the rule, every peak and each train that has none
 test "neither the screen nor the file gives a level before there are enough passes" {
   tab = open_survey()
   tab.click("Accept")
-  expect downloaded_lines(tab)[1] == `Result,"No result, with 1 of 20 valid passes"`
+  expect download(tab)[1] == `Result,"No result, with 1 of 20 valid passes"`
   expect tab.texts(css(".figure")) == ["1 of 20 valid passes"]
   expect tab.count(css(".formula")) == 0
 }
@@ -68,11 +55,11 @@ test "neither the screen nor the file gives a level before there are enough pass
 test "a provisional level says so in the file, and leads to the peak that holds it up" {
   tab = reviewed_survey()
   decide(tab, "09:02:30", "Reopen")
-  expect downloaded_lines(tab)[1].contains("Provisional, 71.1 dB")
+  expect download(tab)[1].contains("Provisional, 71.1 dB")
   tab.click("Review")
   pick(tab, "09:12:00")
   tab.click("Review the peak at 09:02:30")
-  expect tab.texts(css(".peak .place")) == ["09:02:30 · peak 2 of 9"]
+  expect place(tab) == "09:02:30 · peak 2 of 9"
 }
 
 test "the evidence owns up to a rematch, and to a trim that cuts into the train" {
@@ -82,20 +69,21 @@ test "the evidence owns up to a rematch, and to a trim that cuts into the train"
   tab.press("enter")
   for _ in 0..3 { tab.press_in("Trim the start", "right") }
   tab.click("Accept")
-  expect downloaded_lines(tab)[8]
+  expect download(tab)[8]
     == `09:06:30,Hikari 2,Up,62.0,45.0,2.0,Counted,,"Rematched from Kodama 3. Trimmed to 09:06:31.0–09:06:32.0, from 66.0 dB. Still rising at the cut"`
 }
 
 test "a pass with no wind reading is flagged and kept out, where other peaks have wind" {
   tab = accepted_survey(readings_with_lost_wind())
-  expect downloaded_lines(tab)[4..] == [
+  expect download(tab)[4..] == [
     "09:01:05,A,,70.0,45.0,2.0,Counted,38.7,",
     "09:03:05,B,,78.0,45.0,,Outside the rule,,No wind reading",
     "09:05:05,C,,72.0,45.0,2.0,Counted,61.3,",
   ]
 
   expect tab.texts(css(".site-level > *"))[..2] == ["Final site level", "71.1 dB"]
-  expect rows_of(tab, 2) == ["09:03:05 B 78.0 45.0 Outside the rule No wind reading"]
+  expect rows_of(tab, "Peaks that don't count")
+    == ["09:03:05 B 78.0 45.0 Outside the rule No wind reading"]
 }
 
 test "with no wind at all, passes count unflagged, and the evidence says that it wasn't recorded" {
@@ -105,14 +93,14 @@ test "with no wind at all, passes count unflagged, and the evidence says that it
     == ["A 70.0 09:01:05 Counted", "B 78.0 09:03:05 Counted", "C 72.0 09:05:05 In reserve"]
 
   rule = "The energy mean of the first 2 valid passes. At least 10.0 dB above the background. Wind wasn't recorded at any peak. Trains within 10 s overlap, and don't count."
-  expect downloaded_lines(tab)[2] == "Rule,\"{rule}\""
+  expect download(tab)[2] == "Rule,\"{rule}\""
   expect tab.texts(css(".working p"))[0] == rule
 }
 
 test "the evidence lists a train that made no peak, but not one that wasn't recorded" {
   readings = steady_readings(peaks: [(65, 70.0), (305, 72.0)])
   tab = accepted_survey(readings, trains: "{three_trains}\nD,09:30:00")
-  expect downloaded_lines(tab)[4..] == [
+  expect download(tab)[4..] == [
     "09:01:05,A,,70.0,45.0,2.0,Counted,38.7,",
     "09:05:05,C,,72.0,45.0,2.0,Counted,61.3,",
     "09:03:05,B,,,,,No peak,,",
@@ -120,7 +108,7 @@ test "the evidence lists a train that made no peak, but not one that wasn't reco
 
   tab.set_printing(each(false, true))
   expect tab.texts(css(".site-level > *"))[..2] == ["Final site level", "71.1 dB"]
-  expect tab.texts(css("[aria-label^=Trains] tbody tr:has(td + td)")) == ["09:03:05 B No peak"]
+  expect rows_of(tab, "Trains with no peak") == ["09:03:05 B No peak"]
 }
 
 fn toggle_whole_decibels(tab: BrowserTab) {
@@ -143,14 +131,14 @@ test "a whole decibel is rounded once, is shown and judged everywhere, and is sa
   expect tab.texts(css(".news")) == ["The level was 70.5 dB."]
 
   method = "The energy mean of the first 2 valid passes, rounded to a whole decibel."
-  lines = downloaded_lines(tab)
+  lines = download(tab)
   expect lines[1] == "Result,\"Final, {whole}, {verdict.replace("At", "at")}\""
   expect lines[2].starts_with("Rule,\"{method}")
   expect lines[4].starts_with("09:01:05,A,,{first},") and lines[5].starts_with("09:03:05,B,,70.5,")
   expect tab.texts(css(".site-level p")) == [whole, verdict]
   expect tab.texts(css(".working strong")) == [method, whole]
   expect tab.has_text(css(".formula"), "= {whole}, rounded to a whole decibel")
-  expect rows_of(tab, 1)[0].starts_with("09:01:05 A {first} ")
+  expect rows_of(tab, "Passes that count")[0].starts_with("09:01:05 A {first} ")
 
   tab.click("Review")
   toggle_whole_decibels(tab)
@@ -166,7 +154,7 @@ test "a provisional level is rounded too, and the choice is saved" {
   tab.reload()
   wait_for(tab, "Provisional level")
   expect tab.texts(css(".figure")) == ["71 dB"]
-  expect downloaded_lines(tab)[1].contains("Provisional, 71 dB,")
+  expect download(tab)[1].contains("Provisional, 71 dB,")
 }
 
 test "a table with no rows is one line" {
@@ -181,7 +169,7 @@ test "a table with no rows is one line" {
     "Every train that's timed during the readings has a peak.",
   ]
 
-  load(tab, "Mishima")
+  load(tab, "Mishima", readings_file(), trains_file)
   tab.click("Evidence")
   expect tab.count(css("table")) == 2
   expect tab.texts(css("h3 + p")) == [uncorrected, "No valid pass has been accepted yet."]

@@ -1,9 +1,8 @@
-import test_tabs { BrowserTab, css }
-import ./test_survey { open_survey, pick }
+import test_tabs
+import ./page_steps { pick, place, verdicts }
+import ./test_survey { open_survey }
 
 with test_tabs
-
-fn verdicts(tab: BrowserTab) -> List<Text> { tab.texts(css(".peak-row .verdict")) }
 
 test "a survey can be reviewed from the keyboard" {
   tab = open_survey()
@@ -11,7 +10,7 @@ test "a survey can be reviewed from the keyboard" {
   // The second A does nothing, since that peak has no train.
   for key in ["a", "a", "1", "j", "a", "a", "k", "r", "ctrl+z"] { tab.press(key) }
   expect verdicts(tab) == ["Counted", "Truck or traffic", "Counted"]
-  expect tab.texts(css(".peak .place")) == ["09:06:00 · peak 4 of 9"]
+  expect place(tab) == "09:06:00 · peak 4 of 9"
 }
 
 test "a key that's held down decides one peak" {

@@ -1,5 +1,6 @@
 import test_tabs { BrowserTab, css, role, wait }
-import ./test_survey { decide, load, open_page, open_survey, pick, set_rule, wait_for }
+import ./page_steps { decide, delete_survey, load, open_page, pick, set_rule, wait_for }
+import ./test_survey { open_survey, readings_file, trains_file }
 import ./three_trains { readings_with_lost_wind, steady_readings, three_trains }
 
 with test_tabs
@@ -56,9 +57,7 @@ test "a survey that's deleted in one tab closes in another, along with its half-
   first = open_survey()
   second = open_page()
   second.click("Other")
-  first.click(css("#surveys"))
-  first.click("Delete this survey…")
-  first.click("Delete")
+  delete_survey(first)
   wait_for(second, css("#surveys", text: sample.site))
   expect second.count(css("dialog")) == 0
 }
@@ -73,7 +72,7 @@ fn wait_to_list(tab: BrowserTab, site: Str) {
 test "a change can still be undone after another tab has loaded a survey" {
   first = open_survey()
   first.click("Accept")
-  load(open_page(), "Atami")
+  load(open_page(), "Atami", readings_file(), trains_file)
   wait_to_list(first, "Atami")
   first.click("Undo")
   expect first.texts(css(".figure")) == ["0 of 20 valid passes"]
@@ -98,7 +97,7 @@ test "Undo and Redo are forgotten just when another tab changes this survey" {
   change = each(Elsewhere.all)
   first = open_survey()
   (same, other) = (open_page(), open_page())
-  load(other, "Atami")
+  load(other, "Atami", readings_file(), trains_file)
   for button in ["Accept", "Truck or traffic", "Undo"] { first.click(button) }
 
   for tab in [same, other] { pick(tab, "09:06:30") }
@@ -123,7 +122,7 @@ const first_version = `{"site":"Fuji","review":{"decisions":[{"train":0,"trim":{
 
 test "an older survey opens with its decisions and its result, and lets unmeasured wind count" {
   tab = open_page()
-  load(tab, "Atami", readings: readings_with_lost_wind(), trains: three_trains)
+  load(tab, "Atami", readings_with_lost_wind(), three_trains)
   tab.reload()
   wait_for(tab, css("#surveys", text: "Atami"))
   tab.store_file("surveys/{id_in(tab)}", first_version.bytes)
@@ -166,7 +165,7 @@ const before_corrections = `{"site":"Fuji","review":{"decisions":[{"train":0,"tr
 
 fn reopened_with(survey: Str) -> BrowserTab {
   tab = open_page()
-  load(tab, "Atami", readings: steady_readings(), trains: three_trains)
+  load(tab, "Atami", steady_readings(), three_trains)
   tab.reload()
   wait_for(tab, css("#surveys", text: "Atami"))
   tab.store_file("surveys/{id_in(tab)}", survey.bytes)

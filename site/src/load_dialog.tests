@@ -1,10 +1,11 @@
 import test_tabs { css, role }
-import ./test_survey {
-  drop_file, load, open_page, open_survey, pick, readings_file, set_rule, trains_file, wait_for,
+import ./page_steps {
+  accept_unflagged, delete_survey, drop_file, facts, level, load, open_page, pick, queue, rows_of,
+  set_rule, wait_for,
 }
+import ./test_survey { open_survey, readings_file, trains_file }
 import ./three_trains {
-  accept_every_peak, accept_unflagged, awaiting_b, level, queue, steady_readings, swept_survey,
-  three_trains, with_b,
+  accept_every_peak, awaiting_b, steady_readings, swept_survey, three_trains, with_b,
 }
 import ./units { clock, hour, second }
 
@@ -25,7 +26,7 @@ test "loaded files become a queue of peaks, each with its figures and likely tra
   ]
 
   pick(tab, "09:10:00")
-  expect tab.texts(css(".facts dd")) == ["74.0 dB", "45.0 dB", "29.0 dB", "7.5 m/s"]
+  expect facts(tab) == ["74.0 dB", "45.0 dB", "29.0 dB", "7.5 m/s"]
   tab.click("Flagged")
   expect tab.texts(css(".peak-row .name")) == ["Nozomi 4", "Nozomi 6"]
 }
@@ -67,7 +68,7 @@ test "a file in Shift JIS is read" {
 
 test "a survey is kept until it's deleted" {
   tab = open_survey()
-  load(tab, "Atami", trains: "train,time\nKodama 9,09:01")
+  load(tab, "Atami", readings_file(), "train,time\nKodama 9,09:01")
   tab.reload()
   wait_for(tab, css(".peak h2", text: "Kodama 9"))
 
@@ -75,9 +76,7 @@ test "a survey is kept until it's deleted" {
   tab.click("Mishima")
   wait_for(tab, css(".peak h2", text: "Nozomi 1"))
 
-  tab.click(css("#surveys"))
-  tab.click("Delete this survey…")
-  tab.click("Delete")
+  delete_survey(tab)
   wait_for(tab, css(".peak h2", text: "Nozomi 213"))
   tab.click(css("#surveys"))
   expect tab.texts(role(:menuitemradio)) == ["Atami", "Sample: Kakegawa, 25 m"]
@@ -105,8 +104,8 @@ test "trains that pass at 09:01:58 and 09:02:02, listed as 09:01 and 09:02, are 
   load(
     tab,
     "Fuji",
-    readings: "time,level\n{rows.join("\n")}",
-    trains: "train,time\nA,09:01\nB,09:02\nC,09:05\nD,09:06",
+    "time,level\n{rows.join("\n")}",
+    "train,time\nA,09:01\nB,09:02\nC,09:05\nD,09:06",
   )
   tab.reload()
   wait_for(tab, css("#surveys", text: "Fuji"))
@@ -118,7 +117,7 @@ test "trains that pass at 09:01:58 and 09:02:02, listed as 09:01 and 09:02, are 
   expect tab.texts(css(".figure")) == ["0 of 20 valid passes"]
 
   tab.click("Trains")
-  expect tab.texts(css("tbody tr:has(td + td)"))[..2]
+  expect rows_of(tab, "Trains")[..2]
     == ["09:01:00 A Outside the rule 75.0 Overlap B", "09:02:00 B No peak Overlap A"]
 }
 
@@ -138,13 +137,13 @@ test "a train that's listed to the minute gets the peak in its own minute" {
   load(
     tab,
     "Fuji",
-    readings: readings_with([(100, 78), (150, 66), (361, 70)]),
-    trains: "train,time\nEarly,09:00\nA,09:01\nB,09:02\nC,09:05",
+    readings_with([(100, 78), (150, 66), (361, 70)]),
+    "train,time\nEarly,09:00\nA,09:01\nB,09:02\nC,09:05",
   )
   expect tab.texts(css(".peak-row")) == ["A 78.0 09:01:40", "B 66.0 09:02:30", "C 70.0 09:06:01"]
   expect tab.texts(css(".choice")) == ["A on time", "B 20 s after", "None"]
   tab.click("Trains")
-  expect tab.texts(css("tbody tr:has(td + td)"))[0] == "09:00:00 Early No peak"
+  expect rows_of(tab, "Trains")[0] == "09:00:00 Early No peak"
 }
 
 test "an overlap is flagged when a spreadsheet has added :00 to times that had no seconds" {
@@ -152,8 +151,8 @@ test "an overlap is flagged when a spreadsheet has added :00 to times that had n
   load(
     tab,
     "Fuji",
-    readings: readings_with([(117, 78), (340, 70)]),
-    trains: "train,time\nA,09:01:00\nB,09:02:00\nC,09:05:00\nD,09:06:00",
+    readings_with([(117, 78), (340, 70)]),
+    "train,time\nA,09:01:00\nB,09:02:00\nC,09:05:00\nD,09:06:00",
   )
   expect tab.texts(css(".peak-row")) == ["A 78.0 09:01:57 Overlap", "C 70.0 09:05:40"]
 }
@@ -288,7 +287,7 @@ test "a gust on a row with no level makes its pass Windy, until it's trimmed off
 
   tab = swept_survey(readings, 2)
   expect queue(tab)[1] == "B 78.0 09:03:05 Windy" and level(tab) == awaiting_b
-  expect tab.texts(css(".facts dd"))[3] == "9.0 m/s"
+  expect facts(tab)[3] == "9.0 m/s"
   for _ in 0..2 { tab.press_in("Trim the end", "left") }
   expect tab.has_text(css("figcaption"), "Keeping 09:03:03.0 to 09:03:05.0.")
   expect queue(tab)[1] == "B 78.0 09:03:05"

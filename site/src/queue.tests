@@ -1,8 +1,12 @@
 import test_tabs { BrowserTab, css }
-import ./test_survey { decide, load, open_page, open_survey, pick, reviewed_survey, wait_for }
+import ./page_steps {
+  accept_unflagged, decide, delete_survey, download, level, load, open_page, pick, place, question,
+  queue, wait_for,
+}
+import ./test_survey { open_survey, reviewed_survey }
 import ./three_trains {
-  accept_every_peak, accept_unflagged, awaiting_b, down_trains, download, level, question, queue,
-  readings_with, steady_readings, unreviewed_survey, usual_peaks, with_b, without_b,
+  accept_every_peak, awaiting_b, down_trains, readings_with, steady_readings, unreviewed_survey,
+  usual_peaks, with_b, without_b,
 }
 
 with test_tabs
@@ -44,7 +48,7 @@ const all_accepted: List<Text> = [
 
 fn sweeps(tab: BrowserTab) -> List<Text> { tab.texts(css(".sweep")) }
 
-fn selected_time(tab: BrowserTab) -> Text { tab.texts(css(".peak .place"))[0].first_bytes(8) }
+fn selected_time(tab: BrowserTab) -> Text { place(tab).first_bytes(8) }
 
 test "going back from accepting the unflagged peaks changes nothing" {
   tab = unreviewed_survey(down_trains)
@@ -81,7 +85,7 @@ test "the unflagged peaks are accepted in one step, and saved as if each had bee
   tab.reload()
   wait_for(tab, "Final site level")
   in_one_go = download(tab)
-  load(tab, "Fuji", readings: steady_readings(), trains: down_trains)
+  load(tab, "Fuji", steady_readings(), down_trains)
   wait_for(tab, "Accept the 3 unflagged…")
   accept_every_peak(tab)
   expect download(tab) == in_one_go
@@ -224,9 +228,7 @@ test "the question closes for good if another tab accepts the peaks, or deletes 
   expect first.count(css("dialog")) == 0
 
   first.click("Accept the 3 unflagged…")
-  second.click(css("#surveys"))
-  second.click("Delete this survey…")
-  second.click("Delete")
+  delete_survey(second)
   wait_for(first, "Accept the 25 unflagged…")
   expect first.count(css("dialog")) == 0
 }

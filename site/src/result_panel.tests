@@ -1,5 +1,6 @@
 import test_tabs { css }
-import ./test_survey { decide, open_survey, pick, reviewed_survey, set_rule }
+import ./page_steps { decide, pick, set_rule }
+import ./test_survey { open_survey, reviewed_survey }
 
 with test_tabs
 

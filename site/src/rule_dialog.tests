@@ -1,5 +1,6 @@
 import test_tabs { css, role }
-import ./test_survey { load, open_survey, pick, reviewed_survey, set_rule, wait_for }
+import ./page_steps { load, pick, set_rule, wait_for }
+import ./test_survey { open_survey, readings_file, reviewed_survey, trains_file }
 import ./three_trains { accept_every_peak, accepted_survey, readings_with_lost_wind, three_trains }
 
 with test_tabs
@@ -58,7 +59,7 @@ test "a new survey takes the rule of the one that was open" {
   tab.click("Edit the rule")
   tab.click("Round the site's level to a whole decibel.")
   tab.click("Apply")
-  load(tab, "Atami")
+  load(tab, "Atami", readings_file(), trains_file)
   expect tab.texts(css(".figure")) == ["0 of 5 valid passes"]
   expect tab.has_text(css(".result"), "rounded to a whole decibel")
 }
@@ -79,7 +80,7 @@ test "the rule can let a pass with no wind reading count, but the next survey's 
   tab.click("Evidence")
   expect tab.has_text(css(".working"), "Passes with no wind reading are flagged, but count.")
 
-  load(tab, "Atami", readings: readings_with_lost_wind(), trains: three_trains)
+  load(tab, "Atami", readings_with_lost_wind(), three_trains)
   accept_every_peak(tab)
   tab.reload()
   wait_for(tab, css("#surveys", text: "Atami"))

@@ -10,7 +10,8 @@
 //     09:10:00  74 dB  Nozomi 6, with a gust of 7.5 m/s two seconds later
 //     09:12:00  76 dB  Nozomi 7
 //     09:15:30  68 dB  Nozomi 8, a minute and a half late
-import test_tabs { BrowserTab, becomes_true, css, open_tab, role }
+import test_tabs { BrowserTab }
+import ./page_steps { load, open_page, set_rule }
 import ./units { clock, hour, second }
 
 const peaks = [
@@ -44,55 +45,10 @@ pub fn readings_file() -> Text {
   "time,level,wind\n{rows.join("\n")}"
 }
 
-pub fn open_page() -> BrowserTab {
-  tab = open_tab("/")
-  wait_for(tab, css(".queue"))
-  tab
-}
-
-pub fn wait_for(tab: BrowserTab, target: Str) {
-  expect becomes_true(20s, () => tab.is_visible(target))
-}
-
-pub fn drop_file(tab: BrowserTab, slot: Str, name: Str, contents: [u8]) {
-  tab.add_file(name, "text/csv", contents)
-  tab.drop_files(role(:group, slot), [name])
-  wait_for(tab, css("strong", text: name))
-}
-
-pub fn load(
-  tab: BrowserTab,
-  site: Str,
-  readings: Str = readings_file(),
-  trains: Str = trains_file,
-) {
-  tab.click("Load files")
-  drop_file(tab, "Readings", "meter.csv", readings)
-  drop_file(tab, "Train times", "trains.csv", trains)
-  tab.type("Site", site)
-  tab.click("Find the peaks")
-  wait_for(tab, css("#surveys", text: site))
-}
-
 pub fn open_survey() -> BrowserTab {
   tab = open_page()
-  load(tab, "Mishima")
+  load(tab, "Mishima", readings_file(), trains_file)
   tab
-}
-
-// Selects the peak that the queue lists at this time.
-pub fn pick(tab: BrowserTab, time: Str) { tab.click(css(".peak-row", showing: time)) }
-
-pub fn set_rule(tab: BrowserTab, needed: Int, averaged: Int) {
-  tab.click("Edit the rule")
-  tab.type("Valid passes needed", "{needed}")
-  tab.type("Loudest to average", "{averaged}")
-  tab.click("Apply")
-}
-
-pub fn decide(tab: BrowserTab, time: Str, button: Str) {
-  pick(tab, time)
-  tab.click(button)
 }
 
 // Decides every peak but the last, under a rule that averages the loudest 2 of 3. The valid passes

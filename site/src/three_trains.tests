@@ -2,7 +2,7 @@
 // wind of 2 m/s. Trains A, B and C make peaks of 70, 78 and 72 dB, and the rule averages both of
 // the first two valid passes. The energy mean of A and B is 75.6 dB, and of A and C is 71.1 dB.
 import test_tabs { BrowserTab, css }
-import ./test_survey { load, open_page, set_rule }
+import ./page_steps { accept_unflagged, load, open_page, set_rule }
 import ./units { Decibels, Level, clock, hour, second }
 
 pub const three_trains = "train,time\nA,09:01:05\nB,09:03:05\nC,09:05:05"
@@ -49,26 +49,16 @@ pub fn accept_every_peak(tab: BrowserTab) {
 
 pub fn accepted_survey(readings: Str, trains: Str = three_trains) -> BrowserTab {
   tab = open_page()
-  load(tab, "Fuji", readings: readings, trains: trains)
+  load(tab, "Fuji", readings, trains)
   accept_every_peak(tab)
   tab
 }
 
 pub fn unreviewed_survey(trains: Str, readings: Str = steady_readings()) -> BrowserTab {
   tab = open_page()
-  load(tab, "Fuji", readings: readings, trains: trains)
+  load(tab, "Fuji", readings, trains)
   set_rule(tab, 2, 2)
   tab
-}
-
-pub fn question(tab: BrowserTab) -> Text { tab.texts(css("dialog [role=status]")).join("") }
-
-// Returns what it asked beforehand.
-pub fn accept_unflagged(tab: BrowserTab, count: Int) -> Text {
-  tab.click("Accept the {count} unflagged…")
-  asked = question(tab)
-  tab.click("Accept {count.with_noun("peak", "peaks")}")
-  asked
 }
 
 // A survey in which the button has accepted this many peaks.
@@ -77,21 +67,4 @@ pub fn swept_survey(readings: Str, accepted: Int) -> BrowserTab {
   expect tab.texts(css(".sweep")) == ["Accept the {accepted} unflagged…"]
   _ = accept_unflagged(tab, accepted)
   tab
-}
-
-pub fn queue(tab: BrowserTab) -> List<Text> {
-  tab.click("Review")
-  tab.texts(css(".peak-row"))
-}
-
-pub fn level(tab: BrowserTab) -> Text {
-  tab.click("Review")
-  tab.texts(css(".site-level > *"))[..2].join(": ")
-}
-
-pub fn download(tab: BrowserTab) -> List<Text> {
-  tab.click("Evidence")
-  tab.click("Download CSV")
-  file = tab.downloads().last() else panic("nothing was downloaded")
-  file.text().lines().map(line => "{line}")
 }

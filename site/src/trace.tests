@@ -1,13 +1,10 @@
 import test_tabs { BrowserTab, css, open_blank_tab }
-import ./test_survey { load, open_survey, pick, set_rule, wait_for }
-import ./three_trains {
-  accept_unflagged, level, steady_readings, three_trains, usual_peaks, with_b,
-}
+import ./page_steps { accept_unflagged, facts, level, load, pick, set_rule, wait_for }
+import ./test_survey { open_survey }
+import ./three_trains { steady_readings, three_trains, usual_peaks, with_b }
 import ./units { Decibels, hour, second }
 
 with test_tabs
-
-fn facts(tab: BrowserTab) -> List<Text> { tab.texts(css(".facts dd")) }
 
 fn trim_end(tab: BrowserTab, presses: Int) {
   for _ in 0..presses { tab.press_in("Trim the end", "left") }
@@ -96,7 +93,7 @@ fn on_a_phone(readings: Str) -> BrowserTab {
   tab.resize(390, 844)
   tab.visit("/")
   wait_for(tab, css(".queue"))
-  load(tab, "Fuji", readings: readings, trains: three_trains)
+  load(tab, "Fuji", readings, three_trains)
   set_rule(tab, 2, 2)
   _ = accept_unflagged(tab, 3)
   pick(tab, "09:03:05")

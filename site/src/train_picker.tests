@@ -1,5 +1,6 @@
 import test_tabs { css, role }
-import ./test_survey { decide, open_survey, pick }
+import ./page_steps { decide, pick }
+import ./test_survey { open_survey }
 
 with test_tabs
 

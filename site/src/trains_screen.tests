@@ -1,12 +1,13 @@
 import test_tabs { css }
-import ./test_survey { load, open_page, reviewed_survey }
+import ./page_steps { load, open_page, rows_of }
+import ./test_survey { readings_file, reviewed_survey }
 
 with test_tabs
 
 test "each train is listed with what has become of it" {
   tab = reviewed_survey()
   tab.click("Trains")
-  expect tab.texts(css("tbody tr:has(td + td)")) == [
+  expect rows_of(tab, "Trains") == [
     "09:01:00 Nozomi 1 Down Counted 70.0",
     "09:04:05 Hikari 2 Up Counted 72.0",
     "09:06:00 Kodama 3 Down Counted 60.0",
@@ -23,9 +24,9 @@ test "each train is listed with what has become of it" {
 
 test "trains that overlap are flagged even if neither made a peak" {
   tab = open_page()
-  load(tab, "Atami", trains: "train,time\nEarly,8:50\nB,9:13:40\nA,9:13:30")
+  load(tab, "Atami", readings_file(), "train,time\nEarly,8:50\nB,9:13:40\nA,9:13:30")
   tab.click("Trains")
-  expect tab.texts(css("tbody tr:has(td + td)")) == [
+  expect rows_of(tab, "Trains") == [
     "08:50:00 Early Not recorded",
     "09:13:30 A No peak Overlap B",
     "09:13:40 B No peak Overlap A",
