@@ -1,4 +1,5 @@
 import test_tabs { BrowserTab, css }
+import ./meter_files { quiet }
 import ./page_steps { facts, load, open_page, place }
 import ./test_survey { reviewed_survey }
 import ./units { clock, hour, second }
@@ -36,14 +37,14 @@ test "random use breaks nothing" {
 // A train passes every three minutes, and every other one is 10 dB louder.
 test "a whole day's readings can be reviewed" {
   set_time_limit(120s)
-  readings = List.filled_by(18 * 3600, i => {
-    level = if i % 180 != 90 { 45 } else if i % 360 == 90 { 75 } else { 65 }
-    "{clock(6 * hour + i * second)},{level}"
-  })
+  var readings = quiet(when: "06:00:00 to 23:59:59").without_wind()
+  for i in 0..360 {
+    readings.rows[i * 180 + 90].level = if i % 2 == 0 { "75" } else { "65" }
+  }
 
   trains = List.filled_by(360, i => "Nozomi {i},{clock(6 * hour + (i * 180 + 90) * second)}")
   tab = open_page()
-  load(tab, "Fuji", "time,level\n{readings.join("\n")}", "train,time\n{trains.join("\n")}")
+  load(tab, "Fuji", readings, "train,time\n{trains.join("\n")}")
   expect facts(tab)[3] == "Not recorded"
   for _ in 0..19 { tab.press("a") }
   expect tab.texts(css(".figure")) == ["19 of 20 valid passes"]

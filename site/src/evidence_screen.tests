@@ -1,7 +1,9 @@
 import test_tabs { BrowserTab, css }
 import ./page_steps { decide, download, load, pick, place, rows_of, set_rule, wait_for }
 import ./test_survey { open_survey, readings_file, reviewed_survey, trains_file }
-import ./three_trains { accepted_survey, readings_with_lost_wind, steady_readings, three_trains }
+import ./three_trains {
+  accepted_survey, readings_with_lost_wind, readings_without_b, steady_readings, three_trains,
+}
 import ./units { Level }
 
 with test_tabs
@@ -87,7 +89,7 @@ test "a pass with no wind reading is flagged and kept out, where other peaks hav
 }
 
 test "with no wind at all, passes count unflagged, and the evidence says that it wasn't recorded" {
-  tab = accepted_survey(steady_readings(headings: "", cells: ""))
+  tab = accepted_survey(steady_readings().without_wind())
   expect tab.texts(css(".site-level > *"))[..2] == ["Final site level", "75.6 dB"]
   expect tab.texts(css(".peak-row"))
     == ["A 70.0 09:01:05 Counted", "B 78.0 09:03:05 Counted", "C 72.0 09:05:05 In reserve"]
@@ -98,8 +100,7 @@ test "with no wind at all, passes count unflagged, and the evidence says that it
 }
 
 test "the evidence lists a train that made no peak, but not one that wasn't recorded" {
-  readings = steady_readings(peaks: [(65, 70.0), (305, 72.0)])
-  tab = accepted_survey(readings, trains: "{three_trains}\nD,09:30:00")
+  tab = accepted_survey(readings_without_b(), trains: "{three_trains}\nD,09:30:00")
   expect download(tab)[4..] == [
     "09:01:05,A,,70.0,45.0,2.0,Counted,38.7,",
     "09:05:05,C,,72.0,45.0,2.0,Counted,61.3,",
@@ -123,7 +124,8 @@ test "a whole decibel is rounded once, is shown and judged everywhere, and is sa
     (Level(70.5), "71 dB", "1.0 dB over the 70.0 dB limit"),
   )
 
-  tab = accepted_survey(steady_readings(peaks: [(65, first), (185, 70.5), (305, 72.0)]))
+  readings = steady_readings().with_peak(first, "09:01:05").with_peak(70.5, "09:03:05")
+  tab = accepted_survey(readings)
   expect tab.texts(css(".site-level p")) == ["70.5 dB", "0.5 dB over the 70.0 dB limit"]
   toggle_whole_decibels(tab)
   expect tab.texts(css(".site-level p")) == [whole, verdict]

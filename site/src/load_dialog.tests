@@ -1,4 +1,5 @@
 import test_tabs { css, role }
+import ./meter_files { Row, quiet, quiet_rows, time_of }
 import ./page_steps {
   accept_unflagged, delete_survey, drop_file, facts, level, load, open_page, pick, queue, rows_of,
   set_rule, wait_for,
@@ -7,7 +8,7 @@ import ./test_survey { open_survey, readings_file, trains_file }
 import ./three_trains {
   accept_every_peak, awaiting_b, steady_readings, swept_survey, three_trains, with_b,
 }
-import ./units { clock, hour, second }
+import ./units { second }
 
 with test_tabs
 
@@ -39,7 +40,7 @@ test "the dialog says what's missing or wrong, and takes another file" {
 
   drop_file(tab, "Readings", "swapped.csv", trains_file)
   expect tab.has_text(role(:group, "Readings"), "The first row has no column named “level”.")
-  drop_file(tab, "Readings", "Fuji 12.5 m.csv", readings_file())
+  drop_file(tab, "Readings", "Fuji 12.5 m.csv", readings_file().text())
   expect tab.has_text(
     role(:group, "Readings"),
     "1,021 readings from 09:00:00 to 09:17:00, with wind.",
@@ -85,7 +86,7 @@ test "a survey is kept until it's deleted" {
 test "a full browser is reported, and the files stay chosen" {
   tab = open_page()
   tab.click("Load files")
-  drop_file(tab, "Readings", "meter.csv", readings_file())
+  drop_file(tab, "Readings", "meter.csv", readings_file().text())
   drop_file(tab, "Train times", "trains.csv", trains_file)
   tab.set_storage_full(true)
   tab.click("Find the peaks")
@@ -96,17 +97,13 @@ test "a full browser is reported, and the files stay chosen" {
 }
 
 test "trains that pass at 09:01:58 and 09:02:02, listed as 09:01 and 09:02, are flagged" {
-  rows = List.filled_by(400, i => {
-    "{clock(9 * hour + i * second)},{if 115 <= i <= 125 or 327 <= i <= 333 { 75 } else { 45 }}"
-  })
+  readings = quiet(when: "09:00:00 to 09:06:39")
+    .without_wind()
+    .with_level("75", "09:01:55 to 09:02:05")
+    .with_level("75", "09:05:27 to 09:05:33")
 
   tab = open_page()
-  load(
-    tab,
-    "Fuji",
-    "time,level\n{rows.join("\n")}",
-    "train,time\nA,09:01\nB,09:02\nC,09:05\nD,09:06",
-  )
+  load(tab, "Fuji", readings, "train,time\nA,09:01\nB,09:02\nC,09:05\nD,09:06")
   tab.reload()
   wait_for(tab, css("#surveys", text: "Fuji"))
   expect tab.texts(css(".peak-row")) == ["A 75.0 09:01:55 Overlap", "C 75.0 09:05:27"]
@@ -121,25 +118,14 @@ test "trains that pass at 09:01:58 and 09:02:02, listed as 09:01 and 09:02, are 
     == ["09:01:00 A Outside the rule 75.0 Overlap B", "09:02:00 B No peak Overlap A"]
 }
 
-// Ten minutes of readings from a second after 09:00, with a sound of seven seconds at each of
-// these.
-fn readings_with(sounds: [(Int, Int)], heading: Str = "time,level,wind", wind: Int = 2) -> Text {
-  rows = List.filled_by(600, i => {
-    level = sounds.first_where(((start, _)) => start <= i + 1 < start + 7)?.1 else 45
-    "{clock(9 * hour + (i + 1) * second)},{level},{wind}"
-  })
-
-  "{heading}\n{rows.join("\n")}"
-}
-
 test "a train that's listed to the minute gets the peak in its own minute" {
+  readings = quiet(when: "09:00:01 to 09:10:00")
+    .with_level("78", "09:01:40 to 09:01:46")
+    .with_level("66", "09:02:30 to 09:02:36")
+    .with_level("70", "09:06:01 to 09:06:07")
+
   tab = open_page()
-  load(
-    tab,
-    "Fuji",
-    readings_with([(100, 78), (150, 66), (361, 70)]),
-    "train,time\nEarly,09:00\nA,09:01\nB,09:02\nC,09:05",
-  )
+  load(tab, "Fuji", readings, "train,time\nEarly,09:00\nA,09:01\nB,09:02\nC,09:05")
   expect tab.texts(css(".peak-row")) == ["A 78.0 09:01:40", "B 66.0 09:02:30", "C 70.0 09:06:01"]
   expect tab.texts(css(".choice")) == ["A on time", "B 20 s after", "None"]
   tab.click("Trains")
@@ -147,13 +133,12 @@ test "a train that's listed to the minute gets the peak in its own minute" {
 }
 
 test "an overlap is flagged when a spreadsheet has added :00 to times that had no seconds" {
+  readings = quiet(when: "09:00:01 to 09:10:00")
+    .with_level("78", "09:01:57 to 09:02:03")
+    .with_level("70", "09:05:40 to 09:05:46")
+
   tab = open_page()
-  load(
-    tab,
-    "Fuji",
-    readings_with([(117, 78), (340, 70)]),
-    "train,time\nA,09:01:00\nB,09:02:00\nC,09:05:00\nD,09:06:00",
-  )
+  load(tab, "Fuji", readings, "train,time\nA,09:01:00\nB,09:02:00\nC,09:05:00\nD,09:06:00")
   expect tab.texts(css(".peak-row")) == ["A 78.0 09:01:57 Overlap", "C 70.0 09:05:40"]
 }
 
@@ -162,7 +147,8 @@ test "readings are refused if their wind can't be read, unless another column ha
   tab.click("Load files")
   drop_file(tab, "Train times", "trains.csv", three_trains)
   for i, heading in ["Wind (km/h)", "最大風速"] {
-    drop_file(tab, "Readings", "{i}.csv", steady_readings(headings: ",{heading}", cells: ",9.0"))
+    readings = steady_readings().with_columns([(heading, "9.0")])
+    drop_file(tab, "Readings", "{i}.csv", readings.text())
     expect tab.texts(css(".slot .danger")) == [
       "{i}.csv The wind can't be read from “{heading}”. Give it in m/s, in a column headed “wind” or “風速”.",
     ]
@@ -170,12 +156,8 @@ test "readings are refused if their wind can't be read, unless another column ha
     expect tab.texts(role(:alert)) == ["Choose a file of readings."]
   }
 
-  drop_file(
-    tab,
-    "Readings",
-    "both.csv",
-    steady_readings(headings: ",最大風速,風速", cells: ",9.0,2.0"),
-  )
+  both = steady_readings().with_columns([("最大風速", "9.0"), ("風速", "2.0")])
+  drop_file(tab, "Readings", "both.csv", both.text())
   tab.click("Find the peaks")
   wait_for(tab, css("#surveys", text: "both"))
   accept_every_peak(tab)
@@ -185,7 +167,7 @@ test "readings are refused if their wind can't be read, unless another column ha
 test "two trains with the same name and time are refused, and no survey is added" {
   tab = open_page()
   tab.click("Load files")
-  drop_file(tab, "Readings", "meter.csv", steady_readings())
+  drop_file(tab, "Readings", "meter.csv", steady_readings().text())
   drop_file(
     tab,
     "Train times",
@@ -205,7 +187,7 @@ test "a name that two of the survey's trains have is a warning, and the loading 
   tab = open_page()
   tab.click("Load files")
   drop_file(tab, "Train times", "unique.csv", three_trains)
-  drop_file(tab, "Readings", "meter.csv", steady_readings())
+  drop_file(tab, "Readings", "meter.csv", steady_readings().text())
   expect tab.count(css(".load .warning")) == 0
 
   trains = "train,time\nNozomi 17,09:01:05\nNozomi 17,09:03:05\nC,09:05:05"
@@ -223,12 +205,8 @@ test "a name that two of the survey's trains have is a warning, and the loading 
 test "a train file that dates only each day's first row is refused at its first undated line" {
   tab = open_page()
   tab.click("Load files")
-  drop_file(
-    tab,
-    "Readings",
-    "meter.csv",
-    steady_readings(headings: ",wind,date", cells: ",2.0,2027-01-08"),
-  )
+  readings = steady_readings().with_columns([("wind", "2.0"), ("date", "2027-01-08")])
+  drop_file(tab, "Readings", "meter.csv", readings.text())
   drop_file(
     tab,
     "Train times",
@@ -242,26 +220,19 @@ test "a train file that dates only each day's first row is refused at its first 
   expect tab.texts(role(:alert)) == ["Choose a file of train times."]
 }
 
-// The owner's readings, with each row as `rewrite` gives it from its seconds after 09:00.
-fn rewritten_readings(rewrite: fn(Int, Str) -> Text) -> Text {
-  rows = steady_readings().lines().map(line => "{line}")
-  "{rows[0]}\n{List.filled_by(600, i => rewrite(i, rows[i + 1])).join("\n")}"
-}
-
-fn lost(row: Str) -> Text { "{row.cut(',').0},--.-,2.0" }
-
 type Top = in_place | dashes | absent
 
 test "a pass whose top is missing has a Gap, though most of the file's readings are further apart" {
   set_time_limit(120s)
   top = each(Top.all)
-  readings = rewritten_readings((seconds, row) => {
-    if top == :in_place or not (184 <= seconds <= 186) { return "{row}" }
-    if top == :dashes { lost(row) } else { "" }
-  })
+  readings = match top {
+    :in_place => steady_readings()
+    :dashes => steady_readings().with_level("--.-", "09:03:04 to 09:03:06")
+    :absent => steady_readings().without_rows("09:03:04 to 09:03:06")
+  }
 
-  slower = List.filled_by(1020, i => "\n{clock(9 * hour + (609 + 10 * i) * second)},45,2.0")
-  tab = swept_survey(readings + slower.join(""), if top == :in_place { 3 } else { 2 })
+  slower = quiet_rows("09:10:09 to 11:59:59", 10 * second)
+  tab = swept_survey(readings.with_rows(slower), if top == :in_place { 3 } else { 2 })
   expect (queue(tab)[1], level(tab))
     == if top == :in_place {
       ("B 78.0 09:03:05 Counted", with_b)
@@ -271,9 +242,10 @@ test "a pass whose top is missing has a Gap, though most of the file's readings 
 }
 
 test "passes have a Gap while the meter loses three readings of every four" {
-  readings = rewritten_readings((seconds, row) => {
-    if seconds >= 120 and seconds % 4 != 3 { lost(row) } else { "{row}" }
-  })
+  var readings = steady_readings()
+  for i in 120..600 {
+    if i % 4 != 3 { readings.rows[i].level = "--.-" }
+  }
 
   tab = swept_survey(readings, 1)
   expect queue(tab) == ["A 70.0 09:01:05 Counted", "B 70.0 09:03:03 Gap", "C 64.0 09:05:03 Gap"]
@@ -281,11 +253,8 @@ test "passes have a Gap while the meter loses three readings of every four" {
 }
 
 test "a gust on a row with no level makes its pass Windy, until it's trimmed off" {
-  readings = rewritten_readings((seconds, row) => {
-    if seconds == 185 { "{row}\n09:03:05.5,,9.0" } else { "{row}" }
-  })
-
-  tab = swept_survey(readings, 2)
+  gust = Row { at: time_of("09:03:05.5"), level: "", others: ["9.0"] }
+  tab = swept_survey(steady_readings().with_rows([gust]), 2)
   expect queue(tab)[1] == "B 78.0 09:03:05 Windy" and level(tab) == awaiting_b
   expect facts(tab)[3] == "9.0 m/s"
   for _ in 0..2 { tab.press_in("Trim the end", "left") }
@@ -294,7 +263,8 @@ test "a gust on a row with no level makes its pass Windy, until it's trimmed off
 }
 
 test "an anemometer's calm rows between the meter's flag nothing" {
-  tab = swept_survey(rewritten_readings((_, row) => "{row}\n{row.cut(',').0}.5,,2.0"), 3)
+  calm = quiet_rows("09:00:00.5 to 09:09:59.5", second).map(row => Row { ..row, level: "" })
+  tab = swept_survey(steady_readings().with_rows(calm), 3)
   expect tab.texts(css(".segmented button"))[2] == "Flagged 0" and level(tab) == with_b
 }
 
@@ -318,9 +288,13 @@ test "a file is refused if two columns give the same thing" {
   expect said_of("Train times", side_by_side) == "Two columns are headed “train”. Keep one."
   expect said_of("Train times", "列車,時刻,通過時刻\nD,09:02:20,09:03:07")
     == "Two columns, “時刻” and “通過時刻”, both give the time. Keep one."
-  expect said_of("Readings", steady_readings(headings: ",Wind,Wind speed (m/s)", cells: ",2.0,9.0"))
+
+  two_speeds = steady_readings().with_columns([("Wind", "2.0"), ("Wind speed (m/s)", "9.0")])
+  expect said_of("Readings", two_speeds.text())
     == "Two columns, “Wind” and “Wind speed (m/s)”, both give the wind. Keep one."
-  expect said_of("Readings", steady_readings(headings: ",wind,Wind direction", cells: ",2.0,NW"))
+
+  one_speed = steady_readings().with_columns([("wind", "2.0"), ("Wind direction", "NW")])
+  expect said_of("Readings", one_speed.text())
     == "600 readings from 09:00:00 to 09:09:59, with wind."
 }
 
@@ -332,17 +306,17 @@ test "a file is refused if its only dates are in a column that isn't read" {
   expect said_of("Train times", two_days_trains)
     == "The date in the column “運転日” wouldn't be read. Head it “date” or “日付”."
 
-  readings = steady_readings(headings: ",wind,測定日", cells: ",2.0,2026-11-12")
-  expect said_of("Readings", readings)
+  readings = steady_readings().with_columns([("wind", "2.0"), ("測定日", "2026-11-12")])
+  expect said_of("Readings", readings.text())
     == "The date in the column “測定日” wouldn't be read. Head it “date” or “日付”."
-  expect said_of("Readings", readings.replace("\n", "\n2026-11-12 "))
+  expect said_of("Readings", readings.text(date: "2026-11-12"))
     == "600 readings from 09:00:00 to 09:09:59, with wind."
 }
 
 test "once its column is headed “date”, another day's train is left out" {
   tab = open_page()
   tab.click("Load files")
-  drop_file(tab, "Readings", "meter.csv", steady_readings().replace("\n", "\n2026-11-12 "))
+  drop_file(tab, "Readings", "meter.csv", steady_readings().text(date: "2026-11-12"))
   drop_file(tab, "Train times", "trains.csv", two_days_trains.replace("運転日", "date"))
   tab.click("Find the peaks")
   wait_for(tab, css("#surveys", text: "meter, 2026-11-12"))

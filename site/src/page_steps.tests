@@ -1,5 +1,6 @@
 // What the page's tests do in a tab, and then what they read back from it.
 import test_tabs { BrowserTab, becomes_true, css, open_tab, role }
+import ./meter_files { MeterFile }
 
 pub fn open_page() -> BrowserTab {
   tab = open_tab("/")
@@ -17,9 +18,9 @@ pub fn drop_file(tab: BrowserTab, slot: Str, name: Str, contents: [u8]) {
   wait_for(tab, css("strong", text: name))
 }
 
-pub fn load(tab: BrowserTab, site: Str, readings: Str, trains: Str) {
+pub fn load(tab: BrowserTab, site: Str, readings: MeterFile, trains: Str) {
   tab.click("Load files")
-  drop_file(tab, "Readings", "meter.csv", readings)
+  drop_file(tab, "Readings", "meter.csv", readings.text())
   drop_file(tab, "Train times", "trains.csv", trains)
   tab.type("Site", site)
   tab.click("Find the peaks")

@@ -5,8 +5,7 @@ import ./page_steps {
 }
 import ./test_survey { open_survey, reviewed_survey }
 import ./three_trains {
-  accept_every_peak, awaiting_b, down_trains, readings_with, steady_readings, unreviewed_survey,
-  usual_peaks, with_b, without_b,
+  accept_every_peak, awaiting_b, down_trains, steady_readings, unreviewed_survey, with_b, without_b,
 }
 
 with test_tabs
@@ -142,7 +141,7 @@ test "verdicts that have been given stand" {
 
 test "a trim can unflag a peak, which keeps it, and can then be rejected or reopened" {
   set_time_limit(120s)
-  readings = readings_with(",wind", usual_peaks, i => if i == 187 { ",7.5" } else { ",2.0" })
+  readings = steady_readings().with_wind("7.5", "09:03:07")
   tab = unreviewed_survey(down_trains, readings: readings)
   expect queue(tab)[1] == "B 78.0 09:03:05 Windy" and sweeps(tab) == ["Accept the 2 unflagged…"]
   pick(tab, "09:03:05")
@@ -156,7 +155,7 @@ test "a trim can unflag a peak, which keeps it, and can then be rejected or reop
 }
 
 test "a truck and a train that have the same match are both left, until one is rejected" {
-  readings = steady_readings(peaks: usual_peaks + [(155, 64.0)])
+  readings = steady_readings().with_peak(64.0, "09:02:35")
   tab = unreviewed_survey(down_trains, readings: readings)
   expect accept_unflagged(tab, 2) == "2 peaks will be accepted, and 2 will be left to review."
   expect queue(tab)[1..3] == ["B 64.0 09:02:35", "B 78.0 09:03:05"]
@@ -171,10 +170,7 @@ test "a truck and a train that have the same match are both left, until one is r
 
 test "a truck is left while its train's own peak is flagged, and once that's rejected for its gust" {
   set_time_limit(120s)
-  readings = readings_with(",wind", usual_peaks + [(155, 64.0)], i => {
-    if i == 187 { ",7.5" } else { ",2.0" }
-  })
-
+  readings = steady_readings().with_peak(64.0, "09:02:35").with_wind("7.5", "09:03:07")
   tab = unreviewed_survey(down_trains, readings: readings)
   expect sweeps(tab) == ["Accept the 2 unflagged…"]
   expect accept_unflagged(tab, 2) == "2 peaks will be accepted, and 2 will be left to review."
@@ -188,10 +184,8 @@ test "a truck is left while its train's own peak is flagged, and once that's rej
 
 test "a train is left until a faint peak with the same match is rejected as a truck" {
   set_time_limit(120s)
-  tab = unreviewed_survey(
-    down_trains,
-    readings: steady_readings(peaks: usual_peaks + [(155, 53.0)]),
-  )
+  readings = steady_readings().with_peak(53.0, "09:02:35")
+  tab = unreviewed_survey(down_trains, readings: readings)
   expect queue(tab)[1] == "B 53.0 09:02:35 Faint" and sweeps(tab) == ["Accept the 2 unflagged…"]
   _ = accept_unflagged(tab, 2)
   expect level(tab) == awaiting_b

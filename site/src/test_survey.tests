@@ -11,12 +11,8 @@
 //     09:12:00  76 dB  Nozomi 7
 //     09:15:30  68 dB  Nozomi 8, a minute and a half late
 import test_tabs { BrowserTab }
+import ./meter_files { MeterFile, quiet }
 import ./page_steps { load, open_page, set_rule }
-import ./units { clock, hour, second }
-
-const peaks = [
-  (60, 70), (150, 62), (240, 72), (360, 60), (390, 66), (480, 78), (600, 74), (720, 76), (930, 68),
-]
 
 pub const trains_file = """
   train,time,direction
@@ -30,19 +26,19 @@ pub const trains_file = """
   Nozomi 8,09:14:00,up
   """
 
-// Each peak is five readings long, and falls by 4 dB a second on each side.
-fn level_at(seconds: Int) -> Int {
-  if seconds == 243 { return 80 }
-  (at, level) = peaks.first_where(peak => (peak.0 - seconds).abs() <= 2) else return 45
-  level - 4 * (at - seconds).abs()
-}
-
-pub fn readings_file() -> Text {
-  rows = List.filled_by(
-    1021,
-    i => "{clock(9 * hour + i * second)},{level_at(i)},{if i == 602 { 7.5 } else { 2.0 }}",
-  )
-  "time,level,wind\n{rows.join("\n")}"
+pub fn readings_file() -> MeterFile {
+  quiet(when: "09:00:00 to 09:17:00")
+    .with_peak(70.0, "09:01:00")
+    .with_peak(62.0, "09:02:30")
+    .with_peak(72.0, "09:04:00")
+    .with_level("80.0", "09:04:03")
+    .with_peak(60.0, "09:06:00")
+    .with_peak(66.0, "09:06:30")
+    .with_peak(78.0, "09:08:00")
+    .with_peak(74.0, "09:10:00")
+    .with_wind("7.5", "09:10:02")
+    .with_peak(76.0, "09:12:00")
+    .with_peak(68.0, "09:15:30")
 }
 
 pub fn open_survey() -> BrowserTab {

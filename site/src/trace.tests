@@ -1,8 +1,9 @@
 import test_tabs { BrowserTab, css, open_blank_tab }
+import ./meter_files { MeterFile, quiet_rows }
 import ./page_steps { accept_unflagged, facts, level, load, pick, set_rule, wait_for }
 import ./test_survey { open_survey }
-import ./three_trains { steady_readings, three_trains, usual_peaks, with_b }
-import ./units { Decibels, hour, second }
+import ./three_trains { readings_without_b, steady_readings, three_trains, with_b }
+import ./units { Decibels }
 
 with test_tabs
 
@@ -76,18 +77,14 @@ test "a drag is one change, which is made when it's let go" {
 // The rest of this file is about what moves a handle, and what mustn't.
 const track = ".trim"
 
-// The owner's three trains, on a phone, with B selected. It's 66 dB from 09:03:03 to 09:03:13,
-// apart from 78 dB at 09:03:05.
+// The three trains, with B selected. Its pass has a long tail, which a trim can leave by itself.
 fn long_pass_on_a_phone() -> BrowserTab {
-  var rows = steady_readings().lines().map(line => "{line}")
-  for i in 183..=193 {
-    rows[i + 1] = "{clock(9 * hour + i * second)},{if i == 185 { 78 } else { 66 }},2.0"
-  }
-
-  on_a_phone(rows.join("\n"))
+  on_a_phone(
+    steady_readings().with_level("66", "09:03:03 to 09:03:13").with_level("78", "09:03:05")
+  )
 }
 
-fn on_a_phone(readings: Str) -> BrowserTab {
+fn on_a_phone(readings: MeterFile) -> BrowserTab {
   tab = open_blank_tab()
   tab.add_touch_screen()
   tab.resize(390, 844)
@@ -221,15 +218,11 @@ fn make(tab: BrowserTab, gesture: Gesture, x: F64, y: F64) {
 // B has ten readings a second for twenty seconds, so that a slip of a pixel or two is a trim. Its
 // level rises all the way, so the chart's top and the pass's level each tell where it ends.
 fn dense_pass_on_a_phone() -> BrowserTab {
-  rows = steady_readings(peaks: [usual_peaks[0], usual_peaks[2]]).lines().map(line => "{line}")
-
   // The meter is as fast for a second on each side, or the pass would have a Gap.
-  fast = List.filled_by(221, i => {
-    tenths = if 10 <= i <= 210 { 570 + i } else { 450 }
-    "{clock_with_tenths(9 * hour + 164 * second + 100 * i)},{Decibels.units(tenths)},2.0"
-  })
-
-  on_a_phone((rows[..165] + fast + rows[188..]).join("\n"))
+  when_fast = "09:02:44 to 09:03:06"
+  var fast = quiet_rows(when_fast, 100)
+  for i in 10..=210 { fast[i].level = "{Decibels.units(570 + i)}" }
+  on_a_phone(readings_without_b().without_rows(when_fast).with_rows(fast))
 }
 
 fn trim_shown(tab: BrowserTab) -> List<Text> {
