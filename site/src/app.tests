@@ -1,7 +1,7 @@
 import test_tabs { BrowserTab, css }
 import ./meter_files { quiet }
+import ./nine_peaks
 import ./page_steps { facts, load, open_page, place }
-import ./test_survey { reviewed_survey }
 import ./units { clock, hour, second }
 
 with test_tabs
@@ -31,7 +31,7 @@ test "on a phone, every screen fits, and the peak stays in view" {
 
 test "random use breaks nothing" {
   set_time_limit(120s)
-  reviewed_survey().run_random_steps(80)
+  nine_peaks.mostly_reviewed().run_random_steps(80)
 }
 
 // A train passes every three minutes, and every other one is 10 dB louder.

@@ -1,15 +1,9 @@
-// The owner's cases for corrections, on the survey in three_trains.tests.
+// Making and removing corrections, on the survey in three_trains.tests.
 import test_tabs { BrowserTab, becomes_true, css, role }
 import ./page_steps { decide, download, level, load, open_page, pick, queue, rows_of, wait_for }
-import ./three_trains {
-  accepted_survey, awaiting_b, down_trains, steady_readings, unreviewed_survey, with_b, without_b,
-}
+import ./three_trains { awaiting_b, down_trains, with_b, without_b }
 
 with test_tabs
-
-fn usual_survey(trains: Str = down_trains) -> BrowserTab {
-  accepted_survey(steady_readings(), trains: trains)
-}
 
 // Gives the open form its reason and confirms it. Returns what it said beforehand.
 fn confirm(tab: BrowserTab, reason: Str = "Checked") -> Text {
@@ -48,7 +42,7 @@ const no_change = "0 peaks will change train, and 0 will reopen."
 test "a shift gives peaks their right trains and reopens them, in one step of Undo" {
   set_time_limit(120s)
   is_crow = each(false, true)
-  tab = unreviewed_survey("train,time\nA,08:59:35\nB,09:01:35\nC,09:03:35")
+  tab = three_trains.unreviewed(trains: "train,time\nA,08:59:35\nB,09:01:35\nC,09:03:35")
   for button in ["Accept", "Accept", if is_crow { "Crow or bird" } else { "No train" }] {
     tab.click(button)
   }
@@ -73,7 +67,7 @@ test "a shift gives peaks their right trains and reopens them, in one step of Un
 
 test "shifts add up, are saved with their survey, and are in its evidence" {
   set_time_limit(120s)
-  tab = usual_survey()
+  tab = three_trains.accepted_by_hand(trains: down_trains)
   expect shift(tab, 30, reason: "Meter clock fast") == no_change
   expect shift(tab, -10, reason: "Checked again") == no_change
   expect level(tab) == with_b
@@ -98,13 +92,13 @@ test "shifts add up, are saved with their survey, and are in its evidence" {
     expect rows_of(tab, "Passes that count")[1] == "09:03:05 B Down 78.0 45.0 2.0 86.3% {note}"
   }
 
-  load(tab, "Atami", steady_readings(), down_trains)
+  load(tab, "Atami", three_trains.meter_file(), down_trains)
   expect download(tab)[3].starts_with("Time,") and tab.is_visible("No corrections have been made.")
 }
 
 test "a shift of some trains can bring an overlap, which goes when it's removed" {
   set_time_limit(120s)
-  tab = usual_survey(trains: "{down_trains}\nE,09:00:05,up\nD,09:02:05,up")
+  tab = three_trains.accepted_by_hand(trains: "{down_trains}\nE,09:00:05,up\nD,09:02:05,up")
   expect shift(tab, 64, which: "Up", from: "09:02:05") == no_change
   expect rows_of(tab, "Trains") == [
     "09:00:05 E Up No peak",
@@ -130,7 +124,7 @@ test "a shift of some trains can bring an overlap, which goes when it's removed"
 
 test "shifts of over an hour are refused, and so is a removal that would leave them" {
   set_time_limit(120s)
-  tab = usual_survey()
+  tab = three_trains.accepted_by_hand(trains: down_trains)
   _ = shift(tab, 3000)
   expect shift(tab, 601, which: "Down") == "A's shifts would total 3601 s, which is over an hour."
   expect tab.is_visible("This moves 3 trains.") and tab.count(css(".outlook.danger")) == 1
@@ -172,7 +166,7 @@ const one_reopens = "1 peak will change train, and 1 will reopen."
 
 test "a shifted time to the minute still stands for sixty seconds, and a real time is exact" {
   set_time_limit(120s)
-  tab = usual_survey(trains: "train,time\nA,09:01\nD,09:02\nB,09:03\nC,09:05")
+  tab = three_trains.accepted_by_hand(trains: "train,time\nA,09:01\nD,09:02\nB,09:03\nC,09:05")
   expect level(tab) == without_b
   expect shift(tab, -5) == no_change
   expect queue(tab)[1] == "B 78.0 09:03:05 Outside the rule Overlap" and level(tab) == without_b
@@ -187,7 +181,7 @@ test "a shifted time to the minute still stands for sixty seconds, and a real ti
 
 test "a cancelled train overlaps nothing, can't be picked, and is never No peak" {
   set_time_limit(120s)
-  tab = usual_survey(trains: "{down_trains}\nD,09:03:09,up")
+  tab = three_trains.accepted_by_hand(trains: "{down_trains}\nD,09:03:09,up")
   expect level(tab) == without_b
   expect cancel(tab, "D") == no_change
   expect rows_of(tab, "Trains")[1..] == [
@@ -215,7 +209,7 @@ test "a cancelled train overlaps nothing, can't be picked, and is never No peak"
 
 test "an added train reopens a peak that had none, and leaves it to review when it's removed" {
   set_time_limit(120s)
-  tab = unreviewed_survey("train,time\nA,09:01:05\nC,09:05:05")
+  tab = three_trains.unreviewed(trains: "train,time\nA,09:01:05\nC,09:05:05")
   for button in ["Accept", "No train", "Accept"] { tab.click(button) }
   expect level(tab) == without_b
   expect add(tab, "X", "09:03:05", direction: "Up") == one_reopens
@@ -234,7 +228,7 @@ test "an added train reopens a peak that had none, and leaves it to review when 
 
 test "a match that was made by hand stands until its train is cancelled" {
   set_time_limit(120s)
-  tab = unreviewed_survey("train,time\nA,09:01:05\nB,09:07:00\nC,09:05:05")
+  tab = three_trains.unreviewed(trains: "train,time\nA,09:01:05\nB,09:07:00\nC,09:05:05")
   tab.click("Accept")
   tab.type("Find another train", "B")
   tab.press("enter")
@@ -251,7 +245,7 @@ test "a match that was made by hand stands until its train is cancelled" {
 
 test "a correction that's refused says why, and changes nothing" {
   set_time_limit(120s)
-  tab = usual_survey()
+  tab = three_trains.accepted_by_hand(trains: down_trains)
   before = download(tab)
   expect add(tab, "A", "09:01:05") == "Two trains would be named A and timed at 09:01:05."
   tab.click("Go back")
@@ -272,7 +266,7 @@ test "a correction that's refused says why, and changes nothing" {
 
 test "a peak offers its own time as its train's real time, and keeps its trim" {
   set_time_limit(120s)
-  tab = usual_survey(trains: "train,time\nA,09:01:05\nB,09:02:30\nC,09:05:05")
+  tab = three_trains.accepted_by_hand(trains: "train,time\nA,09:01:05\nB,09:02:30\nC,09:05:05")
   pick(tab, "09:03:05")
   tab.press_in("Trim the end", "left")
   tab.click("Give B its real time")
@@ -288,7 +282,7 @@ test "a peak offers its own time as its train's real time, and keeps its trim" {
 
 test "removing an added train removes its other corrections, and says so first" {
   set_time_limit(120s)
-  tab = usual_survey()
+  tab = three_trains.accepted_by_hand(trains: down_trains)
   _ = add(tab, "X", "09:07:00")
   _ = give_real_time(tab, "X", "09:08:00")
   _ = cancel(tab, "X")
@@ -301,7 +295,7 @@ test "removing an added train removes its other corrections, and says so first" 
 
 test "a form that's open goes by what another tab has corrected meanwhile" {
   set_time_limit(120s)
-  first = usual_survey()
+  first = three_trains.accepted_by_hand(trains: down_trains)
   _ = add(first, "X", "09:00:30")
   _ = shift(first, 1)
   (second, third) = (open_page(), open_page())

@@ -1,11 +1,11 @@
 import test_tabs { css }
-import ./test_survey { reviewed_survey }
+import ./nine_peaks
 
 with test_tabs
 
 // The strip is 1,020 seconds wide, and runs from 40 to 85 dB.
 test "the strip draws each peak by its time, its trimmed level and its standing" {
-  tab = reviewed_survey()
+  tab = nine_peaks.mostly_reviewed()
   expect tab.attribute(css(".day [data-standing=counted] .stems"), "d")
     == "M5.88,100V33.33 M23.82,100V28.89 M35.29,100V55.56"
   expect tab.attribute(css(".day [data-standing=reserve] .rings"), "d") == "M70.59,20h0"

@@ -1,11 +1,11 @@
 import test_tabs { css }
+import ./nine_peaks
 import ./page_steps { load, open_page, pick, place, verdicts, wait_for }
-import ./test_survey { open_survey, readings_file, trains_file }
 
 with test_tabs
 
 test "each verdict moves on to the next peak, and is kept after a reload" {
-  tab = open_survey()
+  tab = nine_peaks.unreviewed()
   tab.click("Accept")
   expect place(tab) == "09:02:30 · peak 2 of 9"
   expect tab.is_disabled("Accept")
@@ -20,7 +20,7 @@ test "each verdict moves on to the next peak, and is kept after a reload" {
 }
 
 test "a double click decides one peak" {
-  tab = open_survey()
+  tab = nine_peaks.unreviewed()
   pick(tab, "09:04:03")
   tab.double_click("Accept")
   tab.double_click("Wind gust")
@@ -28,7 +28,7 @@ test "a double click decides one peak" {
 }
 
 test "a train's second peak can only be accepted in place of its first" {
-  tab = open_survey()
+  tab = nine_peaks.unreviewed()
   pick(tab, "09:06:00")
   tab.click("Accept")
   expect tab.has_text(css(".remarks"), "Kodama 3 already supplies the pass at 09:06:00")
@@ -40,7 +40,7 @@ test "a train's second peak can only be accepted in place of its first" {
 }
 
 test "overlapping trains stay flagged whatever is decided, and don't count" {
-  tab = open_survey()
+  tab = nine_peaks.unreviewed()
   for button in ["Accept, though it won't count", "Overlapping trains", "Reopen"] {
     pick(tab, "09:08:00")
     tab.click(button)
@@ -53,7 +53,7 @@ test "overlapping trains stay flagged whatever is decided, and don't count" {
 }
 
 test "another reason has to be written down" {
-  tab = open_survey()
+  tab = nine_peaks.unreviewed()
   tab.click("Other")
   tab.type("Reason", "   ")
   expect tab.is_disabled("Reject")
@@ -69,19 +69,19 @@ test "another reason has to be written down" {
 }
 
 test "Undo goes back to the peak that was decided, and never into another survey" {
-  tab = open_survey()
+  tab = nine_peaks.unreviewed()
   expect tab.is_disabled("Undo")
   tab.click("Accept")
   tab.click("Undo")
   expect verdicts(tab).is_empty() and place(tab) == "09:01:00 · peak 1 of 9"
   tab.click("Redo")
   expect verdicts(tab) == ["Counted"]
-  load(tab, "Atami", readings_file(), trains_file)
+  load(tab, "Atami", nine_peaks.meter_file(), nine_peaks.train_file)
   expect tab.is_disabled("Undo") and verdicts(tab).is_empty()
 }
 
 test "two tabs share a review, and can't give a train two passes" {
-  first = open_survey()
+  first = nine_peaks.unreviewed()
   second = open_page()
   first.click("Accept")
   pick(first, "09:06:00")
@@ -97,7 +97,7 @@ test "two tabs share a review, and can't give a train two passes" {
 }
 
 test "Enter that's held on a button decides one peak" {
-  tab = open_survey()
+  tab = nine_peaks.unreviewed()
   tab.focus("Crow or bird")
   tab.key_down("enter")
   tab.key_repeat("enter")

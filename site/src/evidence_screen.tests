@@ -1,15 +1,13 @@
 import test_tabs { BrowserTab, css }
+import ./nine_peaks
 import ./page_steps { decide, download, load, pick, place, rows_of, set_rule, wait_for }
-import ./test_survey { open_survey, readings_file, reviewed_survey, trains_file }
-import ./three_trains {
-  accepted_survey, readings_with_lost_wind, readings_without_b, steady_readings, three_trains,
-}
+import ./three_trains
 import ./units { Level }
 
 with test_tabs
 
 test "the evidence lists each pass that's used, the sum, and why the others aren't" {
-  tab = reviewed_survey()
+  tab = nine_peaks.mostly_reviewed()
   tab.click("Match Nozomi 8")
   tab.click("See the evidence")
   expect tab.texts(css(".formula sup")) == ["7.20", "7.00"]
@@ -37,7 +35,7 @@ test "the evidence lists each pass that's used, the sum, and why the others aren
 }
 
 test "the file has the result, the rule, every peak and each train that has none" {
-  lines = download(reviewed_survey())
+  lines = download(nine_peaks.mostly_reviewed())
   expect lines.size == 15
   expect lines[1] == `Result,"Final, 71.1 dB, 1.1 dB over the 70.0 dB limit"`
   expect lines[2].contains("the loudest 2 of the first 3 valid passes")
@@ -47,7 +45,7 @@ test "the file has the result, the rule, every peak and each train that has none
 }
 
 test "neither the screen nor the file gives a level before there are enough passes" {
-  tab = open_survey()
+  tab = nine_peaks.unreviewed()
   tab.click("Accept")
   expect download(tab)[1] == `Result,"No result, with 1 of 20 valid passes"`
   expect tab.texts(css(".figure")) == ["1 of 20 valid passes"]
@@ -55,7 +53,7 @@ test "neither the screen nor the file gives a level before there are enough pass
 }
 
 test "a provisional level says so in the file, and leads to the peak that holds it up" {
-  tab = reviewed_survey()
+  tab = nine_peaks.mostly_reviewed()
   decide(tab, "09:02:30", "Reopen")
   expect download(tab)[1].contains("Provisional, 71.1 dB")
   tab.click("Review")
@@ -65,7 +63,7 @@ test "a provisional level says so in the file, and leads to the peak that holds 
 }
 
 test "the evidence owns up to a rematch, and to a trim that cuts into the train" {
-  tab = open_survey()
+  tab = nine_peaks.unreviewed()
   pick(tab, "09:06:30")
   tab.type("Find another train", "Hikari")
   tab.press("enter")
@@ -76,7 +74,7 @@ test "the evidence owns up to a rematch, and to a trim that cuts into the train"
 }
 
 test "a pass with no wind reading is flagged and kept out, where other peaks have wind" {
-  tab = accepted_survey(readings_with_lost_wind())
+  tab = three_trains.accepted_by_hand(readings: three_trains.meter_file_with_lost_wind())
   expect download(tab)[4..] == [
     "09:01:05,A,,70.0,45.0,2.0,Counted,38.7,",
     "09:03:05,B,,78.0,45.0,,Outside the rule,,No wind reading",
@@ -89,7 +87,7 @@ test "a pass with no wind reading is flagged and kept out, where other peaks hav
 }
 
 test "with no wind at all, passes count unflagged, and the evidence says that it wasn't recorded" {
-  tab = accepted_survey(steady_readings().without_wind())
+  tab = three_trains.accepted_by_hand(readings: three_trains.meter_file().without_wind())
   expect tab.texts(css(".site-level > *"))[..2] == ["Final site level", "75.6 dB"]
   expect tab.texts(css(".peak-row"))
     == ["A 70.0 09:01:05 Counted", "B 78.0 09:03:05 Counted", "C 72.0 09:05:05 In reserve"]
@@ -100,7 +98,10 @@ test "with no wind at all, passes count unflagged, and the evidence says that it
 }
 
 test "the evidence lists a train that made no peak, but not one that wasn't recorded" {
-  tab = accepted_survey(readings_without_b(), trains: "{three_trains}\nD,09:30:00")
+  tab = three_trains.accepted_by_hand(
+    readings: three_trains.meter_file_without_b(),
+    trains: "{three_trains.train_file}\nD,09:30:00",
+  )
   expect download(tab)[4..] == [
     "09:01:05,A,,70.0,45.0,2.0,Counted,38.7,",
     "09:05:05,C,,72.0,45.0,2.0,Counted,61.3,",
@@ -124,8 +125,8 @@ test "a whole decibel is rounded once, is shown and judged everywhere, and is sa
     (Level(70.5), "71 dB", "1.0 dB over the 70.0 dB limit"),
   )
 
-  readings = steady_readings().with_peak(first, "09:01:05").with_peak(70.5, "09:03:05")
-  tab = accepted_survey(readings)
+  readings = three_trains.meter_file().with_peak(first, "09:01:05").with_peak(70.5, "09:03:05")
+  tab = three_trains.accepted_by_hand(readings: readings)
   expect tab.texts(css(".site-level p")) == ["70.5 dB", "0.5 dB over the 70.0 dB limit"]
   toggle_whole_decibels(tab)
   expect tab.texts(css(".site-level p")) == [whole, verdict]
@@ -149,7 +150,7 @@ test "a whole decibel is rounded once, is shown and judged everywhere, and is sa
 }
 
 test "a provisional level is rounded too, and the choice is saved" {
-  tab = accepted_survey(steady_readings())
+  tab = three_trains.accepted_by_hand()
   toggle_whole_decibels(tab)
   decide(tab, "09:03:05", "Reopen")
   expect tab.has_text(css(".news"), "The level was 76 dB.")
@@ -161,7 +162,7 @@ test "a provisional level is rounded too, and the choice is saved" {
 
 test "a table with no rows is one line" {
   uncorrected = "No corrections have been made."
-  tab = accepted_survey(steady_readings())
+  tab = three_trains.accepted_by_hand()
   set_rule(tab, 3, 3)
   tab.click("Evidence")
   expect tab.count(css("table")) == 1
@@ -171,14 +172,14 @@ test "a table with no rows is one line" {
     "Every train that's timed during the readings has a peak.",
   ]
 
-  load(tab, "Mishima", readings_file(), trains_file)
+  load(tab, "Mishima", nine_peaks.meter_file(), nine_peaks.train_file)
   tab.click("Evidence")
   expect tab.count(css("table")) == 2
   expect tab.texts(css("h3 + p")) == [uncorrected, "No valid pass has been accepted yet."]
 }
 
 test "the longest badge fits its cell" {
-  tab = accepted_survey(readings_with_lost_wind())
+  tab = three_trains.accepted_by_hand(readings: three_trains.meter_file_with_lost_wind())
   tab.click("Evidence")
   tab.resize(each(1280, 800), 900)
   expect tab.texts(css("td .standing")) == ["Outside the rule"]

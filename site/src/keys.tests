@@ -1,11 +1,11 @@
 import test_tabs
+import ./nine_peaks
 import ./page_steps { pick, place, verdicts }
-import ./test_survey { open_survey }
 
 with test_tabs
 
 test "a survey can be reviewed from the keyboard" {
-  tab = open_survey()
+  tab = nine_peaks.unreviewed()
 
   // The second A does nothing, since that peak has no train.
   for key in ["a", "a", "1", "j", "a", "a", "k", "r", "ctrl+z"] { tab.press(key) }
@@ -14,7 +14,7 @@ test "a survey can be reviewed from the keyboard" {
 }
 
 test "a key that's held down decides one peak" {
-  tab = open_survey()
+  tab = nine_peaks.unreviewed()
   tab.key_down("2")
   tab.key_repeat("2")
   tab.key_up("2")
@@ -22,7 +22,7 @@ test "a key that's held down decides one peak" {
 }
 
 test "keys decide nothing in a field, behind a dialog or on another screen" {
-  tab = open_survey()
+  tab = nine_peaks.unreviewed()
   tab.press_in("Find another train", "a")
   tab.press("escape")
   tab.click("Help")

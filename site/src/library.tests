@@ -1,7 +1,7 @@
 import test_tabs { BrowserTab, css, role, wait }
+import ./nine_peaks
 import ./page_steps { decide, delete_survey, load, open_page, pick, set_rule, wait_for }
-import ./test_survey { open_survey, readings_file, trains_file }
-import ./three_trains { readings_with_lost_wind, steady_readings, three_trains }
+import ./three_trains
 
 with test_tabs
 
@@ -10,7 +10,7 @@ fn id_in(tab: BrowserTab) -> Text {
 }
 
 test "a saved review that gives a train two passes isn't believed" {
-  tab = open_survey()
+  tab = nine_peaks.unreviewed()
   decide(tab, "09:06:00", "Accept")
   tab.reload()
   wait_for(tab, css(".verdict", text: "Counted"))
@@ -28,7 +28,7 @@ test "a saved review that gives a train two passes isn't believed" {
 const misfit_notice = "The saved review of Mishima doesn't fit its readings, so a blank one is shown. Any change will replace it."
 
 test "a saved review that doesn't fit its readings is reported, and kept until there's a change" {
-  tab = open_survey()
+  tab = nine_peaks.unreviewed()
   decide(tab, "09:06:00", "Accept")
   tab.reload()
   wait_for(tab, css(".verdict", text: "Counted"))
@@ -46,7 +46,7 @@ test "a saved review that doesn't fit its readings is reported, and kept until t
 }
 
 test "readings that have gone from storage are reported" {
-  tab = open_survey()
+  tab = nine_peaks.unreviewed()
   tab.store_file(file_key(id_in(tab)), none)
   tab.reload()
   wait_for(tab, "The readings for Mishima couldn't be read from this browser's storage.")
@@ -54,7 +54,7 @@ test "readings that have gone from storage are reported" {
 }
 
 test "a survey that's deleted in one tab closes in another, along with its half-written note" {
-  first = open_survey()
+  first = nine_peaks.unreviewed()
   second = open_page()
   second.click("Other")
   delete_survey(first)
@@ -70,9 +70,9 @@ fn wait_to_list(tab: BrowserTab, site: Str) {
 }
 
 test "a change can still be undone after another tab has loaded a survey" {
-  first = open_survey()
+  first = nine_peaks.unreviewed()
   first.click("Accept")
-  load(open_page(), "Atami", readings_file(), trains_file)
+  load(open_page(), "Atami", nine_peaks.meter_file(), nine_peaks.train_file)
   wait_to_list(first, "Atami")
   first.click("Undo")
   expect first.texts(css(".figure")) == ["0 of 20 valid passes"]
@@ -95,9 +95,9 @@ fn make_change(tab: BrowserTab, change: Elsewhere) {
 test "Undo and Redo are forgotten just when another tab changes this survey" {
   set_time_limit(120s)
   change = each(Elsewhere.all)
-  first = open_survey()
+  first = nine_peaks.unreviewed()
   (same, other) = (open_page(), open_page())
-  load(other, "Atami", readings_file(), trains_file)
+  load(other, "Atami", nine_peaks.meter_file(), nine_peaks.train_file)
   for button in ["Accept", "Truck or traffic", "Undo"] { first.click(button) }
 
   for tab in [same, other] { pick(tab, "09:06:30") }
@@ -122,7 +122,7 @@ const first_version = `{"site":"Fuji","review":{"decisions":[{"train":0,"trim":{
 
 test "an older survey opens with its decisions and its result, and lets unmeasured wind count" {
   tab = open_page()
-  load(tab, "Atami", readings_with_lost_wind(), three_trains)
+  load(tab, "Atami", three_trains.meter_file_with_lost_wind(), three_trains.train_file)
   tab.reload()
   wait_for(tab, css("#surveys", text: "Atami"))
   tab.store_file("surveys/{id_in(tab)}", first_version.bytes)
@@ -165,7 +165,7 @@ const before_corrections = `{"site":"Fuji","review":{"decisions":[{"train":0,"tr
 
 fn reopened_with(survey: Str) -> BrowserTab {
   tab = open_page()
-  load(tab, "Atami", steady_readings(), three_trains)
+  load(tab, "Atami", three_trains.meter_file(), three_trains.train_file)
   tab.reload()
   wait_for(tab, css("#surveys", text: "Atami"))
   tab.store_file("surveys/{id_in(tab)}", survey.bytes)

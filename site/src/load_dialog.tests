@@ -1,19 +1,17 @@
 import test_tabs { css, role }
 import ./meter_files { Row, quiet, quiet_rows, time_of }
+import ./nine_peaks
 import ./page_steps {
-  accept_unflagged, delete_survey, drop_file, facts, level, load, open_page, pick, queue, rows_of,
-  set_rule, wait_for,
+  accept_every_peak, accept_unflagged, delete_survey, drop_file, facts, level, load, open_page,
+  pick, queue, rows_of, set_rule, wait_for,
 }
-import ./test_survey { open_survey, readings_file, trains_file }
-import ./three_trains {
-  accept_every_peak, awaiting_b, steady_readings, swept_survey, three_trains, with_b,
-}
+import ./three_trains { awaiting_b, with_b }
 import ./units { second }
 
 with test_tabs
 
 test "loaded files become a queue of peaks, each with its figures and likely train" {
-  tab = open_survey()
+  tab = nine_peaks.unreviewed()
   expect tab.texts(css(".peak-row")) == [
     "Nozomi 1 70.0 09:01:00",
     "No train 62.0 09:02:30",
@@ -38,9 +36,9 @@ test "the dialog says what's missing or wrong, and takes another file" {
   tab.click("Find the peaks")
   expect tab.texts(role(:alert)) == ["Choose a file of readings."]
 
-  drop_file(tab, "Readings", "swapped.csv", trains_file)
+  drop_file(tab, "Readings", "swapped.csv", nine_peaks.train_file)
   expect tab.has_text(role(:group, "Readings"), "The first row has no column named “level”.")
-  drop_file(tab, "Readings", "Fuji 12.5 m.csv", readings_file().text())
+  drop_file(tab, "Readings", "Fuji 12.5 m.csv", nine_peaks.meter_file().text())
   expect tab.has_text(
     role(:group, "Readings"),
     "1,021 readings from 09:00:00 to 09:17:00, with wind.",
@@ -50,7 +48,7 @@ test "the dialog says what's missing or wrong, and takes another file" {
   tab.click("Find the peaks")
   expect tab.has_text(role(:alert), "No train is timed during the readings")
 
-  drop_file(tab, "Train times", "trains.csv", trains_file)
+  drop_file(tab, "Train times", "trains.csv", nine_peaks.train_file)
   tab.type("A peak rises at least (dB)", "30")
   tab.click("Find the peaks")
   wait_for(tab, css("#surveys", text: "Fuji 12.5 m"))
@@ -68,8 +66,8 @@ test "a file in Shift JIS is read" {
 }
 
 test "a survey is kept until it's deleted" {
-  tab = open_survey()
-  load(tab, "Atami", readings_file(), "train,time\nKodama 9,09:01")
+  tab = nine_peaks.unreviewed()
+  load(tab, "Atami", nine_peaks.meter_file(), "train,time\nKodama 9,09:01")
   tab.reload()
   wait_for(tab, css(".peak h2", text: "Kodama 9"))
 
@@ -86,8 +84,8 @@ test "a survey is kept until it's deleted" {
 test "a full browser is reported, and the files stay chosen" {
   tab = open_page()
   tab.click("Load files")
-  drop_file(tab, "Readings", "meter.csv", readings_file().text())
-  drop_file(tab, "Train times", "trains.csv", trains_file)
+  drop_file(tab, "Readings", "meter.csv", nine_peaks.meter_file().text())
+  drop_file(tab, "Train times", "trains.csv", nine_peaks.train_file)
   tab.set_storage_full(true)
   tab.click("Find the peaks")
   wait_for(tab, "This browser has no room for the survey, or doesn't allow storage.")
@@ -145,9 +143,9 @@ test "an overlap is flagged when a spreadsheet has added :00 to times that had n
 test "readings are refused if their wind can't be read, unless another column has it" {
   tab = open_page()
   tab.click("Load files")
-  drop_file(tab, "Train times", "trains.csv", three_trains)
+  drop_file(tab, "Train times", "trains.csv", three_trains.train_file)
   for i, heading in ["Wind (km/h)", "最大風速"] {
-    readings = steady_readings().with_columns([(heading, "9.0")])
+    readings = three_trains.meter_file().with_columns([(heading, "9.0")])
     drop_file(tab, "Readings", "{i}.csv", readings.text())
     expect tab.texts(css(".slot .danger")) == [
       "{i}.csv The wind can't be read from “{heading}”. Give it in m/s, in a column headed “wind” or “風速”.",
@@ -156,10 +154,11 @@ test "readings are refused if their wind can't be read, unless another column ha
     expect tab.texts(role(:alert)) == ["Choose a file of readings."]
   }
 
-  both = steady_readings().with_columns([("最大風速", "9.0"), ("風速", "2.0")])
+  both = three_trains.meter_file().with_columns([("最大風速", "9.0"), ("風速", "2.0")])
   drop_file(tab, "Readings", "both.csv", both.text())
   tab.click("Find the peaks")
   wait_for(tab, css("#surveys", text: "both"))
+  set_rule(tab, 2, 2)
   accept_every_peak(tab)
   expect tab.texts(css(".figure")) == ["75.6 dB"]
 }
@@ -167,7 +166,7 @@ test "readings are refused if their wind can't be read, unless another column ha
 test "two trains with the same name and time are refused, and no survey is added" {
   tab = open_page()
   tab.click("Load files")
-  drop_file(tab, "Readings", "meter.csv", steady_readings().text())
+  drop_file(tab, "Readings", "meter.csv", three_trains.meter_file().text())
   drop_file(
     tab,
     "Train times",
@@ -186,8 +185,8 @@ test "two trains with the same name and time are refused, and no survey is added
 test "a name that two of the survey's trains have is a warning, and the loading goes on" {
   tab = open_page()
   tab.click("Load files")
-  drop_file(tab, "Train times", "unique.csv", three_trains)
-  drop_file(tab, "Readings", "meter.csv", steady_readings().text())
+  drop_file(tab, "Train times", "unique.csv", three_trains.train_file)
+  drop_file(tab, "Readings", "meter.csv", three_trains.meter_file().text())
   expect tab.count(css(".load .warning")) == 0
 
   trains = "train,time\nNozomi 17,09:01:05\nNozomi 17,09:03:05\nC,09:05:05"
@@ -198,6 +197,7 @@ test "a name that two of the survey's trains have is a warning, and the loading 
 
   tab.click("Find the peaks")
   wait_for(tab, css("#surveys", text: "meter"))
+  set_rule(tab, 2, 2)
   accept_every_peak(tab)
   expect tab.texts(css(".figure")) == ["75.6 dB"]
 }
@@ -205,7 +205,7 @@ test "a name that two of the survey's trains have is a warning, and the loading 
 test "a train file that dates only each day's first row is refused at its first undated line" {
   tab = open_page()
   tab.click("Load files")
-  readings = steady_readings().with_columns([("wind", "2.0"), ("date", "2027-01-08")])
+  readings = three_trains.meter_file().with_columns([("wind", "2.0"), ("date", "2027-01-08")])
   drop_file(tab, "Readings", "meter.csv", readings.text())
   drop_file(
     tab,
@@ -226,13 +226,16 @@ test "a pass whose top is missing has a Gap, though most of the file's readings 
   set_time_limit(120s)
   top = each(Top.all)
   readings = match top {
-    :in_place => steady_readings()
-    :dashes => steady_readings().with_level("--.-", "09:03:04 to 09:03:06")
-    :absent => steady_readings().without_rows("09:03:04 to 09:03:06")
+    :in_place => three_trains.meter_file()
+    :dashes => three_trains.meter_file().with_level("--.-", "09:03:04 to 09:03:06")
+    :absent => three_trains.meter_file().without_rows("09:03:04 to 09:03:06")
   }
 
   slower = quiet_rows("09:10:09 to 11:59:59", 10 * second)
-  tab = swept_survey(readings.with_rows(slower), if top == :in_place { 3 } else { 2 })
+  tab = three_trains.with_unflagged_accepted(
+    if top == :in_place { 3 } else { 2 },
+    readings: readings.with_rows(slower),
+  )
   expect (queue(tab)[1], level(tab))
     == if top == :in_place {
       ("B 78.0 09:03:05 Counted", with_b)
@@ -242,19 +245,20 @@ test "a pass whose top is missing has a Gap, though most of the file's readings 
 }
 
 test "passes have a Gap while the meter loses three readings of every four" {
-  var readings = steady_readings()
+  var readings = three_trains.meter_file()
   for i in 120..600 {
     if i % 4 != 3 { readings.rows[i].level = "--.-" }
   }
 
-  tab = swept_survey(readings, 1)
+  tab = three_trains.with_unflagged_accepted(1, readings: readings)
   expect queue(tab) == ["A 70.0 09:01:05 Counted", "B 70.0 09:03:03 Gap", "C 64.0 09:05:03 Gap"]
   expect level(tab) == "No result yet: 1 of 2 valid passes"
 }
 
 test "a gust on a row with no level makes its pass Windy, until it's trimmed off" {
   gust = Row { at: time_of("09:03:05.5"), level: "", others: ["9.0"] }
-  tab = swept_survey(steady_readings().with_rows([gust]), 2)
+  readings = three_trains.meter_file().with_rows([gust])
+  tab = three_trains.with_unflagged_accepted(2, readings: readings)
   expect queue(tab)[1] == "B 78.0 09:03:05 Windy" and level(tab) == awaiting_b
   expect facts(tab)[3] == "9.0 m/s"
   for _ in 0..2 { tab.press_in("Trim the end", "left") }
@@ -264,7 +268,7 @@ test "a gust on a row with no level makes its pass Windy, until it's trimmed off
 
 test "an anemometer's calm rows between the meter's flag nothing" {
   calm = quiet_rows("09:00:00.5 to 09:09:59.5", second).map(row => Row { ..row, level: "" })
-  tab = swept_survey(steady_readings().with_rows(calm), 3)
+  tab = three_trains.with_unflagged_accepted(3, readings: three_trains.meter_file().with_rows(calm))
   expect tab.texts(css(".segmented button"))[2] == "Flagged 0" and level(tab) == with_b
 }
 
@@ -289,11 +293,12 @@ test "a file is refused if two columns give the same thing" {
   expect said_of("Train times", "列車,時刻,通過時刻\nD,09:02:20,09:03:07")
     == "Two columns, “時刻” and “通過時刻”, both give the time. Keep one."
 
-  two_speeds = steady_readings().with_columns([("Wind", "2.0"), ("Wind speed (m/s)", "9.0")])
+  two_speeds =
+    three_trains.meter_file().with_columns([("Wind", "2.0"), ("Wind speed (m/s)", "9.0")])
   expect said_of("Readings", two_speeds.text())
     == "Two columns, “Wind” and “Wind speed (m/s)”, both give the wind. Keep one."
 
-  one_speed = steady_readings().with_columns([("wind", "2.0"), ("Wind direction", "NW")])
+  one_speed = three_trains.meter_file().with_columns([("wind", "2.0"), ("Wind direction", "NW")])
   expect said_of("Readings", one_speed.text())
     == "600 readings from 09:00:00 to 09:09:59, with wind."
 }
@@ -306,7 +311,7 @@ test "a file is refused if its only dates are in a column that isn't read" {
   expect said_of("Train times", two_days_trains)
     == "The date in the column “運転日” wouldn't be read. Head it “date” or “日付”."
 
-  readings = steady_readings().with_columns([("wind", "2.0"), ("測定日", "2026-11-12")])
+  readings = three_trains.meter_file().with_columns([("wind", "2.0"), ("測定日", "2026-11-12")])
   expect said_of("Readings", readings.text())
     == "The date in the column “測定日” wouldn't be read. Head it “date” or “日付”."
   expect said_of("Readings", readings.text(date: "2026-11-12"))
@@ -316,7 +321,7 @@ test "a file is refused if its only dates are in a column that isn't read" {
 test "once its column is headed “date”, another day's train is left out" {
   tab = open_page()
   tab.click("Load files")
-  drop_file(tab, "Readings", "meter.csv", steady_readings().text(date: "2026-11-12"))
+  drop_file(tab, "Readings", "meter.csv", three_trains.meter_file().text(date: "2026-11-12"))
   drop_file(tab, "Train times", "trains.csv", two_days_trains.replace("運転日", "date"))
   tab.click("Find the peaks")
   wait_for(tab, css("#surveys", text: "meter, 2026-11-12"))

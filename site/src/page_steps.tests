@@ -48,7 +48,12 @@ pub fn decide(tab: BrowserTab, time: Str, button: Str) {
   tab.click(button)
 }
 
-// Returns what it asked beforehand.
+// Presses the button that accepts the selected peak, once for each peak.
+pub fn accept_every_peak(tab: BrowserTab) {
+  for _ in 0..tab.count(css(".peak-row")) { tab.click(css(".accept")) }
+}
+
+// Uses the button under the queue, and returns what it asked beforehand.
 pub fn accept_unflagged(tab: BrowserTab, count: Int) -> Text {
   tab.click("Accept the {count} unflagged…")
   asked = question(tab)

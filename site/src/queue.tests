@@ -1,17 +1,15 @@
 import test_tabs { BrowserTab, css }
+import ./nine_peaks
 import ./page_steps {
-  accept_unflagged, decide, delete_survey, download, level, load, open_page, pick, place, question,
-  queue, wait_for,
+  accept_every_peak, accept_unflagged, decide, delete_survey, download, level, load, open_page,
+  pick, place, question, queue, wait_for,
 }
-import ./test_survey { open_survey, reviewed_survey }
-import ./three_trains {
-  accept_every_peak, awaiting_b, down_trains, steady_readings, unreviewed_survey, with_b, without_b,
-}
+import ./three_trains { awaiting_b, down_trains, with_b, without_b }
 
 with test_tabs
 
 test "the peaks with no train can be rejected together, and brought back together" {
-  tab = open_survey()
+  tab = nine_peaks.unreviewed()
   tab.click("Reject the 2 with no train…")
   tab.click("Reject them")
   expect tab.texts(css(".peak-row[data-standing=rejected] time")) == ["09:02:30", "09:15:30"]
@@ -21,7 +19,7 @@ test "the peaks with no train can be rejected together, and brought back togethe
 }
 
 test "the queue says when nothing is left to review" {
-  tab = reviewed_survey()
+  tab = nine_peaks.mostly_reviewed()
   tab.click("To review")
   pick(tab, "09:15:30")
   tab.press("6")
@@ -50,7 +48,7 @@ fn sweeps(tab: BrowserTab) -> List<Text> { tab.texts(css(".sweep")) }
 fn selected_time(tab: BrowserTab) -> Text { place(tab).first_bytes(8) }
 
 test "going back from accepting the unflagged peaks changes nothing" {
-  tab = unreviewed_survey(down_trains)
+  tab = three_trains.unreviewed(trains: down_trains)
   pick(tab, "09:03:05")
   tab.click("Accept the 3 unflagged…")
   expect question(tab) == "3 peaks will be accepted, and 0 will be left to review."
@@ -66,7 +64,7 @@ test "going back from accepting the unflagged peaks changes nothing" {
 
 test "the unflagged peaks are accepted in one step, and saved as if each had been by hand" {
   set_time_limit(120s)
-  tab = unreviewed_survey(down_trains)
+  tab = three_trains.unreviewed(trains: down_trains)
   pick(tab, "09:03:05")
   _ = accept_unflagged(tab, 3)
   expect selected_time(tab) == "09:03:05" and sweeps(tab) == [] and tab.count(css("dialog")) == 0
@@ -84,7 +82,7 @@ test "the unflagged peaks are accepted in one step, and saved as if each had bee
   tab.reload()
   wait_for(tab, "Final site level")
   in_one_go = download(tab)
-  load(tab, "Fuji", steady_readings(), down_trains)
+  load(tab, "Fuji", three_trains.meter_file(), down_trains)
   wait_for(tab, "Accept the 3 unflagged…")
   accept_every_peak(tab)
   expect download(tab) == in_one_go
@@ -92,7 +90,7 @@ test "the unflagged peaks are accepted in one step, and saved as if each had bee
 
 test "a flagged peak is left and selected, whatever the rule and the filter" {
   set_time_limit(120s)
-  tab = unreviewed_survey(with_d)
+  tab = three_trains.unreviewed(trains: with_d)
   (counts_overlaps, filter) = each((false, "All"), (true, "All"), (false, "Flagged"))
   if counts_overlaps {
     tab.click("Edit the rule")
@@ -109,7 +107,7 @@ test "a flagged peak is left and selected, whatever the rule and the filter" {
 
 test "a correction can unflag a peak, and stands when accepting is undone" {
   set_time_limit(120s)
-  tab = unreviewed_survey(with_d)
+  tab = three_trains.unreviewed(trains: with_d)
   expect sweeps(tab) == ["Accept the 2 unflagged…"]
   tab.click("Trains")
   tab.click("Cancel D")
@@ -124,7 +122,7 @@ test "a correction can unflag a peak, and stands when accepting is undone" {
 }
 
 test "a peak with no train is left to review" {
-  tab = unreviewed_survey(down_trains.replace("B,09:03:05,down\n", ""))
+  tab = three_trains.unreviewed(trains: down_trains.replace("B,09:03:05,down\n", ""))
   expect accept_unflagged(tab, 2) == "2 peaks will be accepted, and 1 will be left to review."
   expect queue(tab)[1] == "No train 78.0 09:03:05" and level(tab) == awaiting_b
   tab.click("No train")
@@ -132,7 +130,7 @@ test "a peak with no train is left to review" {
 }
 
 test "verdicts that have been given stand" {
-  tab = unreviewed_survey(down_trains)
+  tab = three_trains.unreviewed(trains: down_trains)
   tab.click("Accept")
   tab.click("Crow or bird")
   expect accept_unflagged(tab, 1) == "1 peak will be accepted, and 0 will be left to review."
@@ -141,8 +139,8 @@ test "verdicts that have been given stand" {
 
 test "a trim can unflag a peak, which keeps it, and can then be rejected or reopened" {
   set_time_limit(120s)
-  readings = steady_readings().with_wind("7.5", "09:03:07")
-  tab = unreviewed_survey(down_trains, readings: readings)
+  readings = three_trains.meter_file().with_wind("7.5", "09:03:07")
+  tab = three_trains.unreviewed(readings: readings, trains: down_trains)
   expect queue(tab)[1] == "B 78.0 09:03:05 Windy" and sweeps(tab) == ["Accept the 2 unflagged…"]
   pick(tab, "09:03:05")
   tab.press_in("Trim the end", "left")
@@ -155,8 +153,8 @@ test "a trim can unflag a peak, which keeps it, and can then be rejected or reop
 }
 
 test "a truck and a train that have the same match are both left, until one is rejected" {
-  readings = steady_readings().with_peak(64.0, "09:02:35")
-  tab = unreviewed_survey(down_trains, readings: readings)
+  readings = three_trains.meter_file().with_peak(64.0, "09:02:35")
+  tab = three_trains.unreviewed(readings: readings, trains: down_trains)
   expect accept_unflagged(tab, 2) == "2 peaks will be accepted, and 2 will be left to review."
   expect queue(tab)[1..3] == ["B 64.0 09:02:35", "B 78.0 09:03:05"]
   expect selected_time(tab) == "09:02:35" and level(tab) == awaiting_b and sweeps(tab) == []
@@ -170,8 +168,8 @@ test "a truck and a train that have the same match are both left, until one is r
 
 test "a truck is left while its train's own peak is flagged, and once that's rejected for its gust" {
   set_time_limit(120s)
-  readings = steady_readings().with_peak(64.0, "09:02:35").with_wind("7.5", "09:03:07")
-  tab = unreviewed_survey(down_trains, readings: readings)
+  readings = three_trains.meter_file().with_peak(64.0, "09:02:35").with_wind("7.5", "09:03:07")
+  tab = three_trains.unreviewed(readings: readings, trains: down_trains)
   expect sweeps(tab) == ["Accept the 2 unflagged…"]
   expect accept_unflagged(tab, 2) == "2 peaks will be accepted, and 2 will be left to review."
   expect queue(tab)[1..3] == ["B 64.0 09:02:35", "B 78.0 09:03:05 Windy"]
@@ -184,8 +182,8 @@ test "a truck is left while its train's own peak is flagged, and once that's rej
 
 test "a train is left until a faint peak with the same match is rejected as a truck" {
   set_time_limit(120s)
-  readings = steady_readings().with_peak(53.0, "09:02:35")
-  tab = unreviewed_survey(down_trains, readings: readings)
+  readings = three_trains.meter_file().with_peak(53.0, "09:02:35")
+  tab = three_trains.unreviewed(readings: readings, trains: down_trains)
   expect queue(tab)[1] == "B 53.0 09:02:35 Faint" and sweeps(tab) == ["Accept the 2 unflagged…"]
   _ = accept_unflagged(tab, 2)
   expect level(tab) == awaiting_b
@@ -196,7 +194,7 @@ test "a train is left until a faint peak with the same match is rejected as a tr
 
 test "the question follows what another tab decides, and accepts the number that it gives" {
   set_time_limit(120s)
-  first = unreviewed_survey(down_trains)
+  first = three_trains.unreviewed(trains: down_trains)
   first.click("Crow or bird")
   second = open_page()
   first.click("Accept the 2 unflagged…")
@@ -212,7 +210,7 @@ test "the question follows what another tab decides, and accepts the number that
 
 test "the question closes for good if another tab accepts the peaks, or deletes the survey" {
   set_time_limit(120s)
-  first = unreviewed_survey(down_trains)
+  first = three_trains.unreviewed(trains: down_trains)
   second = open_page()
   first.click("Accept the 3 unflagged…")
   _ = accept_unflagged(second, 3)

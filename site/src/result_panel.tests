@@ -1,11 +1,11 @@
 import test_tabs { css }
+import ./nine_peaks
 import ./page_steps { decide, pick, set_rule }
-import ./test_survey { open_survey, reviewed_survey }
 
 with test_tabs
 
 test "there's no level while there are too few valid passes" {
-  tab = open_survey()
+  tab = nine_peaks.unreviewed()
   expect tab.texts(css(".figure")) == ["0 of 20 valid passes"]
   tab.click("Accept")
   expect tab.texts(css(".news")) == ["Nozomi 1 at 09:01:00 now counts."]
@@ -24,7 +24,7 @@ test "there's no level while there are too few valid passes" {
 
 // The energy mean of 70 and 72 dB is 71.1, of 72 and 76 dB is 74.4, and of 70 and 76 dB is 74.0.
 test "rejecting a counted pass brings in the next, until there's none in reserve" {
-  tab = reviewed_survey()
+  tab = nine_peaks.mostly_reviewed()
   expect tab.texts(css(".site-level > *"))
     == ["Final site level", "71.1 dB", "1.1 dB over the 70.0 dB limit"]
   expect tab.count(css(".site-level .danger")) == 1
@@ -43,7 +43,7 @@ test "rejecting a counted pass brings in the next, until there's none in reserve
 }
 
 test "the level is provisional while an earlier peak is open" {
-  tab = reviewed_survey()
+  tab = nine_peaks.mostly_reviewed()
   decide(tab, "09:04:03", "Reopen")
   expect tab.texts(css(".site-level > *"))
     == ["Provisional level", "74.0 dB", "It isn't final, with 1 earlier peak still to review."]
@@ -51,7 +51,7 @@ test "the level is provisional while an earlier peak is open" {
 
 // The axis runs from 52 to 73 dB.
 test "the bars show the counted passes in time order, and which are averaged" {
-  tab = reviewed_survey()
+  tab = nine_peaks.mostly_reviewed()
   for (label, height, is_averaged) in [
     ("Nozomi 1 at 09:01:00, 70.0 dB", "85.71", true),
     ("Hikari 2 at 09:04:03, 72.0 dB", "95.24", true),

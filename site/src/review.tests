@@ -74,7 +74,7 @@ test "a review doesn't fit another recording" {
   expect not fresh().fits(recording_of(peaks[..3] + [peak_from(900, [70.0])], trains))
 }
 
-// The rest of this file compares corrections with a plain model, which is written from the ticket.
+// The rest of this file compares corrections with a plain model, written from README.md's rules.
 // Times are on a grid of 20 seconds, so that trains often tie, clash and change places.
 type Slot = Int where 0 <= it <= 12
 type Pick = Size where it <= 5

@@ -1,12 +1,12 @@
 import test_tabs { css, role }
-import ./page_steps { load, pick, set_rule, wait_for }
-import ./test_survey { open_survey, readings_file, reviewed_survey, trains_file }
-import ./three_trains { accept_every_peak, accepted_survey, readings_with_lost_wind, three_trains }
+import ./nine_peaks
+import ./page_steps { accept_every_peak, load, pick, set_rule, wait_for }
+import ./three_trains
 
 with test_tabs
 
 test "each of the rule's fields has its effect on the level" {
-  tab = reviewed_survey()
+  tab = nine_peaks.mostly_reviewed()
 
   // Kodama 3 is only 15 dB above the background, so the overlap's 78 dB takes its place.
   tab.click("Edit the rule")
@@ -32,7 +32,7 @@ test "each of the rule's fields has its effect on the level" {
 }
 
 test "a rule that makes no sense isn't applied" {
-  tab = open_survey()
+  tab = nine_peaks.unreviewed()
   tab.click("Edit the rule")
   for (field, bad, good) in [
     ("Valid passes needed", "9", "12"),
@@ -54,18 +54,18 @@ test "a rule that makes no sense isn't applied" {
 }
 
 test "a new survey takes the rule of the one that was open" {
-  tab = open_survey()
+  tab = nine_peaks.unreviewed()
   set_rule(tab, 5, 3)
   tab.click("Edit the rule")
   tab.click("Round the site's level to a whole decibel.")
   tab.click("Apply")
-  load(tab, "Atami", readings_file(), trains_file)
+  load(tab, "Atami", nine_peaks.meter_file(), nine_peaks.train_file)
   expect tab.texts(css(".figure")) == ["0 of 5 valid passes"]
   expect tab.has_text(css(".result"), "rounded to a whole decibel")
 }
 
 test "the rule can let a pass with no wind reading count, but the next survey's doesn't" {
-  tab = accepted_survey(readings_with_lost_wind())
+  tab = three_trains.accepted_by_hand(readings: three_trains.meter_file_with_lost_wind())
   pick(tab, "09:03:05")
   expect tab.texts(css(".facts .is-off dd")) == ["Not recorded"]
   expect tab.texts(css(".remarks li"))
@@ -80,7 +80,7 @@ test "the rule can let a pass with no wind reading count, but the next survey's 
   tab.click("Evidence")
   expect tab.has_text(css(".working"), "Passes with no wind reading are flagged, but count.")
 
-  load(tab, "Atami", readings_with_lost_wind(), three_trains)
+  load(tab, "Atami", three_trains.meter_file_with_lost_wind(), three_trains.train_file)
   accept_every_peak(tab)
   tab.reload()
   wait_for(tab, css("#surveys", text: "Atami"))

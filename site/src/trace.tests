@@ -1,8 +1,8 @@
 import test_tabs { BrowserTab, css, open_blank_tab }
 import ./meter_files { MeterFile, quiet_rows }
+import ./nine_peaks
 import ./page_steps { accept_unflagged, facts, level, load, pick, set_rule, wait_for }
-import ./test_survey { open_survey }
-import ./three_trains { readings_without_b, steady_readings, three_trains, with_b }
+import ./three_trains { with_b }
 import ./units { Decibels }
 
 with test_tabs
@@ -13,7 +13,7 @@ fn trim_end(tab: BrowserTab, presses: Int) {
 
 // The chart runs from 40 to 85 dB, and for the 16 seconds from 09:11:52.
 test "the chart draws the peak's own readings, its background and its train" {
-  tab = open_survey()
+  tab = nine_peaks.unreviewed()
   pick(tab, "09:12:00")
   expect tab.attribute(css(".levels .kept"), "d")
     == "M37.5,37.78 43.75,28.89 50,20 56.25,28.89 62.5,37.78"
@@ -27,7 +27,7 @@ test "the chart draws the peak's own readings, its background and its train" {
 }
 
 test "trimming off a crow leaves the train's level, until the trim is undone or removed" {
-  tab = open_survey()
+  tab = nine_peaks.unreviewed()
   pick(tab, "09:04:03")
   trim_end(tab, 1)
   expect facts(tab) == ["72.0 dB", "45.0 dB", "27.0 dB", "2.0 m/s"]
@@ -44,7 +44,7 @@ test "trimming off a crow leaves the train's level, until the trim is undone or 
 }
 
 test "trimming off a gust clears its flag, and cutting into the train is pointed out" {
-  tab = open_survey()
+  tab = nine_peaks.unreviewed()
   pick(tab, "09:10:00")
   expect tab.attribute(css(".wind .kept"), "d")
     == "M37.5,76.81 43.75,76.81 50,76.81 56.25,76.81 62.5,13.04"
@@ -58,7 +58,7 @@ test "trimming off a gust clears its flag, and cutting into the train is pointed
 }
 
 test "a drag is one change, which is made when it's let go" {
-  tab = open_survey()
+  tab = nine_peaks.unreviewed()
   pick(tab, "09:04:03")
   (x, y) = along(tab, 1.0, pixels: 8.0)
   tab.point_at(css(track), x, y)
@@ -80,7 +80,7 @@ const track = ".trim"
 // The three trains, with B selected. Its pass has a long tail, which a trim can leave by itself.
 fn long_pass_on_a_phone() -> BrowserTab {
   on_a_phone(
-    steady_readings().with_level("66", "09:03:03 to 09:03:13").with_level("78", "09:03:05")
+    three_trains.meter_file().with_level("66", "09:03:03 to 09:03:13").with_level("78", "09:03:05")
   )
 }
 
@@ -90,7 +90,7 @@ fn on_a_phone(readings: MeterFile) -> BrowserTab {
   tab.resize(390, 844)
   tab.visit("/")
   wait_for(tab, css(".queue"))
-  load(tab, "Fuji", readings, three_trains)
+  load(tab, "Fuji", readings, three_trains.train_file)
   set_rule(tab, 2, 2)
   _ = accept_unflagged(tab, 3)
   pick(tab, "09:03:05")
@@ -160,7 +160,7 @@ test "a drag that's interrupted leaves the chart showing the trim that's counted
 }
 
 test "a dragged handle stops at the other one and at the peak's end, and then has the keys" {
-  tab = open_survey()
+  tab = nine_peaks.unreviewed()
   pick(tab, "09:04:03")
   tab.press_in("Trim the start", "right")
   (x, y) = along(tab, 1.0, pixels: 8.0)
@@ -176,7 +176,7 @@ test "a dragged handle stops at the other one and at the peak's end, and then ha
 }
 
 test "Undo in the middle of a drag ends it" {
-  tab = open_survey()
+  tab = nine_peaks.unreviewed()
   pick(tab, "09:04:03")
   trim_end(tab, 1)
   (x, y) = along(tab, 0.8, pixels: 8.0)
@@ -222,7 +222,7 @@ fn dense_pass_on_a_phone() -> BrowserTab {
   when_fast = "09:02:44 to 09:03:06"
   var fast = quiet_rows(when_fast, 100)
   for i in 10..=210 { fast[i].level = "{Decibels.units(570 + i)}" }
-  on_a_phone(readings_without_b().without_rows(when_fast).with_rows(fast))
+  on_a_phone(three_trains.meter_file_without_b().without_rows(when_fast).with_rows(fast))
 }
 
 fn trim_shown(tab: BrowserTab) -> List<Text> {

@@ -1,11 +1,11 @@
 import test_tabs { css, role }
+import ./nine_peaks
 import ./page_steps { decide, pick }
-import ./test_survey { open_survey }
 
 with test_tabs
 
 test "a late train can be matched to its peak, which can then be accepted" {
-  tab = open_survey()
+  tab = nine_peaks.unreviewed()
   pick(tab, "09:15:30")
   expect tab.texts(css(".choice"))
     == ["Nozomi 7 Down, 3 min 30 s before", "Nozomi 8 Up, 1 min 30 s before", "None"]
@@ -15,7 +15,7 @@ test "a late train can be matched to its peak, which can then be accepted" {
 }
 
 test "an accepted pass that's moved to a taken train stops counting" {
-  tab = open_survey()
+  tab = nine_peaks.unreviewed()
   tab.click("Accept")
   decide(tab, "09:12:00", "Accept")
   pick(tab, "09:12:00")
@@ -32,7 +32,7 @@ test "an accepted pass that's moved to a taken train stops counting" {
 }
 
 test "rematching doesn't hide an overlap" {
-  tab = open_survey()
+  tab = nine_peaks.unreviewed()
   pick(tab, "09:08:00")
   for button in ["Match Nozomi 5", "Match no train"] {
     tab.click(button)

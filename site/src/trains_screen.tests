@@ -1,11 +1,11 @@
 import test_tabs { css }
+import ./nine_peaks
 import ./page_steps { load, open_page, rows_of }
-import ./test_survey { readings_file, reviewed_survey }
 
 with test_tabs
 
 test "each train is listed with what has become of it" {
-  tab = reviewed_survey()
+  tab = nine_peaks.mostly_reviewed()
   tab.click("Trains")
   expect rows_of(tab, "Trains") == [
     "09:01:00 Nozomi 1 Down Counted 70.0",
@@ -24,7 +24,7 @@ test "each train is listed with what has become of it" {
 
 test "trains that overlap are flagged even if neither made a peak" {
   tab = open_page()
-  load(tab, "Atami", readings_file(), "train,time\nEarly,8:50\nB,9:13:40\nA,9:13:30")
+  load(tab, "Atami", nine_peaks.meter_file(), "train,time\nEarly,8:50\nB,9:13:40\nA,9:13:30")
   tab.click("Trains")
   expect rows_of(tab, "Trains") == [
     "08:50:00 Early Not recorded",

@@ -1,5 +1,5 @@
-// A survey for the page's tests, which is small enough to work out by hand. It has a reading each
-// second from 09:00 to 09:17, over a background of 45 dB, in a wind of 2 m/s.
+// A survey with each kind of trouble, which is small enough to work out by hand. It has a reading
+// each second from 09:00 to 09:17, over a background of 45 dB, in a wind of 2 m/s.
 //
 //     09:01:00  70 dB  Nozomi 1
 //     09:02:30  62 dB  a truck
@@ -14,7 +14,7 @@ import test_tabs { BrowserTab }
 import ./meter_files { MeterFile, quiet }
 import ./page_steps { load, open_page, set_rule }
 
-pub const trains_file = """
+pub const train_file = """
   train,time,direction
   Nozomi 1,09:01:00,down
   Hikari 2,09:04:05,up
@@ -26,7 +26,7 @@ pub const trains_file = """
   Nozomi 8,09:14:00,up
   """
 
-pub fn readings_file() -> MeterFile {
+pub fn meter_file() -> MeterFile {
   quiet(when: "09:00:00 to 09:17:00")
     .with_peak(70.0, "09:01:00")
     .with_peak(62.0, "09:02:30")
@@ -41,16 +41,17 @@ pub fn readings_file() -> MeterFile {
     .with_peak(68.0, "09:15:30")
 }
 
-pub fn open_survey() -> BrowserTab {
+// Opens the page on this survey, with nothing decided and the rule as it starts.
+pub fn unreviewed() -> BrowserTab {
   tab = open_page()
-  load(tab, "Mishima", readings_file(), trains_file)
+  load(tab, "Mishima", meter_file(), train_file)
   tab
 }
 
 // Decides every peak but the last, under a rule that averages the loudest 2 of 3. The valid passes
 // are of 70, 72, 60 and 76 dB.
-pub fn reviewed_survey() -> BrowserTab {
-  tab = open_survey()
+pub fn mostly_reviewed() -> BrowserTab {
+  tab = unreviewed()
   set_rule(tab, 3, 2)
   tab.click("Accept")
   tab.click("Truck or traffic")
