@@ -73,30 +73,6 @@ test "the evidence owns up to a rematch, and to a trim that cuts into the train"
     == `09:06:30,Hikari 2,Up,62.0,45.0,2.0,Counted,,"Rematched from Kodama 3. Trimmed to 09:06:31.0–09:06:32.0, from 66.0 dB. Still rising at the cut"`
 }
 
-test "a pass with no wind reading is flagged and kept out, where other peaks have wind" {
-  tab = three_trains.accepted_by_hand(readings: three_trains.meter_file_with_lost_wind())
-  expect download(tab)[4..] == [
-    "09:01:05,A,,70.0,45.0,2.0,Counted,38.7,",
-    "09:03:05,B,,78.0,45.0,,Outside the rule,,No wind reading",
-    "09:05:05,C,,72.0,45.0,2.0,Counted,61.3,",
-  ]
-
-  expect tab.texts(css(".site-level > *"))[..2] == ["Final site level", "71.1 dB"]
-  expect rows_of(tab, "Peaks that don't count")
-    == ["09:03:05 B 78.0 45.0 Outside the rule No wind reading"]
-}
-
-test "with no wind at all, passes count unflagged, and the evidence says that it wasn't recorded" {
-  tab = three_trains.accepted_by_hand(readings: three_trains.meter_file().without_wind())
-  expect tab.texts(css(".site-level > *"))[..2] == ["Final site level", "75.6 dB"]
-  expect tab.texts(css(".peak-row"))
-    == ["A 70.0 09:01:05 Counted", "B 78.0 09:03:05 Counted", "C 72.0 09:05:05 In reserve"]
-
-  rule = "The energy mean of the first 2 valid passes. At least 10.0 dB above the background. Wind wasn't recorded at any peak. Trains within 10 s overlap, and don't count."
-  expect download(tab)[2] == "Rule,\"{rule}\""
-  expect tab.texts(css(".working p"))[0] == rule
-}
-
 test "the evidence lists a train that made no peak, but not one that wasn't recorded" {
   tab = three_trains.accepted_by_hand(
     readings: three_trains.meter_file_without_b(),

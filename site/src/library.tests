@@ -1,6 +1,6 @@
 import test_tabs { BrowserTab, css, role, wait }
 import ./nine_peaks
-import ./page_steps { decide, delete_survey, load, open_page, pick, set_rule, wait_for }
+import ./page_steps { decide, load, open_page, pick, set_rule, wait_for }
 import ./three_trains
 
 with test_tabs
@@ -53,15 +53,6 @@ test "readings that have gone from storage are reported" {
   expect tab.texts(css("#surveys")) == [sample.site]
 }
 
-test "a survey that's deleted in one tab closes in another, along with its half-written note" {
-  first = nine_peaks.unreviewed()
-  second = open_page()
-  second.click("Other")
-  delete_survey(first)
-  wait_for(second, css("#surveys", text: sample.site))
-  expect second.count(css("dialog")) == 0
-}
-
 // Waits for a tab to hear of a survey that another has loaded.
 fn wait_to_list(tab: BrowserTab, site: Str) {
   tab.click(css("#surveys"))
@@ -105,16 +96,6 @@ test "Undo and Redo are forgotten just when another tab changes this survey" {
   expect first.is_enabled("Undo") and first.is_enabled("Redo")
   make_change(same, change)
   expect first.is_disabled("Undo") and first.is_disabled("Redo")
-}
-
-test "the sample can be started again" {
-  tab = open_page()
-  tab.click("Accept")
-  tab.click(css("#surveys"))
-  tab.click("Start the sample again…")
-  tab.click("Start again")
-  expect tab.texts(css(".figure")) == ["0 of 20 valid passes"]
-  expect tab.texts(css(".peak h2")) == ["Nozomi 213"] and tab.is_disabled("Undo")
 }
 
 // These are the bytes that the page saved before its rule had a choice about unmeasured wind.

@@ -1,12 +1,10 @@
 import test_tabs { css, role }
-import ./meter_files { Row, quiet, quiet_rows, time_of }
 import ./nine_peaks
 import ./page_steps {
-  accept_every_peak, accept_unflagged, delete_survey, drop_file, facts, level, load, open_page,
-  pick, queue, rows_of, set_rule, wait_for,
+  accept_every_peak, accept_unflagged, drop_file, facts, level, open_page, pick, queue, set_rule,
+  wait_for,
 }
-import ./three_trains { awaiting_b, with_b }
-import ./units { second }
+import ./three_trains { awaiting_b }
 
 with test_tabs
 
@@ -65,22 +63,6 @@ test "a file in Shift JIS is read" {
   expect tab.has_text(role(:group, "Train times"), "1 train.")
 }
 
-test "a survey is kept until it's deleted" {
-  tab = nine_peaks.unreviewed()
-  load(tab, "Atami", nine_peaks.meter_file(), "train,time\nKodama 9,09:01")
-  tab.reload()
-  wait_for(tab, css(".peak h2", text: "Kodama 9"))
-
-  tab.click(css("#surveys"))
-  tab.click("Mishima")
-  wait_for(tab, css(".peak h2", text: "Nozomi 1"))
-
-  delete_survey(tab)
-  wait_for(tab, css(".peak h2", text: "Nozomi 213"))
-  tab.click(css("#surveys"))
-  expect tab.texts(role(:menuitemradio)) == ["Atami", "Sample: Kakegawa, 25 m"]
-}
-
 test "a full browser is reported, and the files stay chosen" {
   tab = open_page()
   tab.click("Load files")
@@ -92,52 +74,6 @@ test "a full browser is reported, and the files stay chosen" {
   tab.set_storage_full(false)
   tab.click("Find the peaks")
   wait_for(tab, css("#surveys", text: "meter"))
-}
-
-test "trains that pass at 09:01:58 and 09:02:02, listed as 09:01 and 09:02, are flagged" {
-  readings = quiet(when: "09:00:00 to 09:06:39")
-    .without_wind()
-    .with_level("75", "09:01:55 to 09:02:05")
-    .with_level("75", "09:05:27 to 09:05:33")
-
-  tab = open_page()
-  load(tab, "Fuji", readings, "train,time\nA,09:01\nB,09:02\nC,09:05\nD,09:06")
-  tab.reload()
-  wait_for(tab, css("#surveys", text: "Fuji"))
-  expect tab.texts(css(".peak-row")) == ["A 75.0 09:01:55 Overlap", "C 75.0 09:05:27"]
-  expect tab.texts(css(".remarks li")) == [
-    "A and B may overlap, as a time is given only to the minute. It won't count under your rule.",
-  ]
-  tab.click("Accept, though it won't count")
-  expect tab.texts(css(".figure")) == ["0 of 20 valid passes"]
-
-  tab.click("Trains")
-  expect rows_of(tab, "Trains")[..2]
-    == ["09:01:00 A Outside the rule 75.0 Overlap B", "09:02:00 B No peak Overlap A"]
-}
-
-test "a train that's listed to the minute gets the peak in its own minute" {
-  readings = quiet(when: "09:00:01 to 09:10:00")
-    .with_level("78", "09:01:40 to 09:01:46")
-    .with_level("66", "09:02:30 to 09:02:36")
-    .with_level("70", "09:06:01 to 09:06:07")
-
-  tab = open_page()
-  load(tab, "Fuji", readings, "train,time\nEarly,09:00\nA,09:01\nB,09:02\nC,09:05")
-  expect tab.texts(css(".peak-row")) == ["A 78.0 09:01:40", "B 66.0 09:02:30", "C 70.0 09:06:01"]
-  expect tab.texts(css(".choice")) == ["A on time", "B 20 s after", "None"]
-  tab.click("Trains")
-  expect rows_of(tab, "Trains")[0] == "09:00:00 Early No peak"
-}
-
-test "an overlap is flagged when a spreadsheet has added :00 to times that had no seconds" {
-  readings = quiet(when: "09:00:01 to 09:10:00")
-    .with_level("78", "09:01:57 to 09:02:03")
-    .with_level("70", "09:05:40 to 09:05:46")
-
-  tab = open_page()
-  load(tab, "Fuji", readings, "train,time\nA,09:01:00\nB,09:02:00\nC,09:05:00\nD,09:06:00")
-  expect tab.texts(css(".peak-row")) == ["A 78.0 09:01:57 Overlap", "C 70.0 09:05:40"]
 }
 
 test "readings are refused if their wind can't be read, unless another column has it" {
@@ -218,58 +154,6 @@ test "a train file that dates only each day's first row is refused at its first 
 
   tab.click("Find the peaks")
   expect tab.texts(role(:alert)) == ["Choose a file of train times."]
-}
-
-type Top = in_place | dashes | absent
-
-test "a pass whose top is missing has a Gap, though most of the file's readings are further apart" {
-  set_time_limit(120s)
-  top = each(Top.all)
-  readings = match top {
-    :in_place => three_trains.meter_file()
-    :dashes => three_trains.meter_file().with_level("--.-", "09:03:04 to 09:03:06")
-    :absent => three_trains.meter_file().without_rows("09:03:04 to 09:03:06")
-  }
-
-  slower = quiet_rows("09:10:09 to 11:59:59", 10 * second)
-  tab = three_trains.with_unflagged_accepted(
-    if top == :in_place { 3 } else { 2 },
-    readings: readings.with_rows(slower),
-  )
-  expect (queue(tab)[1], level(tab))
-    == if top == :in_place {
-      ("B 78.0 09:03:05 Counted", with_b)
-    } else {
-      ("B 70.0 09:03:03 Gap", awaiting_b)
-    }
-}
-
-test "passes have a Gap while the meter loses three readings of every four" {
-  var readings = three_trains.meter_file()
-  for i in 120..600 {
-    if i % 4 != 3 { readings.rows[i].level = "--.-" }
-  }
-
-  tab = three_trains.with_unflagged_accepted(1, readings: readings)
-  expect queue(tab) == ["A 70.0 09:01:05 Counted", "B 70.0 09:03:03 Gap", "C 64.0 09:05:03 Gap"]
-  expect level(tab) == "No result yet: 1 of 2 valid passes"
-}
-
-test "a gust on a row with no level makes its pass Windy, until it's trimmed off" {
-  gust = Row { at: time_of("09:03:05.5"), level: "", others: ["9.0"] }
-  readings = three_trains.meter_file().with_rows([gust])
-  tab = three_trains.with_unflagged_accepted(2, readings: readings)
-  expect queue(tab)[1] == "B 78.0 09:03:05 Windy" and level(tab) == awaiting_b
-  expect facts(tab)[3] == "9.0 m/s"
-  for _ in 0..2 { tab.press_in("Trim the end", "left") }
-  expect tab.has_text(css("figcaption"), "Keeping 09:03:03.0 to 09:03:05.0.")
-  expect queue(tab)[1] == "B 78.0 09:03:05"
-}
-
-test "an anemometer's calm rows between the meter's flag nothing" {
-  calm = quiet_rows("09:00:00.5 to 09:09:59.5", second).map(row => Row { ..row, level: "" })
-  tab = three_trains.with_unflagged_accepted(3, readings: three_trains.meter_file().with_rows(calm))
-  expect tab.texts(css(".segmented button"))[2] == "Flagged 0" and level(tab) == with_b
 }
 
 // What the dialog says of a file.

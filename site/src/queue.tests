@@ -1,9 +1,6 @@
 import test_tabs { BrowserTab, css }
 import ./nine_peaks
-import ./page_steps {
-  accept_every_peak, accept_unflagged, decide, delete_survey, download, level, load, open_page,
-  pick, place, question, queue, wait_for,
-}
+import ./page_steps { accept_every_peak, accept_unflagged, decide, delete_survey, download, level, load, open_page, pick, place, question, queue, wait_for }
 import ./three_trains { awaiting_b, down_trains, with_b, without_b }
 
 with test_tabs

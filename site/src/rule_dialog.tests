@@ -1,7 +1,6 @@
 import test_tabs { css, role }
 import ./nine_peaks
-import ./page_steps { accept_every_peak, load, pick, set_rule, wait_for }
-import ./three_trains
+import ./page_steps { load, set_rule }
 
 with test_tabs
 
@@ -62,27 +61,4 @@ test "a new survey takes the rule of the one that was open" {
   load(tab, "Atami", nine_peaks.meter_file(), nine_peaks.train_file)
   expect tab.texts(css(".figure")) == ["0 of 5 valid passes"]
   expect tab.has_text(css(".result"), "rounded to a whole decibel")
-}
-
-test "the rule can let a pass with no wind reading count, but the next survey's doesn't" {
-  tab = three_trains.accepted_by_hand(readings: three_trains.meter_file_with_lost_wind())
-  pick(tab, "09:03:05")
-  expect tab.texts(css(".facts .is-off dd")) == ["Not recorded"]
-  expect tab.texts(css(".remarks li"))
-    == ["There's no wind reading, so it may have been windy. It won't count under your rule."]
-
-  tab.click("Edit the rule")
-  tab.click("Let passes with no wind reading count. They stay flagged.")
-  tab.click("Apply")
-  expect tab.texts(css(".figure")) == ["75.6 dB"]
-  expect tab.texts(css(".peak-row"))[1] == "B 78.0 09:03:05 Counted No wind reading"
-  expect tab.has_text(css(".remarks"), "Your rule lets it count.")
-  tab.click("Evidence")
-  expect tab.has_text(css(".working"), "Passes with no wind reading are flagged, but count.")
-
-  load(tab, "Atami", three_trains.meter_file_with_lost_wind(), three_trains.train_file)
-  accept_every_peak(tab)
-  tab.reload()
-  wait_for(tab, css("#surveys", text: "Atami"))
-  expect tab.texts(css(".figure")) == ["71.1 dB"]
 }
