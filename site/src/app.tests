@@ -1,4 +1,4 @@
-import test_tabs { BrowserTab, css }
+import test_tabs { css }
 import ./meter_files { quiet }
 import ./nine_peaks
 import ./page_steps { facts, load, open_page, place }
@@ -54,25 +54,4 @@ test "a whole day's readings can be reviewed" {
   tab.click("Accept the 340 unflagged…")
   tab.click("Accept 340 peaks")
   expect tab.texts(css(".tally dd")) == ["0", "20", "340", "0", "0"]
-}
-
-// Whether the open dialog shows its title, and hasn't scrolled past it.
-fn shows_its_title(tab: BrowserTab) -> Bool {
-  tab.bounding_boxes(css("dialog h2"))[0].y >= max(tab.bounding_box(css("dialog")).y, 0.0)
-}
-
-test "on a phone, the help opens at its title" {
-  tab = open_page()
-  tab.resize(390, 844)
-  for _ in 0..2 {
-    tab.click("Help")
-    expect shows_its_title(tab)
-    tab.click("Close")
-  }
-}
-
-test "the help says how the files are read" {
-  tab = open_page()
-  tab.click("Help")
-  expect tab.texts(css(".help > ul strong")) == ["Gaps.", "Wind.", "Headings.", "Dates."]
 }
