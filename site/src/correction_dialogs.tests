@@ -1,6 +1,9 @@
 // Making and removing corrections, on the survey in three_trains.tests.
 import test_tabs { BrowserTab, becomes_true, css, role }
-import ./page_steps { decide, download, level, load, open_page, pick, queue, rows_of, wait_for }
+import ./meter_files { quiet }
+import ./page_steps {
+  accept_unflagged, decide, download, level, load, open_page, pick, queue, rows_of, wait_for,
+}
 import ./three_trains { awaiting_b, down_trains, with_b, without_b }
 
 with test_tabs
@@ -13,6 +16,15 @@ fn confirm(tab: BrowserTab, reason: Str = "Checked") -> Text {
   said
 }
 
+fn fill_in_shift(tab: BrowserTab, seconds: Int, which: Str = "All", from: Str = "") {
+  tab.click("Trains")
+  tab.click("Shift trains")
+  tab.type("Seconds", "{seconds.abs()}")
+  if seconds < 0 { tab.type("Earlier or later", "Earlier") }
+  if which != "All" { tab.type("Which trains", which) }
+  if from != "" { tab.type("Listed at or after", from) }
+}
+
 fn shift(
   tab: BrowserTab,
   seconds: Int,
@@ -20,12 +32,7 @@ fn shift(
   from: Str = "",
   reason: Str = "Checked",
 ) -> Text {
-  tab.click("Trains")
-  tab.click("Shift trains")
-  tab.type("Seconds", "{seconds.abs()}")
-  if seconds < 0 { tab.type("Earlier or later", "Earlier") }
-  if which != "All" { tab.type("Which trains", which) }
-  if from != "" { tab.type("Listed at or after", from) }
+  fill_in_shift(tab, seconds, which: which, from: from)
   confirm(tab, reason: reason)
 }
 
@@ -122,6 +129,32 @@ test "a shift of some trains can bring an overlap, which goes when it's removed"
   expect level(tab) == with_b
 }
 
+test "in an evening's survey, a shift from 00:00 moves the trains after the next midnight" {
+  set_time_limit(120s)
+  readings = quiet(when: "23:58:00 to 24:07:59")
+    .with_peak(70.0, "23:59:05")
+    .with_peak(78.0, "24:01:05")
+    .with_peak(72.0, "24:03:05")
+
+  trains = "train,time\nA,23:59:05\nB,00:02:35\nC,00:04:35"
+  tab = three_trains.with_unflagged_accepted(2, readings: readings, trains: trains)
+  expect queue(tab)[1..] == ["No train 78.0 00:01:05", "B 72.0 00:03:05 Counted"]
+  expect level(tab) == awaiting_b
+
+  fill_in_shift(tab, -90, from: "00:00")
+  expect tab.is_visible("This moves 2 trains.")
+  expect confirm(tab) == "2 peaks will change train, and 1 will reopen."
+  expect rows_of(tab, "Trains") == [
+    "23:59:05 A Counted 70.0",
+    "00:01:05 00:02:35 B To review 78.0",
+    "00:03:05 00:04:35 C To review 72.0",
+  ]
+
+  tab.click("Review")
+  _ = accept_unflagged(tab, 2)
+  expect level(tab) == with_b
+}
+
 test "shifts of over an hour are refused, and so is a removal that would leave them" {
   set_time_limit(120s)
   tab = three_trains.accepted_by_hand(trains: down_trains)
@@ -205,6 +238,17 @@ test "a cancelled train overlaps nothing, can't be picked, and is never No peak"
   expect cancel(tab, "B") == one_reopens
   expect queue(tab) == ["A 70.0 09:01:05 Counted", "D 78.0 09:03:05", "C 72.0 09:05:05 Counted"]
   expect level(tab) == awaiting_b
+}
+
+test "a peak that was rejected for an overlap stays so when the other train is cancelled" {
+  set_time_limit(120s)
+  tab = three_trains.with_unflagged_accepted(2, trains: "{three_trains.train_file}\nD,09:03:09")
+  decide(tab, "09:03:05", "Overlapping trains")
+  expect queue(tab)[1] == "B 78.0 09:03:05 Overlapping trains Overlap" and level(tab) == without_b
+  expect cancel(tab, "D") == no_change
+  expect queue(tab)[1] == "B 78.0 09:03:05 Overlapping trains" and level(tab) == without_b
+  decide(tab, "09:03:05", "Accept")
+  expect level(tab) == with_b
 }
 
 test "an added train reopens a peak that had none, and leaves it to review when it's removed" {

@@ -41,3 +41,9 @@ test "passes have a Gap while the meter loses three readings of every four" {
   expect queue(tab) == ["A 70.0 09:01:05 Counted", "B 70.0 09:03:03 Gap", "C 64.0 09:05:03 Gap"]
   expect level(tab) == "No result yet: 1 of 2 valid passes"
 }
+
+test "a level of 0 at a pass's top is a reading, and not a Gap" {
+  readings = three_trains.meter_file().with_level("0", "09:03:05")
+  tab = three_trains.with_unflagged_accepted(3, readings: readings)
+  expect queue(tab)[1] == "B 74.0 09:03:04 Counted" and level(tab) == "Final site level: 72.4 dB"
+}

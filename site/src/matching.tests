@@ -2,7 +2,8 @@
 // rules by themselves.
 import test_tabs { css }
 import ./meter_files { quiet }
-import ./page_steps { load, open_page, rows_of, wait_for }
+import ./page_steps { level, load, open_page, queue, rows_of, wait_for }
+import ./three_trains { with_b }
 
 with test_tabs
 
@@ -50,4 +51,26 @@ test "an overlap is flagged when a spreadsheet has added :00 to times that had n
   tab = open_page()
   load(tab, "Fuji", readings, "train,time\nA,09:01:00\nB,09:02:00\nC,09:05:00\nD,09:06:00")
   expect tab.texts(css(".peak-row")) == ["A 78.0 09:01:57 Overlap", "C 70.0 09:05:40"]
+}
+
+// D is listed 58 seconds before C, and 62 seconds after B.
+test "more seconds in the rule flag passes that are already accepted" {
+  set_time_limit(120s)
+  tab = three_trains.with_unflagged_accepted(3, trains: "{three_trains.train_file}\nD,09:04:07")
+  for (seconds, b, c, result) in [
+    (57, "Counted", "In reserve", with_b),
+    (58, "Counted", "Outside the rule Overlap", with_b),
+    (
+      62,
+      "Outside the rule Overlap",
+      "Outside the rule Overlap",
+      "No result yet: 1 of 2 valid passes",
+    ),
+  ] {
+    tab.click("Edit the rule")
+    tab.type("Trains overlap within (s)", "{seconds}")
+    tab.click("Apply")
+    expect queue(tab) == ["A 70.0 09:01:05 Counted", "B 78.0 09:03:05 {b}", "C 72.0 09:05:05 {c}"]
+    expect level(tab) == result
+  }
 }

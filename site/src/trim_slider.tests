@@ -2,7 +2,9 @@
 import test_tabs { BrowserTab, css, open_blank_tab }
 import ./meter_files { MeterFile, quiet_rows }
 import ./nine_peaks
-import ./page_steps { accept_unflagged, facts, level, load, pick, set_rule, wait_for }
+import ./page_steps {
+  accept_unflagged, facts, level, load, open_page, pick, place, set_rule, wait_for,
+}
 import ./three_trains { with_b }
 import ./units { Decibels }
 
@@ -138,6 +140,19 @@ test "Undo in the middle of a drag ends it" {
   tab.point_at(css(track), along(tab, 0.4, pixels: 8.0).0, y)
   tab.pointer_up()
   expect trim_shown(tab) == ["0", "5", "80.0 dB", "80.0 dB"]
+}
+
+// In a window of this size, the dialog's button lies over the slider.
+test "a double click on a dialog's button doesn't trim the peak behind it" {
+  tab = open_page()
+  tab.resize(900, 900)
+  tab.click("Accept the 25 unflagged…")
+  tab.double_click("Accept 25 peaks")
+  expect place(tab).starts_with("09:02:49")
+  expect tab.texts(css(".trace figcaption")) == ["Drag the handles to trim off another sound."]
+  expect tab.texts(css(".segmented button"))[1] == "To review 13"
+  tab.click("Undo")
+  expect tab.texts(css(".segmented button"))[1] == "To review 38" and tab.is_disabled("Undo")
 }
 
 type Gesture = click | tap | swipe | slanted_swipe | interrupted_touch | interrupted_drag

@@ -127,6 +127,12 @@ test "a trim can unflag a peak, which keeps it, and can then be rejected or reop
   expect queue(tab)[0] == all_waiting[0] and sweeps(tab) == ["Accept the 1 unflagged…"]
 }
 
+test "a truck that's a train's only match is accepted" {
+  readings = three_trains.meter_file_without_b().with_peak(64.0, "09:02:35")
+  tab = three_trains.with_unflagged_accepted(3, readings: readings)
+  expect queue(tab)[1] == "B 64.0 09:02:35 Counted" and level(tab) == "Final site level: 68.0 dB"
+}
+
 test "a truck and a train that have the same match are both left, until one is rejected" {
   readings = three_trains.meter_file().with_peak(64.0, "09:02:35")
   tab = three_trains.unreviewed(readings: readings, trains: down_trains)

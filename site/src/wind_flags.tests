@@ -73,3 +73,14 @@ test "the rule can let a pass with no wind reading count, but the next survey's 
   wait_for(tab, css("#surveys", text: "Atami"))
   expect tab.texts(css(".figure")) == ["71.1 dB"]
 }
+
+test "a wind is rounded to a tenth before it's judged" {
+  (wind, accepted, row, result) = each(
+    ("5.04", 3, "B 78.0 09:03:05 Counted", with_b),
+    ("5.05", 2, "B 78.0 09:03:05 Windy", awaiting_b),
+  )
+
+  readings = three_trains.meter_file().with_wind(wind, "09:03:05")
+  tab = three_trains.with_unflagged_accepted(accepted, readings: readings)
+  expect queue(tab)[1] == row and level(tab) == result
+}
