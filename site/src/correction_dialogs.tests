@@ -2,19 +2,12 @@
 import test_tabs { BrowserTab, becomes_true, css, role }
 import ./meter_files { quiet }
 import ./page_steps {
-  accept_unflagged, decide, download, level, load, open_page, pick, queue, rows_of, wait_for,
+  accept_unflagged, cancel_train, confirm, decide, download, level, load, open_page, pick, queue,
+  rows_of, wait_for,
 }
 import ./three_trains { awaiting_b, down_trains, with_b, without_b }
 
 with test_tabs
-
-// Gives the open form its reason and confirms it. Returns what it said beforehand.
-fn confirm(tab: BrowserTab, reason: Str = "Checked") -> Text {
-  tab.type("Reason", reason)
-  said = tab.texts(css(".outlook"))[0]
-  tab.click(css("dialog .primary"))
-  said
-}
 
 fn fill_in_shift(tab: BrowserTab, seconds: Int, which: Str = "All", from: Str = "") {
   tab.click("Trains")
@@ -189,12 +182,6 @@ fn add(tab: BrowserTab, train: Str, time: Str, direction: Str = "Not known") -> 
   confirm(tab)
 }
 
-fn cancel(tab: BrowserTab, train: Str, reason: Str = "Checked") -> Text {
-  tab.click("Trains")
-  tab.click("Cancel {train}")
-  confirm(tab, reason: reason)
-}
-
 const one_reopens = "1 peak will change train, and 1 will reopen."
 
 test "a shifted time to the minute still stands for sixty seconds, and a real time is exact" {
@@ -216,7 +203,7 @@ test "a cancelled train overlaps nothing, can't be picked, and is never No peak"
   set_time_limit(120s)
   tab = three_trains.accepted_by_hand(trains: "{down_trains}\nD,09:03:09,up")
   expect level(tab) == without_b
-  expect cancel(tab, "D") == no_change
+  expect cancel_train(tab, "D") == no_change
   expect rows_of(tab, "Trains")[1..] == [
     "09:03:05 B Down Counted 78.0",
     "09:03:09 D Up Cancelled",
@@ -235,7 +222,7 @@ test "a cancelled train overlaps nothing, can't be picked, and is never No peak"
   expect not lines.any(line => line.contains("No peak"))
 
   tab.click("Undo")
-  expect cancel(tab, "B") == one_reopens
+  expect cancel_train(tab, "B") == one_reopens
   expect queue(tab) == ["A 70.0 09:01:05 Counted", "D 78.0 09:03:05", "C 72.0 09:05:05 Counted"]
   expect level(tab) == awaiting_b
 }
@@ -245,7 +232,7 @@ test "a peak that was rejected for an overlap stays so when the other train is c
   tab = three_trains.with_unflagged_accepted(2, trains: "{three_trains.train_file}\nD,09:03:09")
   decide(tab, "09:03:05", "Overlapping trains")
   expect queue(tab)[1] == "B 78.0 09:03:05 Overlapping trains Overlap" and level(tab) == without_b
-  expect cancel(tab, "D") == no_change
+  expect cancel_train(tab, "D") == no_change
   expect queue(tab)[1] == "B 78.0 09:03:05 Overlapping trains" and level(tab) == without_b
   decide(tab, "09:03:05", "Accept")
   expect level(tab) == with_b
@@ -283,7 +270,7 @@ test "a match that was made by hand stands until its train is cancelled" {
   expect queue(tab)[1] == "B 78.0 09:03:05 Outside the rule Overlap" and level(tab) == without_b
   pick(tab, "09:03:05")
   expect tab.has_text(css(".remarks"), "X and B overlap.")
-  expect cancel(tab, "B") == one_reopens
+  expect cancel_train(tab, "B") == one_reopens
   expect queue(tab)[1] == "X 78.0 09:03:05" and level(tab) == awaiting_b
 }
 
@@ -298,7 +285,7 @@ test "a correction that's refused says why, and changes nothing" {
   tab.click("Go back")
   expect give_real_time(tab, "B", "09:03") == "A real time needs its seconds, as in 09:14:02."
   tab.click("Go back")
-  _ = cancel(tab, "C", reason: " \u{3000}")
+  _ = cancel_train(tab, "C", reason: " \u{3000}")
   expect tab.texts(css("dialog [role=alert]")) == ["A correction needs a written reason."]
   tab.click("Go back")
   expect download(tab) == before
@@ -329,7 +316,7 @@ test "removing an added train removes its other corrections, and says so first" 
   tab = three_trains.accepted_by_hand(trains: down_trains)
   _ = add(tab, "X", "09:07:00")
   _ = give_real_time(tab, "X", "09:08:00")
-  _ = cancel(tab, "X")
+  _ = cancel_train(tab, "X")
   expect rows_of(tab, "Trains")[3] == "09:08:00 Added X Cancelled"
   tab.click("Remove: Added X at 09:07:00")
   expect tab.is_visible("The train's other corrections will be removed with it.")

@@ -61,6 +61,20 @@ pub fn accept_unflagged(tab: BrowserTab, count: Int) -> Text {
   asked
 }
 
+// Gives the open correction's form its reason and confirms it. Returns what it said beforehand.
+pub fn confirm(tab: BrowserTab, reason: Str = "Checked") -> Text {
+  tab.type("Reason", reason)
+  said = tab.texts(css(".outlook"))[0]
+  tab.click(css("dialog .primary"))
+  said
+}
+
+pub fn cancel_train(tab: BrowserTab, train: Str, reason: Str = "Checked") -> Text {
+  tab.click("Trains")
+  tab.click("Cancel {train}")
+  confirm(tab, reason: reason)
+}
+
 // Goes to the Review screen, and gives each row of its queue.
 pub fn queue(tab: BrowserTab) -> List<Text> {
   tab.click("Review")

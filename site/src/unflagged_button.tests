@@ -2,8 +2,8 @@
 // itself.
 import test_tabs { BrowserTab, css }
 import ./page_steps {
-  accept_every_peak, accept_unflagged, decide, delete_survey, download, level, load, open_page,
-  pick, place, question, queue, wait_for,
+  accept_every_peak, accept_unflagged, cancel_train, decide, delete_survey, download, level, load,
+  open_page, pick, place, question, queue, wait_for,
 }
 import ./three_trains { awaiting_b, down_trains, with_b, without_b }
 
@@ -84,10 +84,7 @@ test "a correction can unflag a peak, and stands when accepting is undone" {
   set_time_limit(120s)
   tab = three_trains.unreviewed(trains: with_d)
   expect sweeps(tab) == ["Accept the 2 unflagged…"]
-  tab.click("Trains")
-  tab.click("Cancel D")
-  tab.type("Reason", "Didn't run")
-  tab.click("Cancel the train")
+  _ = cancel_train(tab, "D", reason: "Didn't run")
   tab.click("Review")
   _ = accept_unflagged(tab, 3)
   expect level(tab) == with_b
