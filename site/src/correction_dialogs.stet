@@ -4,8 +4,8 @@ import widgets/dialog
 import ./corrections { Change, Corrected, Correction }
 import ./desk
 import ./library
+import ./problem { Problem }
 import ./recording { Direction }
-import ./sheet { Problem }
 import ./typed_corrections { Way }
 import ./units { clock }
 import ./wording

@@ -1,7 +1,6 @@
 // The engineer's corrections to the train times, and the trains as they stand after them.
-import ./recording { Direction, Recording, Train, has_each_once }
-import ./sheet { Problem }
-import ./train_times
+import ./problem { Problem }
+import ./recording { Direction, Recording, Train, first_repeat, has_each_once }
 import ./units { Time, clock, hour, second }
 
 // A train's position changes as it's moved, so a correction names it by its position in the
@@ -106,7 +105,7 @@ pub fn Roster.new(loaded: Recording, corrections: [Correction]) -> Roster {
 
   all = with_additions(listed, corrections)
   for correction in corrections { check(correction.change, loaded, all) }
-  if train_times.first_repeat(trains_of(all)) is some(train) {
+  if first_repeat(trains_of(all)) is some(train) {
     fail Problem {
       message: "Two trains would be named {train.name} and timed at {clock(train.at)}.",
     }

@@ -7,8 +7,8 @@ import widgets/dialog
 import ./detection { Rise }
 import ./library
 import ./meter_log { MeterLog }
+import ./problem { Problem }
 import ./sample
-import ./sheet { Problem }
 import ./train_times { Entry }
 import ./units { clock }
 

@@ -1,7 +1,8 @@
 // Reads a sound level meter's file.
 import time
+import ./problem { Problem }
 import ./recording { Reading }
-import ./sheet { Column, Problem, Sheet }
+import ./sheet { Column, Sheet }
 import ./stamps { Stamp }
 import ./units { Decibels, Level, MetersPerSecond, Time, WindSpeed, day, hour, minute }
 

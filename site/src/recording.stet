@@ -101,6 +101,25 @@ pub spec fn has_each_once(trains: [Train]) -> Bool {
   }
 }
 
+// The first train that has the name and time of an earlier one.
+pub fn first_repeat(trains: [Train]) -> Train? {
+  claim (result is none) == has_each_once(trains)
+
+  var seen = Set<(Text, Time)>()
+  for i, train in trains {
+    invariant has_each_once(trains[..i])
+    invariant every earlier in 0..i { seen.has((trains[earlier].name, trains[earlier].at)) }
+    invariant every pair in seen {
+      any earlier in 0..i { (trains[earlier].name, trains[earlier].at) == pair }
+    }
+
+    if seen.has((train.name, train.at)) { return train }
+    seen.add((train.name, train.at))
+  }
+
+  none
+}
+
 // The earliest of the loudest readings.
 pub fn loudest(readings: [Reading]) -> Reading {
   require not readings.is_empty()

@@ -1,7 +1,6 @@
 import ./fixtures { peak_from, recording_of, trains_at }
-import ./train_times
 import ./corrections { Addition, Change, Shift, TrainId }
-import ./recording { Direction, Train }
+import ./recording { Direction, Train, first_repeat }
 import ./units { Time, second }
 
 // The first two peaks are both near the first train, and the last is near none.
@@ -240,7 +239,7 @@ test "corrections do to the trains and the peaks what a plain model does" (
   })
 
   // Loading refuses such a file.
-  if train_times.first_repeat(trains) is not none { return }
+  if first_repeat(trains) is not none { return }
   peaks = [140, 210, 240, 300, 390, 500].map(top => peak_from(top - 1, [60.0, 70.0, 60.0]))
   loaded = recording_of(peaks, trains.sorted_by(train => train.at))
   var review = Review(loaded, Rule {})

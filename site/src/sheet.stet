@@ -1,10 +1,8 @@
 // Reads the rows of a CSV file, and finds its columns by their names in English or Japanese.
 import csv
-import unicode
+import ./problem { Problem }
 import ./stamps { Stamp }
-
-// What's wrong with a file, in words for the person who chose it.
-pub data Problem { message: Text }
+import ./widths { at_usual_width }
 
 // The names are as `simplify` leaves them.
 pub table Column | title: Str  | names: Str {
@@ -66,9 +64,6 @@ pub fn Sheet.headings_with(self, words: [Str]) -> List<Text> {
     heading => words.any(word => at_usual_width(heading).lower_ascii().contains(word))
   )
 }
-
-// Japanese is typed in two widths, so のぞみ１号 is のぞみ1号.
-pub fn at_usual_width(text: Str) -> Text { unicode.trim(unicode.nfkc(text)) }
 
 // Only the units that the page works in are dropped, so that "Wind (km/h)" isn't taken for m/s.
 fn simplify(heading: Str) -> Text {

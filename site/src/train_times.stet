@@ -1,10 +1,11 @@
 // Reads a file of the times at which trains pass the site.
 import time
 import ./meter_log { MeterLog }
-import ./recording { Direction, Train, has_each_once }
-import ./sheet { Problem, Sheet }
+import ./problem { Problem }
+import ./recording { Direction, Train, first_repeat, has_each_once }
+import ./sheet { Sheet }
 import ./stamps { Stamp }
-import ./units { Time, clock, day, hour, minute }
+import ./units { Time, clock, day, hour, minute, on_nearer_day, time_outside }
 
 pub data Entry { name: Text, stamp: Stamp, direction: Direction? }
 
@@ -150,25 +151,6 @@ fn place_one(entry: Entry, log: MeterLog) -> Train? {
   }
 }
 
-// The first train that has the name and time of an earlier one.
-pub fn first_repeat(trains: [Train]) -> Train? {
-  claim (result is none) == has_each_once(trains)
-
-  var seen = Set<(Text, Time)>()
-  for i, train in trains {
-    invariant has_each_once(trains[..i])
-    invariant every earlier in 0..i { seen.has((trains[earlier].name, trains[earlier].at)) }
-    invariant every pair in seen {
-      any earlier in 0..i { (trains[earlier].name, trains[earlier].at) == pair }
-    }
-
-    if seen.has((train.name, train.at)) { return train }
-    seen.add((train.name, train.at))
-  }
-
-  none
-}
-
 // The names that two or more trains have, each once.
 pub fn shared_names(trains: [Train]) -> List<Text> {
   var counts = Map<Text, Int>()
@@ -176,7 +158,6 @@ pub fn shared_names(trains: [Train]) -> List<Text> {
   counts.keys().filter(name => counts[name] > 1)
 }
 
-// A time with no date is on whichever of the recording's two days brings it nearer.
 fn time_of(stamp: Stamp, log: MeterLog) -> Int {
   at = stamp.after_midnight
   if log.date is some(first) and stamp.date is some(date) {
@@ -186,15 +167,8 @@ fn time_of(stamp: Stamp, log: MeterLog) -> Int {
   on_nearer_day(at, log.start(), log.end())
 }
 
-pub fn on_nearer_day(at: Int, start: Time, end: Time) -> Int {
-  other = if at < day { at + day } else { at - day }
-  if time_outside(other, start, end) < time_outside(at, start, end) { other } else { at }
-}
-
 fn distance(at: Int, log: MeterLog) -> Int {
   claim (result == 0) == (log.start() <= at <= log.end())
 
   time_outside(at, log.start(), log.end())
 }
-
-fn time_outside(at: Int, start: Time, end: Time) -> Int { max(max(start - at, at - end), 0) }

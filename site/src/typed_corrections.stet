@@ -1,11 +1,11 @@
 // Reads what's typed into the forms for corrections. Names and times are read as they are in a
 // train file with no dates.
 import ./corrections { Addition, Change, Correction, Seconds, Shift, TrainId }
+import ./problem { Problem }
 import ./recording { Direction, Recording }
-import ./sheet { Problem }
 import ./stamps { Stamp }
-import ./train_times
-import ./units { Time }
+import ./units { Time, on_nearer_day }
+import ./widths { at_usual_width }
 
 pub type Way = later | earlier
 
@@ -39,7 +39,7 @@ pub fn addition(
   recording: Recording,
   so_far: [Correction],
 ) -> Change {
-  name = sheet.at_usual_width(typed_name)
+  name = at_usual_width(typed_name)
   if name.is_empty() { fail Problem { message: "Give the train a name." } }
   number = corrections.next_number(so_far)
   :add(Addition { number, name, at: exact(time, recording), direction })
@@ -61,5 +61,5 @@ fn undated(text: Str) -> Stamp {
 }
 
 fn on_the_clock(stamp: Stamp, recording: Recording) -> Time {
-  train_times.on_nearer_day(stamp.after_midnight, recording.start, recording.end)
+  on_nearer_day(stamp.after_midnight, recording.start, recording.end)
 }

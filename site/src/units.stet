@@ -26,6 +26,15 @@ pub fn time_between(a: Time, b: Time) -> Int {
   (a - b).abs()
 }
 
+// How long before `start` or after `end` a moment is, or 0 if it's between them.
+pub fn time_outside(at: Int, start: Time, end: Time) -> Int { max(max(start - at, at - end), 0) }
+
+// Puts a time that has no date on whichever of the clock's two days brings it nearer to a stretch.
+pub fn on_nearer_day(at: Int, start: Time, end: Time) -> Int {
+  other = if at < day { at + day } else { at - day }
+  if time_outside(other, start, end) < time_outside(at, start, end) { other } else { at }
+}
+
 pub fn hours_and_minutes(time: Time) -> Text {
   "{(time / hour % 24).zero_pad(2)}:{(time / minute % 60).zero_pad(2)}"
 }
