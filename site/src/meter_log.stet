@@ -40,7 +40,7 @@ fn Anemometer.take_for_reading(edit self, at: Time) -> WindSpeed? {
 }
 
 pub fn read(text: Str) -> MeterLog {
-  var rows = Sheet(text, [:time, :level])
+  var rows = Sheet(text, required: [:time, :level], optional: [:date, :wind])
   refuse_unread_wind(rows)
 
   var readings = List<Reading>(), blanks = 0, follows_loss = false
@@ -49,11 +49,7 @@ pub fn read(text: Str) -> MeterLog {
   var anemometer = Anemometer {}
   while rows.next() {
     stamp = rows.stamp()
-    if first is none {
-      rows.refuse_unread_date([:date, :time, :level, :wind])
-      first = stamp
-    }
-
+    if first is none { first = stamp }
     at = place(rows, stamp, first else stamp, previous)
     previous = at
     if wind_in(rows) is some(speed) { anemometer.record(Wind { at, speed }) }

@@ -14,13 +14,25 @@ pub table Column | title: Str  | names: Str {
   direction      | "direction" | "direction 方向 上下"
 }
 
-pub type Sheet { reader: csv.Reader, headings: List<Text>, positions: List<Size?> }
+const first_row_under_headings = 2
 
-pub fn Sheet.new(text: Str, required: [Column]) -> Sheet {
+pub type Sheet {
+  reader: csv.Reader,
+  headings: List<Text>,
+  // Where each of `Column.all` is, if the file has it.
+  positions: List<Size?>,
+  // The columns that this kind of file is read by. Any other is ignored.
+  wanted: List<Column>,
+  // The headings are row 1, and blank rows aren't counted.
+  row_number: Int = 0,
+}
+
+pub fn Sheet.new(text: Str, required: [Column], optional: [Column]) -> Sheet {
   var sheet = Sheet {
     reader: csv.reader(text, csv.guess_separator(text)),
     headings: [],
     positions: List.filled(Column.all.size, none),
+    wanted: required + optional,
   }
 
   if not sheet.next() { fail Problem { message: "The file is empty." } }
@@ -94,7 +106,9 @@ pub fn Sheet.next(edit self) -> Bool {
     }
 
     if not has_row { return false }
-    if @reader.row.any(cell => not cell.is_blank()) { return true }
+    if @reader.row.all(cell => cell.is_blank()) { continue }
+    @row_number += 1
+    return true
   }
 }
 
@@ -114,17 +128,20 @@ pub fn Sheet.unreadable(self, text: Str, wanted: Str) -> Problem {
   @problem("“{text.first_bytes(40)}” isn't {wanted}.")
 }
 
+// The row's date and time.
 pub fn Sheet.stamp(self) -> Stamp {
   text = if @cell(:date).is_empty() { "{@cell(:time)}" } else { "{@cell(:date)} {@cell(:time)}" }
-  stamps.parse(text) else fail @unreadable(text, "a time such as 09:14:02 or 2026-11-12 09:14:02")
+  stamp =
+    stamps.parse(text) else fail @unreadable(text, "a time such as 09:14:02 or 2026-11-12 09:14:02")
+  if @row_number == first_row_under_headings and stamp.date is none { @refuse_unread_date() }
+  stamp
 }
 
-// Fails if this row gets no date, though it has one outside the columns that are `read`. To take
-// such a file for undated would let another day's train supply a pass.
-pub fn Sheet.refuse_unread_date(self, read: [Column]) {
-  if @stamp().date is not none { return }
+// Fails if this row has a date in a column that isn't read. To take such a file for undated would
+// let another day's train supply a pass.
+fn Sheet.refuse_unread_date(self) {
   for position, cell in @reader.row {
-    if read.any(column => @positions[Int(column)] == position) { continue }
+    if @wanted.any(column => @positions[Int(column)] == position) { continue }
     if not stamps.has_date(cell.trim()) { continue }
     heading = @headings.get(position) else ""
     place = if heading.is_empty() { "column {position + 1}" } else { "the column “{heading}”" }

@@ -19,7 +19,7 @@ pub fn read(text: Str) -> List<Entry> {
       or every entry in result { entry.stamp.date is not none }
   }
 
-  var rows = Sheet(text, [:train, :time])
+  var rows = Sheet(text, required: [:train, :time], optional: [:date, :direction])
   var entries = List<Entry>()
   var first_undated: Problem? = none
   while rows.next() {
@@ -28,7 +28,6 @@ pub fn read(text: Str) -> List<Entry> {
     name = rows.words(:train)
     if name.is_empty() { fail rows.problem("the train has no name.") }
     stamp = rows.stamp()
-    if entries.is_empty() { rows.refuse_unread_date([:date, :time, :train, :direction]) }
     if stamp.date is none and first_undated is none {
       first_undated =
         rows.problem("the train has no date, though others do. Give every row its date.")
