@@ -14,6 +14,68 @@ pub data MeterLog { date: time.Date?, readings: List<Reading>, blanks: Int }
 pub fn MeterLog.start(self) -> Time { @readings[0].at }
 pub fn MeterLog.end(self) -> Time { @readings[@readings.size - 1].at }
 
+pub fn read(text: Str) -> MeterLog {
+  var rows = Sheet(text, required: [:time, :level], optional: [:date, :wind])
+  refuse_unread_wind(rows)
+
+  var timeline = Timeline {}, anemometer = Anemometer {}, meter = Meter {}
+  while rows.next() {
+    at = timeline.place(rows)
+    if wind_in(rows) is some(speed) { anemometer.record(Wind { at, speed }) }
+    match level_in(rows) {
+      some(level) => meter.record(at, level, anemometer.take_for_reading(at))
+      none => meter.record_blank(rows.cell(:level))
+    }
+  }
+
+  if meter.readings.size < 2 {
+    fail Problem { message: "The file needs at least two readings." }
+  }
+
+  MeterLog { date: timeline.first?.date, readings: take meter.readings, blanks: meter.blanks }
+}
+
+// To pass over a wind column would let passes count in any wind.
+fn refuse_unread_wind(rows: Sheet) {
+  if rows.has(:wind) { return }
+  quoted = rows.headings_with(["wind", "風速"]).map(heading => "“{heading}”")
+  if quoted.is_empty() { return }
+  fail Problem {
+    message: "The wind can't be read from {quoted.join(" or ")}. Give it in m/s, in a column headed “wind” or “風速”.",
+  }
+}
+
+// The first row's stamp, and the time of the latest row.
+type Timeline { first: Stamp? = none, latest: Time? = none }
+
+// Finds the next row's time, counted from the midnight before the first row.
+fn Timeline.place(edit self, rows: Sheet) -> Time {
+  stamp = rows.stamp()
+  if @first is none { @first = stamp }
+  first = @first else stamp
+  if first.date is none and stamp.date is not none {
+    fail rows.problem("the reading has a date, though the first has none. Give every row its date.")
+  }
+
+  var at = stamp.after_midnight
+  if first.date is some(first_date) and stamp.date is some(date) {
+    at += time.days_between(first_date, date) * day
+  } else if @latest is some(before) and before - at > 12 * hour {
+    at += day
+  }
+
+  if @latest is some(before) and at <= before {
+    fail rows.problem("the time isn't later than the one before it.")
+  }
+
+  if at - first.after_midnight > day or at >= 2 * day {
+    fail rows.problem("a survey can cover up to 24 hours. Load each day by itself.")
+  }
+
+  @latest = at
+  at
+}
+
 // An anemometer is often logged less often than the meter, so each speed stands for this long.
 const wind_lasts = minute
 
@@ -39,82 +101,31 @@ fn Anemometer.take_for_reading(edit self, at: Time) -> WindSpeed? {
   if strongest is none { (try @latest).speed_at(at) } else { strongest }
 }
 
-pub fn read(text: Str) -> MeterLog {
-  var rows = Sheet(text, required: [:time, :level], optional: [:date, :wind])
-  refuse_unread_wind(rows)
+// The readings so far, the number of rows with no level, and whether a reading has been lost since
+// the last one.
+type Meter { readings: List<Reading> = [], blanks: Int = 0, has_lost_one: Bool = false }
 
-  var readings = List<Reading>(), blanks = 0, follows_loss = false
-  var first: Stamp? = none
-  var previous: Time? = none
-  var anemometer = Anemometer {}
-  while rows.next() {
-    stamp = rows.stamp()
-    if first is none { first = stamp }
-    at = place(rows, stamp, first else stamp, previous)
-    previous = at
-    if wind_in(rows) is some(speed) { anemometer.record(Wind { at, speed }) }
-    if level_in(rows) is some(level) {
-      readings.push(Reading { at, level, wind: anemometer.take_for_reading(at), follows_loss })
-      follows_loss = false
-    } else {
-      blanks += 1
-
-      // A row with an empty level may be another instrument's, but dashes are the meter's own.
-      if not rows.cell(:level).is_empty() { follows_loss = true }
-    }
-  }
-
-  if readings.size < 2 {
-    fail Problem { message: "The file needs at least two readings." }
-  }
-
-  MeterLog { date: first?.date, readings, blanks }
+fn Meter.record(edit self, at: Time, level: Level, wind: WindSpeed?) {
+  @readings.push(Reading { at, level, wind, follows_loss: @has_lost_one })
+  @has_lost_one = false
 }
 
-// To pass over a wind column would let passes count in any wind.
-fn refuse_unread_wind(rows: Sheet) {
-  if rows.has(:wind) { return }
-  quoted = rows.headings_with(["wind", "風速"]).map(heading => "“{heading}”")
-  if quoted.is_empty() { return }
-  fail Problem {
-    message: "The wind can't be read from {quoted.join(" or ")}. Give it in m/s, in a column headed “wind” or “風速”.",
-  }
-}
-
-// Finds a row's time, counted from the midnight before the first row.
-fn place(rows: Sheet, stamp: Stamp, first: Stamp, previous: Time?) -> Time {
-  if first.date is none and stamp.date is not none {
-    fail rows.problem("the reading has a date, though the first has none. Give every row its date.")
-  }
-
-  var at = stamp.after_midnight
-  if first.date is some(first_date) and stamp.date is some(date) {
-    at += time.days_between(first_date, date) * day
-  } else if previous is some(before) and before - at > 12 * hour {
-    at += day
-  }
-
-  if previous is some(before) and at <= before {
-    fail rows.problem("the time isn't later than the one before it.")
-  }
-
-  if at - first.after_midnight > day or at >= 2 * day {
-    fail rows.problem("a survey can cover up to 24 hours. Load each day by itself.")
-  }
-
-  at
+// A row with an empty level may be another instrument's, but dashes are the meter's own.
+fn Meter.record_blank(edit self, cell: Str) {
+  @blanks += 1
+  if not cell.is_empty() { @has_lost_one = true }
 }
 
 fn level_in(rows: Sheet) -> Level? {
-  if is_missing(rows.cell(:level)) { return none }
-  to_level(rows.cell(:level))
-    else fail rows.unreadable(rows.cell(:level), "a level from 0 to 160 dB")
+  cell = rows.cell(:level)
+  if is_missing(cell) { return none }
+  to_level(cell) else fail rows.unreadable(cell, "a level from 0 to 160 dB")
 }
 
 fn wind_in(rows: Sheet) -> WindSpeed? {
-  if is_missing(rows.cell(:wind)) { return none }
-  to_speed(rows.cell(:wind))
-    else fail rows.unreadable(rows.cell(:wind), "a speed from 0 to 100 m/s")
+  cell = rows.cell(:wind)
+  if is_missing(cell) { return none }
+  to_speed(cell) else fail rows.unreadable(cell, "a speed from 0 to 100 m/s")
 }
 
 // Meters write "--.-" when they have no value.
