@@ -1,5 +1,5 @@
-// Each peak's likely train and overlaps, from the files to the queue. timetable.tests tries the
-// rules by themselves.
+// Each peak's likely train and overlaps, from the files to the queue. timetable.tests and
+// overlaps.tests try the rules by themselves.
 import test_tabs { css }
 import ./meter_files { quiet }
 import ./page_steps { level, load, open_page, queue, rows_of, wait_for }

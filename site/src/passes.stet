@@ -1,8 +1,8 @@
 // Measures each peak as it has been trimmed and matched, and checks it against the rule.
+import ./overlaps
 import ./recording { Peak, Reading, Recording, Train, loudest }
 import ./review { Decision, Review, Trim, Verdict }
 import ./rule { Rule }
-import ./timetable
 import ./units { Decibels, Level, Time, WindSpeed }
 
 pub table Flag | label: Str {
@@ -118,8 +118,7 @@ pub fn assess(
   }
 
   // Neither the verdict nor the trim has a say in which trains are flagged.
-  claim result.overlapping
-    == timetable.overlapping(trains, peak, decision.train, rule.overlap_seconds)
+  claim result.overlapping == overlaps.in_peak(trains, peak, decision.train, rule.overlap_seconds)
 
   spec is_calm = every reading in readings {
     if reading.wind is some(wind) { wind <= rule.most_wind }
@@ -149,7 +148,7 @@ pub fn assess(
 
   level = loudest(kept(peak, decision.trim)).level
   wind = strongest_wind(kept(peak, decision.trim))
-  overlapping = timetable.overlapping(trains, peak, decision.train, rule.overlap_seconds)
+  overlapping = overlaps.in_peak(trains, peak, decision.train, rule.overlap_seconds)
   is_windy = wind is some(speed) and speed > rule.most_wind
   lacks_wind = any_peak_has_wind and wind is none
   may_be_windy = lacks_wind and not rule.counts_unmeasured_wind

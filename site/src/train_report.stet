@@ -1,10 +1,10 @@
 // What has become of each train, and which others it overlaps.
 import fields
 import ./outcome { Outcome }
+import ./overlaps
 import ./passes { Pass }
 import ./recording { Recording, Train, may_pass_at }
 import ./rule { OverlapSeconds }
-import ./timetable
 import ./units { Level, Time, clock, second }
 import ./wording
 
@@ -158,7 +158,7 @@ fn overlapping_with(
     }
   }
 
-  close = timetable.close_to(trains, train, within)
+  close = overlaps.close_to(trains, train, within)
   shared = passes.filter(pass => pass.overlapping.has(train))
   var others = List<Size>()
   for other in 0..trains.size {
