@@ -28,7 +28,7 @@ pub view ShiftDialog(on.close) {
   var from = ""
 
   live draft =
-    attempt(() => typed_corrections.shift(@amount, @way, @direction, @from, desk.recording))
+    attempt(() => typed_corrections.shift(@amount, @way, @direction, @from, library.open_recording))
 
   <CorrectionForm title="Shift trains" confirm="Shift them" draft={@draft} on.close={on.close()}>
     <div class="fields">
@@ -52,7 +52,7 @@ pub view ShiftDialog(on.close) {
 pub view RealTimeDialog(chosen: Corrected, suggested: Str = "", on.close) {
   var time: Text = suggested
 
-  live draft = attempt(() => typed_corrections.real_time(chosen.id, @time, desk.recording))
+  live draft = attempt(() => typed_corrections.real_time(chosen.id, @time, library.open_recording))
 
   <CorrectionForm
     title="Give {chosen.train.name} its real time"
@@ -73,7 +73,9 @@ pub view AdditionDialog(on.close) {
   var direction: Direction? = none
 
   live draft = attempt(() => {
-    typed_corrections.addition(@name, @time, @direction, desk.recording, desk.all_corrections)
+    typed_corrections.addition(
+      @name, @time, @direction, library.open_recording, desk.all_corrections,
+    )
   })
 
   <CorrectionForm title="Add a train" confirm="Add it" draft={@draft} on.close={on.close()}>

@@ -1,6 +1,8 @@
 // The engineer's corrections to the train times, and the trains as they stand after them.
 import ./problem { Problem }
-import ./recording { Direction, Recording, Train, first_repeat, has_each_once }
+import ./recording {
+  Direction, Peak, Recording, Train, first_repeat, has_each_once, is_in_time_order,
+}
 import ./units { Time, clock, hour, second }
 
 // A train's position changes as it's moved, so a correction names it by its position in the
@@ -265,11 +267,30 @@ pub fn Roster.trains(self) -> List<Train> { trains_of(@running) }
 
 pub fn trains_of(all: [Corrected]) -> List<Train> { all.map(it => it.train) }
 
-// The recording as the rest of the page sees it.
-pub fn Roster.applied_to(self, loaded: Recording) -> Recording {
-  Recording { ..loaded, trains: @trains() }
-}
-
 pub fn Roster.position_of(self, id: TrainId) -> Size? { @running.find_where(it => it.id == id) }
 
 pub fn Roster.id_at(self, position: Size?) -> TrainId? { @running[try position].id }
+
+// A recording with the trains that run, at their corrected times. The passes, the result and the
+// evidence all go by this, so they can't be worked out from the listed trains by mistake.
+pub type CorrectedRecording {
+  pub readonly start: Time,
+  pub readonly end: Time,
+  pub readonly peaks: List<Peak>,
+  pub readonly trains: List<Train>,
+}
+  claim is_in_time_order(@peaks)
+
+pub fn Roster.applied_to(self, loaded: Recording) -> CorrectedRecording {
+  CorrectedRecording {
+    start: loaded.start,
+    end: loaded.end,
+    peaks: loaded.peaks,
+    trains: @trains(),
+  }
+}
+
+// Whether any peak has a wind reading, even one that a review trims off.
+pub fn CorrectedRecording.has_wind(self) -> Bool {
+  @peaks.any(peak => peak.readings.any(reading => reading.wind is not none))
+}

@@ -1,5 +1,6 @@
 // The whole recording at a glance.
 import ./desk
+import ./library
 import ./outcome { Standing }
 import ./passes { Pass }
 import ./plot { Point }
@@ -42,7 +43,10 @@ pub view DayStrip() {
         role="img"
         aria-label="Every peak's level, by time"
       >
-        <path class="outline" d={plot.area(plot.outline_of(desk.recording, desk.level_axis))}/>
+        <path
+          class="outline"
+          d={plot.area(plot.outline_of(library.open_recording, desk.level_axis))}
+        />
         for standing in Standing.all {
           points = desk.all_passes
             .filter(pass => desk.result.standing(pass) == standing)

@@ -26,7 +26,7 @@ pub live rule = @current.rule
 pub live all_passes = assess_all(@recording, @current)
 pub live result = conclude(@all_passes, @rule)
 pub live unflagged_count = unflagged.count(@all_passes)
-pub live level_axis = plot.level_axis(@recording)
+pub live level_axis = plot.level_axis(library.open_recording)
 
 pub table Screen | label: Str {
   review         | "Review"

@@ -1,12 +1,12 @@
 // The record of what a result rests on and what was left out, as rows for a table or a file.
 import csv
 import fields
-import ./corrections { Correction }
+import ./corrections { CorrectedRecording, Correction }
 import ./energy
 import ./notes
 import ./outcome { Outcome, Standing }
 import ./passes { Pass }
-import ./recording { Recording, Train }
+import ./recording { Train }
 import ./review { Review }
 import ./rule { Rule }
 import ./train_report
@@ -30,7 +30,12 @@ pub data Row {
 pub Row is fields.Fields
 
 // There's a row for each peak. guarantees.stet ties their standings and shares to the result.
-pub fn rows(recording: Recording, review: Review, passes: [Pass], outcome: Outcome) -> List<Row> {
+pub fn rows(
+  recording: CorrectedRecording,
+  review: Review,
+  passes: [Pass],
+  outcome: Outcome,
+) -> List<Row> {
   claim result.size == passes.size
   claim every i, pass in passes { describes(result[i], pass, recording, review, outcome) }
 
@@ -52,7 +57,7 @@ pub fn rows(recording: Recording, review: Review, passes: [Pass], outcome: Outco
 spec fn describes(
   row: Row,
   pass: Pass,
-  recording: Recording,
+  recording: CorrectedRecording,
   review: Review,
   outcome: Outcome,
 ) -> Bool {
@@ -82,11 +87,11 @@ spec fn describes(
     )
 }
 
-fn direction_of(recording: Recording, pass: Pass) -> Text? {
+fn direction_of(recording: CorrectedRecording, pass: Pass) -> Text? {
   recording.trains[try pass.train].direction?.label
 }
 
-fn notes_on(recording: Recording, review: Review, pass: Pass) -> Text {
+fn notes_on(recording: CorrectedRecording, review: Review, pass: Pass) -> Text {
   trim = review.decisions[pass.peak].trim
   found = notes.on(pass, recording.peaks[pass.peak], trim, recording.trains)
   notes.in_words(found, pass, recording.trains)
@@ -98,7 +103,7 @@ pub data TrainRow { position: Size, time: Text, train: Text, direction: Text, no
 pub TrainRow is fields.Fields
 
 // guarantees.stet ties these to the Trains screen.
-pub fn trains_with_no_peak(recording: Recording, passes: [Pass]) -> List<TrainRow> {
+pub fn trains_with_no_peak(recording: CorrectedRecording, passes: [Pass]) -> List<TrainRow> {
   spec trains = recording.trains
   claim every row in result {
     trains.get(row.position) is some(train)
@@ -132,7 +137,7 @@ pub fn trains_with_no_peak(recording: Recording, passes: [Pass]) -> List<TrainRo
     })
 }
 
-fn has_no_peak(train: Size, recording: Recording, passes: [Pass]) -> Bool {
+fn has_no_peak(train: Size, recording: CorrectedRecording, passes: [Pass]) -> Bool {
   require train < recording.trains.size
 
   recording.trains[train].may_pass_between(recording.start, recording.end)
@@ -188,7 +193,7 @@ const headings: List<Text> = [
 
 pub fn to_csv(
   title: Str,
-  recording: Recording,
+  recording: CorrectedRecording,
   outcome: Outcome,
   rule: Rule,
   corrections: [CorrectionRow],

@@ -1,8 +1,8 @@
 import ./corrections { Addition, Change, Roster, Shift }
-import ./fixtures { peak_from, recording_of, trains_at }
+import ./fixtures { peak_from, recording_of, trains_at, uncorrected }
 import ./outcome { conclude }
 import ./passes { assess_all }
-import ./recording { Direction, Peak, Train }
+import ./recording { Direction, Peak, Recording, Train }
 import ./review { Rejection, Trim }
 import ./train_report
 import ./units { minute, second }
@@ -24,7 +24,7 @@ fn file_for(loaded: Recording, review: Review) -> List<List<Text>> {
 }
 
 test "the file has every cell of a row of each standing, and every kind of note" {
-  recording = recording_of(
+  loaded = recording_of(
     [
       peak_from(100, [70.0], wind: none),
       peak_from(200, [60.0, 72.0, 80.0]),
@@ -47,14 +47,14 @@ test "the file has every cell of a row of each standing, and every kind of note"
   )
 
   var review =
-    Review(recording, Rule { passes_needed: 3, loudest_averaged: 2, counts_unmeasured_wind: true })
+    Review(loaded, Rule { passes_needed: 3, loudest_averaged: 2, counts_unmeasured_wind: true })
   review.trim(1, Trim { first: 0, last: 1 })
   for peak in 0..5 { review.accept(peak) }
   review.rematch(5, 6)
   review.reject(6, Rejection { reason: :other, note: "A siren" })
   review.rematch(7, 5)
 
-  lines = file_for(recording, review).map(cells => cells.join("|"))
+  lines = file_for(loaded, review).map(cells => cells.join("|"))
   expect lines[..2] == ["Site|Fuji", "Result|Final, 71.1 dB, 1.1 dB over the 70.0 dB limit"]
   expect lines[3..] == [
     "Time|Train|Direction|Level (dB)|Background (dB)|Wind (m/s)|Standing|Share of energy (%)|Notes",
@@ -139,11 +139,11 @@ test "no reason for a correction can shift a cell of the file, or run as a formu
 
 test "no name or note can shift a cell of the file, or run as a formula" (typed: Text) {
   text = each("", "=", "\"", ",", "\n") + typed + "!"
-  recording = recording_of([peak_from(100, [70.0])], [Train { name: text, at: 100 * second }])
-  var review = Review(recording, Rule {})
+  loaded = recording_of([peak_from(100, [70.0])], [Train { name: text, at: 100 * second }])
+  var review = Review(loaded, Rule {})
   review.reject(0, Rejection { reason: :other, note: text })
 
-  [_, _, _, _, cells] = file_for(recording, review) else panic("there should be one row")
+  [_, _, _, _, cells] = file_for(loaded, review) else panic("there should be one row")
   expect cells.map(csv.unescape_formula)
     == ["00:01:40", text, "", "70.0", "45.0", "2.0", "Rejected", "", text]
   expect not cells.any(cell => cell.starts_with("="))
@@ -168,15 +168,15 @@ test "no pass counts in unmeasured wind unless the file says so" (
     peaks.push(peak)
   }
 
-  recording = recording_of(peaks, trains_at(peaks.map(peak => peak.at / second)))
-  var review = Review(recording, Rule { counts_unmeasured_wind: is_allowed })
+  loaded = recording_of(peaks, trains_at(peaks.map(peak => peak.at / second)))
+  var review = Review(loaded, Rule { counts_unmeasured_wind: is_allowed })
   for i, sound in sounds {
     (first, last) = (min(sound.one_end, sound.other_end), max(sound.one_end, sound.other_end))
     review.trim(i, Trim { first, last })
     review.accept(i)
   }
 
-  file = file_for(recording, review)
+  file = file_for(loaded, review)
   stated = file[2][1]
   was_recorded = sounds.any(sound => sound.has_wind != (false, false, false))
   expect stated.contains("Wind of at most") == was_recorded
@@ -208,20 +208,21 @@ test "every train that passed during the readings is in the file, however its pe
   })
 
   peaks = [peak_from(660, [70.0]), peak_from(900, [70.0]), peak_from(1140, [70.0])]
-  recording = Recording { start: 10 * minute, end: 20 * minute, peaks, trains }
-  var review = Review(recording, Rule {})
+  loaded = Recording { start: 10 * minute, end: 20 * minute, peaks, trains }
+  var review = Review(loaded, Rule {})
   for i, choice in matches {
     review.rematch(i % 3, if choice is some(train) and train < trains.size { train } else { none })
   }
 
   review.reject(0, Rejection { reason: :road })
-  file = file_for(recording, review)
+  file = file_for(loaded, review)
   for train in trains {
     earliest = if train.is_to_the_minute { 9 * minute + 1 } else { 10 * minute }
     if earliest <= train.at <= 20 * minute { expect file[4..].any(cells => cells[1] == train.name) }
   }
 
   // After the peaks come just those that the Trains screen calls "No peak".
+  recording = uncorrected(loaded)
   passes = assess_all(recording, review)
   on_screen = train_report.rows(recording, passes, conclude(passes, review.rule), 10)
   unheard = on_screen.filter(row => row.status == "No peak").sorted_by(row => row.time[..])

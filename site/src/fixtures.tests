@@ -1,4 +1,5 @@
 // Small recordings for the rules' tests. Times are given in seconds after midnight.
+import ./corrections { CorrectedRecording, Roster }
 import ./recording { Peak, Reading, Recording, Train, loudest }
 import ./units { Level, WindSpeed, second }
 
@@ -17,4 +18,9 @@ pub fn peak_from(start: Int, levels: [Level], wind: WindSpeed? = 2.0) -> Peak {
 
 pub fn recording_of(peaks: [Peak], trains: [Train]) -> Recording {
   Recording { start: 0, end: 86_000 * second, peaks, trains }
+}
+
+// A recording as the rules see it before any correction is made.
+pub fn uncorrected(loaded: Recording) -> CorrectedRecording {
+  Roster(loaded, []).applied_to(loaded)
 }

@@ -1,5 +1,5 @@
 // What's proved about the whole way from a recording and its review to the site's result.
-import ./corrections { Roster }
+import ./corrections { CorrectedRecording, Roster }
 import ./evidence { Row }
 import ./outcome { Outcome, conclude }
 import ./passes { Pass, assess_all }
@@ -21,7 +21,7 @@ spec fn is_orderly(passes: [Pass]) -> Bool {
 
 // The result never rests on a peak that wasn't accepted, or on one train twice, and the passes that
 // count are in time order, with those in reserve after them.
-pub proof fn evidence_is_sound(recording: Recording, review: Review) {
+pub proof fn evidence_is_sound(recording: CorrectedRecording, review: Review) {
   require review.fits(recording)
   claim if conclude(assess_all(recording, review), review.rule) returns found {
     is_orderly(found.counted + found.reserve) and every pass in found.counted {
@@ -36,7 +36,12 @@ pub proof fn evidence_is_sound(recording: Recording, review: Review) {
 
 // Two accepted passes never have trains of the same name and time. `make_recording` claims what
 // this requires of a recording.
-pub proof fn no_train_is_accepted_twice(recording: Recording, review: Review, a: Size, b: Size) {
+pub proof fn no_train_is_accepted_twice(
+  recording: CorrectedRecording,
+  review: Review,
+  a: Size,
+  b: Size,
+) {
   require review.fits(recording), has_each_once(recording.trains), a < b < review.decisions.size
   require review.decisions[a].verdict == :accepted, review.decisions[b].verdict == :accepted
   claim review.decisions[a].train is some(first)
@@ -56,13 +61,25 @@ pub proof fn reviews_fit_the_corrected_trains(loaded: Recording, review: Review)
 
 pub proof fn no_corrections_change_nothing(loaded: Recording, review: Review) {
   require review.corrections.is_empty()
-  claim review.fits_loaded(loaded) == review.fits(loaded)
-  claim if Roster(loaded, review.corrections) returns roster { roster.applied_to(loaded) == loaded }
+  claim if Roster(loaded, review.corrections) returns roster {
+    review.fits_loaded(loaded) == review.fits(roster.applied_to(loaded))
+  }
+
+  claim if Roster(loaded, review.corrections) returns roster {
+    recording = roster.applied_to(loaded)
+    (recording.start, recording.end) == (loaded.start, loaded.end)
+      and recording.peaks == loaded.peaks
+      and recording.trains == loaded.trains
+  }
 }
 
 // A pass never counts without a wind reading of its own unless the evidence says so: either that no
 // peak has any wind, or that such passes count and this is one.
-pub proof fn unmeasured_wind_is_never_silent(recording: Recording, review: Review, found: Outcome) {
+pub proof fn unmeasured_wind_is_never_silent(
+  recording: CorrectedRecording,
+  review: Review,
+  found: Outcome,
+) {
   require review.fits(recording)
   require found == conclude(assess_all(recording, review), review.rule)
 
@@ -84,7 +101,7 @@ pub proof fn unmeasured_wind_is_never_silent(recording: Recording, review: Revie
 }
 
 // Every screen gives a peak its standing by `Outcome.standing`, which agrees with the result.
-pub proof fn standings_are_true(recording: Recording, review: Review, found: Outcome) {
+pub proof fn standings_are_true(recording: CorrectedRecording, review: Review, found: Outcome) {
   require review.fits(recording)
   require found == conclude(assess_all(recording, review), review.rule)
   claim every i, pass in assess_all(recording, review) {
@@ -106,7 +123,7 @@ pub proof fn standings_are_true(recording: Recording, review: Review, found: Out
 // The rows that are handed over as counted are the passes that were counted, and those that have a
 // share are the ones that were averaged.
 pub proof fn rows_match_the_result(
-  recording: Recording,
+  recording: CorrectedRecording,
   review: Review,
   found: Outcome,
   rows: List<Row>,
@@ -143,7 +160,7 @@ pub proof fn rows_match_the_result(
 
 // A train that may have passed during the readings is named in a peak's row, or has its own.
 pub proof fn every_train_is_named(
-  recording: Recording,
+  recording: CorrectedRecording,
   review: Review,
   found: Outcome,
   train: Size,
@@ -163,7 +180,7 @@ pub proof fn every_train_is_named(
 }
 
 // The trains that have their own rows are just those that the Trains screen calls "No peak".
-pub proof fn no_peak_means_the_same(recording: Recording, review: Review, found: Outcome) {
+pub proof fn no_peak_means_the_same(recording: CorrectedRecording, review: Review, found: Outcome) {
   require review.fits(recording)
 
   spec passes = assess_all(recording, review)
@@ -180,7 +197,7 @@ pub proof fn no_peak_means_the_same(recording: Recording, review: Review, found:
 // When a counted pass is rejected, the others stay, and the first in reserve joins them. If there's
 // none in reserve, the result is withdrawn.
 pub proof fn rejecting_brings_in_the_next(
-  recording: Recording,
+  recording: CorrectedRecording,
   review: Review,
   changed: Review,
   peak: Size,
@@ -224,7 +241,7 @@ fn after_rejecting(take review: Review, peak: Size, rejection: Rejection) -> Rev
   review
 }
 
-proof fn passes_follow_the_review(recording: Recording, review: Review) {
+proof fn passes_follow_the_review(recording: CorrectedRecording, review: Review) {
   require review.fits(recording)
   claim every i, pass in assess_all(recording, review) {
     pass.peak == i

@@ -1,6 +1,7 @@
 // Measures each peak as it has been trimmed and matched, and checks it against the rule.
+import ./corrections { CorrectedRecording }
 import ./overlaps
-import ./recording { Peak, Reading, Recording, Train, loudest }
+import ./recording { Peak, Reading, Train, loudest }
 import ./review { Decision, Review, Trim, Verdict }
 import ./rule { Rule }
 import ./units { Decibels, Level, Time, WindSpeed }
@@ -172,7 +173,7 @@ pub fn assess(
   }
 }
 
-pub fn assess_all(recording: Recording, review: Review) -> List<Pass> {
+pub fn assess_all(recording: CorrectedRecording, review: Review) -> List<Pass> {
   require review.fits(recording)
   claim result.size == recording.peaks.size
   claim every i in 0..result.size {

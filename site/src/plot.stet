@@ -42,9 +42,9 @@ pub fn time_axis(from: Time, to: Time) -> Axis {
 }
 
 // One axis serves every peak of a recording, so that a louder one always looks louder.
-pub fn level_axis(recording: Recording) -> Axis {
-  quietest = recording.peaks.map(peak => peak.background).min() else 40.0
-  highest = recording.peaks.map(peak => loudest(peak.readings).level).max() else 70.0
+pub fn level_axis(loaded: Recording) -> Axis {
+  quietest = loaded.peaks.map(peak => peak.background).min() else 40.0
+  highest = loaded.peaks.map(peak => loudest(peak.readings).level).max() else 70.0
   low = ((to_float(quietest) - 3.0) / 5.0).floor() * 5.0
   Axis { low, high: max(((to_float(highest) + 5.0) / 5.0).ceil() * 5.0, low + 20.0) }
 }
@@ -87,10 +87,10 @@ pub fn stems(points: [Point]) -> Text { points.map(point => "M{point.x},100V{poi
 // With round caps, each of these lines of no length is a dot that doesn't stretch.
 pub fn dots(points: [Point]) -> Text { points.map(point => "M{point.x},{point.y}h0").join(" ") }
 
-pub fn outline_of(recording: Recording, levels: Axis) -> List<Point?> {
-  across = Axis { low: 0.0, high: F64(max(recording.outline.size - 1, 1)) }
-  List.filled_by(recording.outline.size, i => {
-    recording.outline[i].map(level => Point { x: across.at(F64(i)), y: levels.y(level) })
+pub fn outline_of(loaded: Recording, levels: Axis) -> List<Point?> {
+  across = Axis { low: 0.0, high: F64(max(loaded.outline.size - 1, 1)) }
+  List.filled_by(loaded.outline.size, i => {
+    loaded.outline[i].map(level => Point { x: across.at(F64(i)), y: levels.y(level) })
   })
 }
 

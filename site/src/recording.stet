@@ -66,6 +66,8 @@ pub data Peak {
 pub fn Peak.start(self) -> Time { @readings[0].at }
 pub fn Peak.end(self) -> Time { @readings[@readings.size - 1].at }
 
+// A recording as it was loaded and saved, with its trains as they were listed. For the trains as
+// they stand now, see `CorrectedRecording` in corrections.stet.
 pub data Recording {
   start: Time,
   end: Time,
@@ -76,11 +78,6 @@ pub data Recording {
 } where is_in_time_order(peaks)
 
 pub Recording is Json { is_saved = true }
-
-// Whether any peak has a wind reading, even one that a review trims off.
-pub fn Recording.has_wind(self) -> Bool {
-  @peaks.any(peak => peak.readings.any(reading => reading.wind is not none))
-}
 
 pub fn is_in_time_order(peaks: [Peak]) -> Bool {
   claim result == every i in 1..peaks.size { peaks[i - 1].at < peaks[i].at }

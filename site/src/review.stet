@@ -1,6 +1,6 @@
 // What the engineer has decided about each peak of a recording. A peak is known by its position.
 import json { Json }
-import ./corrections { Correction, Roster, count_running }
+import ./corrections { CorrectedRecording, Correction, Roster, count_running }
 import ./recording { Peak, Recording }
 import ./rule { Rule }
 import ./timetable
@@ -49,25 +49,25 @@ pub Review is Json
 pub fn untrimmed(peak: Peak) -> Trim { Trim { first: 0, last: peak.readings.size - 1 } }
 
 // Every peak starts out waiting, with its likely train.
-pub fn Review.new(recording: Recording, take rule: Rule) -> Review {
-  claim result.fits(recording)
+pub fn Review.new(loaded: Recording, take rule: Rule) -> Review {
+  claim result.fits_loaded(loaded)
   claim result.rule == rule and result.corrections.is_empty()
   claim every i, decision in result.decisions {
     decision.verdict == :waiting
-      and decision.train == timetable.likely_train(recording.trains, recording.peaks[i].at)
-      and decision.trim == Trim { first: 0, last: recording.peaks[i].readings.size - 1 }
+      and decision.train == timetable.likely_train(loaded.trains, loaded.peaks[i].at)
+      and decision.trim == Trim { first: 0, last: loaded.peaks[i].readings.size - 1 }
   }
 
-  decisions = recording.peaks.map(peak => Decision {
-    train: timetable.likely_train(recording.trains, peak.at),
+  decisions = loaded.peaks.map(peak => Decision {
+    train: timetable.likely_train(loaded.trains, peak.at),
     trim: untrimmed(peak),
   })
 
   Review { decisions, rule }
 }
 
-// Whether this could be a review of that recording, whose trains have been corrected.
-pub fn Review.fits(self, recording: Recording) -> Bool {
+// Whether this could be a review of that recording.
+pub fn Review.fits(self, recording: CorrectedRecording) -> Bool {
   claim result
     == (@decisions.size == recording.peaks.size and every i in 0..@decisions.size {
       @decisions[i].fits(recording.peaks[i], recording.trains.size)

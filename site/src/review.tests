@@ -67,10 +67,10 @@ test "the next waiting peak is a later one, or else an earlier one" {
 test "a review doesn't fit another recording" {
   peaks = [100, 120, 300, 900].map(start => peak_from(start, [60.0, 70.0, 60.0]))
   trains = trains_at([101, 301])
-  expect fresh().fits(recording_of(peaks, trains))
-  expect not fresh().fits(recording_of(peaks[..3], trains))
-  expect not fresh().fits(recording_of(peaks, trains[..1]))
-  expect not fresh().fits(recording_of(peaks[..3] + [peak_from(900, [70.0])], trains))
+  expect fresh().fits_loaded(recording_of(peaks, trains))
+  expect not fresh().fits_loaded(recording_of(peaks[..3], trains))
+  expect not fresh().fits_loaded(recording_of(peaks, trains[..1]))
+  expect not fresh().fits_loaded(recording_of(peaks[..3] + [peak_from(900, [70.0])], trains))
 }
 
 // The rest of this file compares corrections with a plain model, written from README.md's rules.

@@ -1,4 +1,5 @@
 import ./detection
+import ./fixtures { uncorrected }
 import ./meter_log
 import ./passes { Flag, assess_all }
 import ./review { Review }
@@ -6,8 +7,8 @@ import ./rule { Rule }
 import ./train_times
 
 test "the sample has a peak for each sound, and one pass with each flag but No wind reading" {
-  recording = detection.make_recording(readings(), trains())
-  found = assess_all(recording, Review(recording, Rule {}))
+  loaded = detection.make_recording(readings(), trains())
+  found = assess_all(uncorrected(loaded), Review(loaded, Rule {}))
 
   // Two trains overlap, and a crow and a gust each come with a train.
   expect found.size == services.size + intruders.size - 3

@@ -1,9 +1,10 @@
 // What has become of each train, and which others it overlaps.
 import fields
+import ./corrections { CorrectedRecording }
 import ./outcome { Outcome }
 import ./overlaps
 import ./passes { Pass }
-import ./recording { Recording, Train, may_pass_at }
+import ./recording { Train, may_pass_at }
 import ./rule { OverlapSeconds }
 import ./units { Level, Time, clock, second }
 import ./wording
@@ -27,7 +28,7 @@ pub data Row {
 pub Row is fields.Fields
 
 pub fn rows(
-  recording: Recording,
+  recording: CorrectedRecording,
   passes: [Pass],
   outcome: Outcome,
   within: OverlapSeconds,
@@ -65,7 +66,7 @@ pub fn rows(
 
 fn row_for(
   position: Size,
-  recording: Recording,
+  recording: CorrectedRecording,
   passes: [Pass],
   outcome: Outcome,
   within: OverlapSeconds,

@@ -1,26 +1,28 @@
-import ./fixtures { peak_from, recording_of, trains_at }
+import ./fixtures { peak_from, recording_of, trains_at, uncorrected }
 import ./outcome { conclude }
 import ./passes { assess_all }
+import ./recording { Recording }
 import ./review { Rejection, Review }
 import ./rule { Rule }
 
-fn rows_for(recording: Recording, review: Review) -> List<Row> {
+fn rows_for(loaded: Recording, review: Review) -> List<Row> {
+  recording = uncorrected(loaded)
   passes = assess_all(recording, review)
   rows(recording, passes, conclude(passes, review.rule), review.rule.overlap_seconds)
 }
 
 test "trains that are far apart are named if one peak holds them, beside those that are close" {
-  recording = recording_of([peak_from(100, List.filled(31, 70.0))], trains_at([100, 130, 138, 300]))
-  expect rows_for(recording, Review(recording, Rule {})).map(row => row.overlaps)
+  loaded = recording_of([peak_from(100, List.filled(31, 70.0))], trains_at([100, 130, 138, 300]))
+  expect rows_for(loaded, Review(loaded, Rule {})).map(row => row.overlaps)
     == ["Train at 130", "Train at 100, Train at 138", "Train at 130", ""]
 }
 
 test "a train shows its accepted pass, or else a waiting peak, or else a rejected one" {
   peaks = [peak_from(80, [61.0]), peak_from(100, [62.0]), peak_from(120, [63.0])]
-  recording = recording_of(peaks, trains_at([100]))
-  var review = Review(recording, Rule {})
+  loaded = recording_of(peaks, trains_at([100]))
+  var review = Review(loaded, Rule {})
   review.reject(0, Rejection { reason: :road })
-  expect rows_for(recording, review).map(row => (row.status, row.level)) == [("To review", 62.0)]
+  expect rows_for(loaded, review).map(row => (row.status, row.level)) == [("To review", 62.0)]
   review.accept(2)
-  expect rows_for(recording, review).map(row => (row.status, row.level)) == [("Counted", 63.0)]
+  expect rows_for(loaded, review).map(row => (row.status, row.level)) == [("Counted", 63.0)]
 }

@@ -10,13 +10,7 @@ import ./widths { at_usual_width }
 pub type Way = later | earlier
 
 // A blank `from` chooses trains whenever they're listed.
-pub fn shift(
-  amount: Str,
-  way: Way,
-  direction: Direction?,
-  from: Str,
-  recording: Recording,
-) -> Change {
+pub fn shift(amount: Str, way: Way, direction: Direction?, from: Str, loaded: Recording) -> Change {
   count = amount.trim().parse_digits(10) else 0
   if count == 0 {
     fail Problem { message: "Give a whole number of seconds, such as 90." }
@@ -24,34 +18,34 @@ pub fn shift(
 
   seconds = Seconds.of(if way == :later { count } else { -count })
     else fail Problem { message: "A train's shifts can't total over an hour." }
-  start: Time? = if from.is_blank() { none } else { on_the_clock(undated(from), recording) }
+  start: Time? = if from.is_blank() { none } else { on_the_clock(undated(from), loaded) }
   :shift(Shift { seconds, direction, from: start })
 }
 
-pub fn real_time(train: TrainId, time: Str, recording: Recording) -> Change {
-  :real_time(train, exact(time, recording))
+pub fn real_time(train: TrainId, time: Str, loaded: Recording) -> Change {
+  :real_time(train, exact(time, loaded))
 }
 
 pub fn addition(
   typed_name: Str,
   time: Str,
   direction: Direction?,
-  recording: Recording,
+  loaded: Recording,
   so_far: [Correction],
 ) -> Change {
   name = at_usual_width(typed_name)
   if name.is_empty() { fail Problem { message: "Give the train a name." } }
   number = corrections.next_number(so_far)
-  :add(Addition { number, name, at: exact(time, recording), direction })
+  :add(Addition { number, name, at: exact(time, loaded), direction })
 }
 
-fn exact(text: Str, recording: Recording) -> Time {
+fn exact(text: Str, loaded: Recording) -> Time {
   stamp = undated(text)
   if stamp.is_to_the_minute {
     fail Problem { message: "A real time needs its seconds, as in 09:14:02." }
   }
 
-  on_the_clock(stamp, recording)
+  on_the_clock(stamp, loaded)
 }
 
 fn undated(text: Str) -> Stamp {
@@ -60,6 +54,6 @@ fn undated(text: Str) -> Stamp {
   stamp
 }
 
-fn on_the_clock(stamp: Stamp, recording: Recording) -> Time {
-  on_nearer_day(stamp.after_midnight, recording.start, recording.end)
+fn on_the_clock(stamp: Stamp, loaded: Recording) -> Time {
+  on_nearer_day(stamp.after_midnight, loaded.start, loaded.end)
 }

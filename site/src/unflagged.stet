@@ -1,6 +1,6 @@
 // Accepts the peaks that have nothing wrong with them, in one go.
+import ./corrections { CorrectedRecording }
 import ./passes { Flag, Pass, assess_all }
-import ./recording { Recording }
 import ./review { Decision, Review }
 
 spec fn is_plain(pass: Pass) -> Bool {
@@ -55,7 +55,7 @@ fn offered(all: [Pass]) -> List<Bool> {
 
 pub fn count(all: [Pass]) -> Size { offered(all).count(it => it) }
 
-pub fn accept(edit review: Review, recording: Recording) {
+pub fn accept(edit review: Review, recording: CorrectedRecording) {
   require review.fits(recording)
   spec before = assess_all(recording, old review)
   claim succeeds

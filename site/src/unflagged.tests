@@ -1,13 +1,14 @@
-import ./fixtures { peak_from, recording_of, trains_at }
+import ./fixtures { peak_from, recording_of, trains_at, uncorrected }
+import ./recording { Recording }
 import ./review { Reason, Rejection, Trim, Verdict }
 import ./rule { Rule }
 
 const lenient = Rule { counts_overlaps: true, counts_unmeasured_wind: true }
 
 // The positions of the peaks that the button accepts.
-fn newly_accepted(take review: Review, recording: Recording) -> List<Int> {
+fn newly_accepted(take review: Review, loaded: Recording) -> List<Int> {
   before = copy review
-  accept(edit review, recording)
+  accept(edit review, uncorrected(loaded))
   List
     .filled_by(before.decisions.size, i => i)
     .filter(i => review.decisions[i] != before.decisions[i])
@@ -24,21 +25,21 @@ test "a peak with any flag is left, even if the rule would let it count" {
   ]
 
   peaks[4].has_gap = true
-  recording = recording_of(peaks, trains_at([100, 104, 300, 500, 700, 900, 1100]))
-  review = Review(recording, each(Rule {}, lenient))
-  expect assess_all(recording, review).flat_map(pass => pass.flags()) == Flag.all
-  expect newly_accepted(review, recording) == [5]
+  loaded = recording_of(peaks, trains_at([100, 104, 300, 500, 700, 900, 1100]))
+  review = Review(loaded, each(Rule {}, lenient))
+  expect assess_all(uncorrected(loaded), review).flat_map(pass => pass.flags()) == Flag.all
+  expect newly_accepted(review, loaded) == [5]
 }
 
 test "peaks that have the same train are left, until just one of them is in question" {
   peaks = [80, 100, 120, 300].map(at => peak_from(at, [70.0]))
-  recording = recording_of(peaks, trains_at([100, 300]))
-  var review = Review(recording, Rule {})
-  expect newly_accepted(review, recording) == [3]
+  loaded = recording_of(peaks, trains_at([100, 300]))
+  var review = Review(loaded, Rule {})
+  expect newly_accepted(review, loaded) == [3]
   review.reject(0, Rejection { reason: :road })
-  expect newly_accepted(review, recording) == [3]
+  expect newly_accepted(review, loaded) == [3]
   review.rematch(2, none)
-  expect newly_accepted(review, recording) == [1, 3]
+  expect newly_accepted(review, loaded) == [1, 3]
 }
 
 test "a flagged peak holds back another with its train, until it's rejected as some other sound" {
@@ -47,16 +48,16 @@ test "a flagged peak holds back another with its train, until it's rejected as s
     peak_from(100 + 20 * i, [70.0], wind: if i == windy { 9.0 } else { 2.0 })
   })
 
-  recording = recording_of(peaks, trains_at([100]))
-  var review = Review(recording, Rule {})
-  expect newly_accepted(review, recording) == []
+  loaded = recording_of(peaks, trains_at([100]))
+  var review = Review(loaded, Rule {})
+  expect newly_accepted(review, loaded) == []
   review.accept(windy)
-  expect newly_accepted(review, recording) == []
+  expect newly_accepted(review, loaded) == []
 
   reason = each(Reason.all)
   review.reject(windy, Rejection { reason, note: "Seen on the trace" })
   holds_back = reason.label is "Wind gust" | "Overlapping trains" | "Other"
-  expect newly_accepted(review, recording) == if holds_back { [] } else { [1 - windy] }
+  expect newly_accepted(review, loaded) == if holds_back { [] } else { [1 - windy] }
 }
 
 expect count([]) == 0
@@ -77,8 +78,8 @@ test "the button does what accepting each uncontested, unflagged peak by hand do
     peak
   })
 
-  recording = recording_of(peaks, trains_at([2000, 3000, 4000, 5000]))
-  var review = Review(recording, Rule {})
+  loaded = recording_of(peaks, trains_at([2000, 3000, 4000, 5000]))
+  var review = Review(loaded, Rule {})
   for i, sound in sounds {
     review.rematch(i, sound.train)
     if sound.is_trimmed { review.trim(i, Trim { first: 0, last: 0 }) }
@@ -108,7 +109,7 @@ test "the button does what accepting each uncontested, unflagged peak by hand do
     accepted += 1
   }
 
-  expect count(assess_all(recording, review)) == accepted
-  accept(edit review, recording)
+  expect count(assess_all(uncorrected(loaded), review)) == accepted
+  accept(edit review, uncorrected(loaded))
   expect review == by_hand
 }

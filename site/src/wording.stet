@@ -1,8 +1,8 @@
 // Puts the rule, the corrections and the result into words.
-import ./corrections { Change, Correction, TrainId, additions }
+import ./corrections { Change, CorrectedRecording, Correction, TrainId, additions }
 import ./outcome { Outcome }
 import ./passes { Pass }
-import ./recording { Recording, Train }
+import ./recording { Train }
 import ./review { Effect }
 import ./rule { Rule }
 import ./units { Level, Time, clock, length_text, second }
@@ -87,7 +87,7 @@ fn averaging(rule: Rule) -> Text {
   "The energy mean of the loudest {rule.loudest_averaged} of {passes}"
 }
 
-pub fn conditions(rule: Rule, recording: Recording) -> List<Text> {
+pub fn conditions(rule: Rule, recording: CorrectedRecording) -> List<Text> {
   var all: List<Text> = ["At least {rule.least_margin} dB above the background"]
   if recording.has_wind() {
     all.push("Wind of at most {rule.most_wind} m/s")
