@@ -19,11 +19,11 @@ pub fn in_peak(trains: [Train], peak: Peak, matched: Size?, within: OverlapSecon
         or by_rough_times(trains, peak, within).has(i))
   }
 
-  flagged = by_given_times(trains, peak, matched, within)
-    + by_given_times(trains, peak, likely_train(trains, peak.at), within)
-    + by_rough_times(trains, peak, within)
-
-  if flagged.is_empty() { [] } else { positions_where(trains, i => flagged.has(i)) }
+  around_match = by_given_times(trains, peak, matched, within)
+  around_likely = by_given_times(trains, peak, likely_train(trains, peak.at), within)
+  rough = by_rough_times(trains, peak, within)
+  if around_match.is_empty() and around_likely.is_empty() and rough.is_empty() { return [] }
+  positions_where(trains, i => around_match.has(i) or around_likely.has(i) or rough.has(i))
 }
 
 // `own` is the train that the peak is taken to be, if any.
