@@ -103,6 +103,8 @@ pub fn Roster.new(loaded: Recording, corrections: [Correction]) -> Roster {
     Corrected { id: :listed(i), train: retimed(loaded.trains[i], i, corrections) }
   })
 
+  // A survey with no corrections always opens, with each train where its decisions expect it. An
+  // older page may have saved two with one name and time, which the checks below would refuse.
   if corrections.is_empty() { return Roster { running: listed, cancelled: [] } }
 
   all = with_additions(listed, corrections)
@@ -118,6 +120,7 @@ pub fn Roster.new(loaded: Recording, corrections: [Correction]) -> Roster {
 
 // It's none if the corrections aren't allowed.
 pub fn count_running(loaded: Recording, corrections: [Correction]) -> Size? {
+  // A roster would give the same answer, but would copy every train each time a review is checked.
   if corrections.is_empty() { return loaded.trains.size }
   roster = Roster(loaded, corrections) catch _ { return none }
   roster.running.size

@@ -97,6 +97,12 @@ test "two trains can't have one name and time, even if one is cancelled" {
     == "Two trains would be named A and timed at 02:03:00."
 }
 
+test "an older survey that has a train twice still opens, while it has no corrections" {
+  twice = loaded_with(List.filled(2, Train { name: "A", at: 2 * hour }))
+  expect after([], recording: twice) == "A 02:00:00, A 02:00:00" and count_running(twice, []) == 2
+  expect after([shift(1)], recording: twice) == "Two trains would be named A and timed at 02:00:01."
+}
+
 test "a train's shifts can total an hour either way, and no more" {
   expect after([shift(3000), shift(600, direction: :down)]).ends_with("B 03:01:00")
   expect after([shift(3600), shift(-7200)]).starts_with("A 01:00:00")

@@ -52,7 +52,7 @@ pub fn untrimmed(peak: Peak) -> Trim { Trim { first: 0, last: peak.readings.size
 
 // Every peak starts out waiting, with its likely train.
 pub fn Review.new(loaded: Recording, take rule: Rule) -> Review {
-  claim result.fits_loaded(loaded)
+  claim all_fit(result.decisions, loaded.peaks, loaded.trains.size)
   claim result.rule == rule and result.corrections.is_empty()
   claim every i, decision in result.decisions {
     decision.verdict == :waiting
@@ -68,30 +68,31 @@ pub fn Review.new(loaded: Recording, take rule: Rule) -> Review {
   Review { decisions, rule }
 }
 
+// Whether there's a decision for each peak, which names only readings and trains that exist.
+spec fn all_fit(decisions: [Decision], peaks: [Peak], train_count: Size) -> Bool {
+  decisions.size == peaks.size
+    and every i in 0..decisions.size { decisions[i].fits(peaks[i], train_count) }
+}
+
 // Whether this could be a review of that recording.
 pub fn Review.fits(self, recording: CorrectedRecording) -> Bool {
-  claim result
-    == (@decisions.size == recording.peaks.size and every i in 0..@decisions.size {
-      @decisions[i].fits(recording.peaks[i], recording.trains.size)
-    })
+  claim result == all_fit(@decisions, recording.peaks, recording.trains.size)
 
   @decisions_fit(recording.peaks, recording.trains.size)
 }
 
-// The same, for a recording as it was loaded. A review that was saved may have been tampered with.
+// The same, once the review's own corrections are applied, which have to be allowed. A review that
+// was saved may have been tampered with.
 pub fn Review.fits_loaded(self, loaded: Recording) -> Bool {
   claim result
     == (count_running(loaded, @corrections) is some(count)
-      and @decisions.size == loaded.peaks.size
-      and every i in 0..@decisions.size { @decisions[i].fits(loaded.peaks[i], count) })
+      and all_fit(@decisions, loaded.peaks, count))
 
   count_running(loaded, @corrections) is some(count) and @decisions_fit(loaded.peaks, count)
 }
 
 fn Review.decisions_fit(self, peaks: [Peak], train_count: Size) -> Bool {
-  claim result
-    == (@decisions.size == peaks.size
-      and every i in 0..@decisions.size { @decisions[i].fits(peaks[i], train_count) })
+  claim result == all_fit(@decisions, peaks, train_count)
 
   if @decisions.size != peaks.size { return false }
   for i, decision in @decisions {
