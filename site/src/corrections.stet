@@ -268,7 +268,7 @@ fn shifted(listed: Train, corrections: [Correction]) -> Time {
 
 pub fn Roster.trains(self) -> List<Train> { trains_of(@running) }
 
-pub fn trains_of(all: [Corrected]) -> List<Train> { all.map(it => it.train) }
+fn trains_of(all: [Corrected]) -> List<Train> { all.map(it => it.train) }
 
 pub fn Roster.position_of(self, id: TrainId) -> Size? { @running.find_where(it => it.id == id) }
 
@@ -281,6 +281,8 @@ pub type CorrectedRecording {
   pub readonly end: Time,
   pub readonly peaks: List<Peak>,
   pub readonly trains: List<Train>,
+  // These only have rows on the Trains screen.
+  pub readonly cancelled: List<Train>,
 }
   claim is_in_time_order(@peaks)
 
@@ -290,6 +292,7 @@ pub fn Roster.applied_to(self, loaded: Recording) -> CorrectedRecording {
     end: loaded.end,
     peaks: loaded.peaks,
     trains: @trains(),
+    cancelled: trains_of(@cancelled),
   }
 }
 

@@ -9,7 +9,7 @@ import ./passes { Pass }
 import ./recording { Train }
 import ./review { Review }
 import ./rule { Rule }
-import ./train_report
+import ./train_report { Status, has_no_peak }
 import ./units { Level, WindSpeed, clock }
 import ./wording
 
@@ -137,13 +137,6 @@ pub fn trains_with_no_peak(recording: CorrectedRecording, passes: [Pass]) -> Lis
     })
 }
 
-fn has_no_peak(train: Size, recording: CorrectedRecording, passes: [Pass]) -> Bool {
-  require train < recording.trains.size
-
-  recording.trains[train].may_pass_between(recording.start, recording.end)
-    and not passes.any(pass => pass.train == train)
-}
-
 pub data CorrectionRow { position: Size, change: Text, reason: Text }
 
 pub CorrectionRow is fields.Fields
@@ -231,7 +224,7 @@ pub fn to_csv(
       "",
       "",
       "",
-      train_report.no_peak,
+      Status.no_peak.label(),
       "",
       row.notes,
     ])

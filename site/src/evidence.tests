@@ -225,7 +225,7 @@ test "every train that passed during the readings is in the file, however its pe
   recording = uncorrected(loaded)
   passes = assess_all(recording, review)
   on_screen = train_report.rows(recording, passes, conclude(passes, review.rule), 10)
-  unheard = on_screen.filter(row => row.status == "No peak").sorted_by(row => row.time[..])
+  unheard = on_screen.filter(row => row.status_label == "No peak").sorted_by(row => row.time[..])
   expect file[7..].map(cells => cells.join("|"))
     == unheard.map(row => "{row.time}|{row.name}|{row.direction}||||No peak||")
 }

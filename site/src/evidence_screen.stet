@@ -8,7 +8,7 @@ import ./desk
 import ./evidence { Row, TrainRow }
 import ./library
 import ./result_panel { SiteLevel }
-import ./train_report
+import ./train_report { Status }
 import ./units { clock }
 import ./wording
 
@@ -135,7 +135,11 @@ view TrainTable(rows: List<TrainRow>) {
 
   <data_table.Table table={@table} label="Trains with no peak">
     view cell(row, field) {
-      if field == "standing" { "{train_report.no_peak}" } else { "{@table.cell_text(row, field)}" }
+      if field == "standing" {
+        "{Status.no_peak.label()}"
+      } else {
+        "{@table.cell_text(row, field)}"
+      }
     }
   </data_table.Table>
 }

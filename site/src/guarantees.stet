@@ -184,11 +184,11 @@ pub proof fn no_peak_means_the_same(recording: CorrectedRecording, review: Revie
   require review.fits(recording)
 
   spec passes = assess_all(recording, review)
-  claim if train_report.rows(
+  claim if train_report.running_rows(
     recording, passes, found, review.rule.overlap_seconds,
   ) returns on_screen {
     every i, shown in on_screen {
-      (shown.status == "No peak")
+      (shown.status_label == "No peak")
         == any row in evidence.trains_with_no_peak(recording, passes) { row.position == i }
     }
   }

@@ -1,33 +1,84 @@
 // What has become of each train, and which others it overlaps.
 import fields
 import ./corrections { CorrectedRecording }
-import ./outcome { Outcome }
+import ./outcome { Outcome, Standing }
 import ./overlaps
 import ./passes { Pass }
 import ./recording { Train, may_pass_at }
 import ./rule { OverlapSeconds }
-import ./units { Level, Time, clock, second }
+import ./units { Level, Time, clock, minute, second }
 import ./wording
 
-pub const no_peak = "No peak"
+// A train that has a peak takes the standing of its best one.
+pub type Status = has_peak(Standing) | no_peak | not_recorded | cancelled
+
+pub fn Status.label(self) -> Str {
+  match self {
+    :has_peak(standing) => standing.label
+    :no_peak => "No peak"
+    :not_recorded => "Not recorded"
+    :cancelled => "Cancelled"
+  }
+}
+
+// A train's position among those that run, or among those that are cancelled.
+pub type Place = running(Size) | cancelled(Size)
 
 pub data Row {
-  position: Int,
+  place: Place,
   at: Time,
+  status: Status,
+  peak: Size?,
+  // The rest are the table's cells, by which it sorts, searches and filters.
   time: Text,
   // It's empty unless the train was moved or added.
   listed: Text,
   name: Text,
   direction: Text,
-  status: Text,
-  peak: Size?,
+  status_label: Text,
   level: Level?,
   overlaps: Text,
 }
 
 pub Row is fields.Fields
 
+// The table tells its rows apart by text.
+pub fn Row.key(self) -> Text {
+  match @place {
+    :running(position) => "running {position}"
+    :cancelled(position) => "cancelled {position}"
+  }
+}
+
+// Every train has a row, in time order. One that's cancelled follows any that runs at its time.
 pub fn rows(
+  recording: CorrectedRecording,
+  passes: [Pass],
+  outcome: Outcome,
+  within: OverlapSeconds,
+) -> List<Row> {
+  claim result.size == recording.trains.size + recording.cancelled.size
+  claim every row in running_rows(recording, passes, outcome, within) { result.has(row) }
+  claim every i, train in recording.cancelled {
+    any row in result {
+      row.place == :cancelled(i)
+        and row.name == train.name
+        and row.at == train.at
+        and row.status_label == "Cancelled"
+    }
+  }
+
+  claim every i in 1..result.size { result[i - 1].at <= result[i].at }
+
+  cancelled = List.filled_by(recording.cancelled.size, i => {
+    row_for(:cancelled(i), recording.cancelled[i], :cancelled, none, "")
+  })
+
+  (running_rows(recording, passes, outcome, within) + cancelled).sorted_by(row => row.at)
+}
+
+// The rows of the trains that run, by their positions.
+pub fn running_rows(
   recording: CorrectedRecording,
   passes: [Pass],
   outcome: Outcome,
@@ -36,14 +87,17 @@ pub fn rows(
   spec trains = recording.trains
   claim result.size == trains.size
   claim every i, row in result {
-    row.position == i and row.name == trains[i].name and row.time == clock(trains[i].at)
+    row.place == :running(i)
+      and row.at == trains[i].at
+      and row.name == trains[i].name
+      and row.time == clock(trains[i].at)
   }
 
   claim every i in 0..trains.size {
     match best_pass(passes, i) {
       some(pass) => result[i].peak == pass.peak
         and result[i].level == pass.level
-        and result[i].status == outcome.standing(pass).label
+        and result[i].status_label == outcome.standing(pass).label
       none => result[i].peak is none and result[i].level is none
     }
   }
@@ -52,7 +106,7 @@ pub fn rows(
   claim every i in 0..trains.size {
     every moment: Time {
       if may_pass_at(trains[i], moment) and recording.start <= moment <= recording.end {
-        result[i].peak is not none or result[i].status == "No peak"
+        result[i].peak is not none or result[i].status_label == "No peak"
       }
     }
   }
@@ -61,61 +115,53 @@ pub fn rows(
     result[i].overlaps == wording.train_names(trains, overlapping_with(trains, passes, i, within))
   }
 
-  List.filled_by(recording.trains.size, i => row_for(i, recording, passes, outcome, within))
+  List.filled_by(recording.trains.size, i => {
+    best = best_pass(passes, i)
+    status: Status = match best {
+      some(pass) => :has_peak(outcome.standing(pass))
+      none if has_no_peak(i, recording, passes) => :no_peak
+      none => :not_recorded
+    }
+
+    others = overlapping_with(recording.trains, passes, i, within)
+    row_for(
+      :running(i),
+      recording.trains[i],
+      status,
+      best,
+      wording.train_names(recording.trains, others),
+    )
+  })
 }
 
-fn row_for(
-  position: Size,
-  recording: CorrectedRecording,
-  passes: [Pass],
-  outcome: Outcome,
-  within: OverlapSeconds,
-) -> Row {
-  train = recording.trains[position]
-  best = best_pass(passes, position)
-  was_recorded = train.may_pass_between(recording.start, recording.end)
-  unheard = if was_recorded { no_peak } else { "Not recorded" }
-  others = overlapping_with(recording.trains, passes, position, within)
-
+fn row_for(place: Place, train: Train, status: Status, best: Pass?, others: Str) -> Row {
   Row {
-    position,
+    place,
     at: train.at,
+    status,
+    peak: best?.peak,
     time: clock(train.at),
     listed: listing(train),
     name: train.name,
     direction: train.direction?.label else "",
-    status: if best is some(pass) { outcome.standing(pass).label } else { unheard },
-    peak: best?.peak,
+    status_label: status.label(),
     level: best?.level,
-    overlaps: wording.train_names(recording.trains, others),
+    overlaps: others,
   }
 }
 
-// Puts the cancelled trains among those that run. Their positions follow those of the others.
-pub fn with_cancelled(running: [Row], cancelled: [Train]) -> List<Row> {
-  claim result.size == running.size + cancelled.size and every row in running { result.has(row) }
-  claim every train in cancelled {
-    any row in result {
-      row.name == train.name and row.at == train.at and row.status == "Cancelled"
-    }
-  }
+// Whether a train may have passed during the readings, though no peak is matched to it. The
+// evidence goes by this too.
+pub fn has_no_peak(train: Size, recording: CorrectedRecording, passes: [Pass]) -> Bool {
+  require train < recording.trains.size
+  spec it = recording.trains[train]
+  claim result
+    == (it.at <= recording.end
+      and (recording.start <= it.at or (it.is_to_the_minute and recording.start < it.at + minute))
+      and every pass in passes { pass.train != train })
 
-  claim every i in 1..result.size { result[i - 1].at <= result[i].at }
-
-  others = List.filled_by(cancelled.size, i => Row {
-    position: running.size + i,
-    at: cancelled[i].at,
-    time: clock(cancelled[i].at),
-    listed: listing(cancelled[i]),
-    name: cancelled[i].name,
-    direction: cancelled[i].direction?.label else "",
-    status: "Cancelled",
-    peak: none,
-    level: none,
-    overlaps: "",
-  })
-
-  (running + others).sorted_by(row => row.at)
+  recording.trains[train].may_pass_between(recording.start, recording.end)
+    and not passes.any(pass => pass.train == train)
 }
 
 fn listing(train: Train) -> Text {

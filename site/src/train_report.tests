@@ -1,4 +1,5 @@
-import ./fixtures { peak_from, recording_of, trains_at, uncorrected }
+import ./corrections { Addition, Change, Correction, Roster }
+import ./fixtures { peak_from, recording_of, trains_at }
 import ./outcome { conclude }
 import ./passes { assess_all }
 import ./recording { Recording }
@@ -6,7 +7,7 @@ import ./review { Rejection, Review }
 import ./rule { Rule }
 
 fn rows_for(loaded: Recording, review: Review) -> List<Row> {
-  recording = uncorrected(loaded)
+  recording = Roster(loaded, review.corrections).applied_to(loaded)
   passes = assess_all(recording, review)
   rows(recording, passes, conclude(passes, review.rule), review.rule.overlap_seconds)
 }
@@ -22,7 +23,30 @@ test "a train shows its accepted pass, or else a waiting peak, or else a rejecte
   loaded = recording_of(peaks, trains_at([100]))
   var review = Review(loaded, Rule {})
   review.reject(0, Rejection { reason: :road })
-  expect rows_for(loaded, review).map(row => (row.status, row.level)) == [("To review", 62.0)]
+  expect rows_for(loaded, review).map(row => (row.status_label, row.level)) == [("To review", 62.0)]
   review.accept(2)
-  expect rows_for(loaded, review).map(row => (row.status, row.level)) == [("Counted", 63.0)]
+  expect rows_for(loaded, review).map(row => (row.status_label, row.level)) == [("Counted", 63.0)]
+}
+
+test "cancelled trains take their places by time, and every row has a key of its own" {
+  loaded = recording_of([peak_from(100, [70.0])], trains_at([100, 200, 90_000]))
+  changes: List<Change> = [
+    :add(Addition { number: 1, name: "X", at: 100 * second }),
+    :add(Addition { number: 2, name: "Y", at: 150 * second }),
+    :cancel(:listed(0)),
+    :cancel(:added(2)),
+  ]
+
+  var review = Review(loaded, Rule {})
+  _ = review.correct(loaded, changes.map(change => Correction { change, reason: "Checked" }))
+  found = rows_for(loaded, review)
+  expect found.map(row => (row.name, row.status)) == [
+    ("X", :has_peak(:waiting)),
+    ("Train at 100", :cancelled),
+    ("Y", :cancelled),
+    ("Train at 200", :no_peak),
+    ("Train at 90000", :not_recorded),
+  ]
+
+  expect Set.of(found.map(row => row.key())).size == found.size
 }

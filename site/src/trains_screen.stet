@@ -13,21 +13,19 @@ type Form = shift | addition | real_time(Corrected) | cancellation(Corrected)
 pub view TrainsScreen() {
   var form: Form? = none
 
-  live rows = train_report.with_cancelled(
-    train_report.rows(desk.recording, desk.all_passes, desk.result, desk.rule.overlap_seconds),
-    corrections.trains_of(desk.roster.cancelled),
-  )
+  live rows =
+    train_report.rows(desk.recording, desk.all_passes, desk.result, desk.rule.overlap_seconds)
   live columns = [
     column("time", "Timed at", width: 110),
     column("listed", "Listed at", width: 110),
     column("name", "Train", cell_class: "wrap"),
     column("direction", "Direction", filter: true, width: 110),
-    column("status", "Status", filter: true),
+    column("status_label", "Status", filter: true),
     column("level", "Level (dB)", width: 120),
     column("overlaps", "Overlaps with", width: 260, cell_class: "wrap"),
     column("correct", "Correct", sortable: false, width: 100, has_data: false),
   ]
-  live table = data_table.table(@rows, row => "{row.position}", @columns, is_paged: false)
+  live table = data_table.table(@rows, row => row.key(), @columns, is_paged: false)
 
   <div class="report">
     <header>
@@ -47,22 +45,28 @@ pub view TrainsScreen() {
     <h3>"Timetable"</h3>
     <DataTable table={@table} label="Trains">
       view cell(row, field) {
-        if field == "status" and row.peak is some(peak) {
+        if field == "status_label" and row.peak is some(peak) {
           <button
             class="link"
-            aria-label="{row.name}: {row.status}"
+            aria-label="{row.name}: {row.status_label}"
             on.click={desk.show_peak(peak)}
           >
-            {row.status}
+            {row.status_label}
           </button>
         } else if field == "overlaps" and row.overlaps != "" {
           <FlagBadge flag={:overlap}/> " {row.overlaps}"
         } else if field == "correct" {
-          if desk.roster.running.get(row.position) is some(train) {
-            <RowButton label="Give {row.name} its real time" on.click={@form = :real_time(train)}>
+          if row.place is :running(position) {
+            <RowButton
+              label="Give {row.name} its real time"
+              on.click={@form = :real_time(desk.roster.running[position])}
+            >
               <Icon name={icons.clock}/>
             </RowButton>
-            <RowButton label="Cancel {row.name}" on.click={@form = :cancellation(train)}>
+            <RowButton
+              label="Cancel {row.name}"
+              on.click={@form = :cancellation(desk.roster.running[position])}
+            >
               <Icon name={icons.ban}/>
             </RowButton>
           }
