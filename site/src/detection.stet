@@ -17,6 +17,10 @@ const longest_dropout = 10 * second
 const harmless_step = second / 2
 
 const context = 6 * second
+
+// Each point of the outline stands for a stretch of the recording, and is blank if that has no
+// reading. With shorter stretches, a slow meter's outline would be full of holes.
+const shortest_outline_stretch = 10 * second
 const most_outline_points = 300
 
 // The positions of a peak's first and last readings.
@@ -123,7 +127,7 @@ fn has_gap(readings: [Reading], run: Run, longest_step: Int) -> Bool {
 fn outline(readings: [Reading]) -> List<Level?> {
   start = readings[0].at
   length = readings[readings.size - 1].at + 1 - start
-  points = (length / longest_dropout).clamp(1, most_outline_points)
+  points = (length / shortest_outline_stretch).clamp(1, most_outline_points)
 
   List.filled_by(points, i => {
     stretch = between(readings, start + length * i / points, start + length * (i + 1) / points)

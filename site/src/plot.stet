@@ -96,7 +96,9 @@ pub fn outline_of(loaded: Recording, levels: Axis) -> List<Point?> {
 
 pub fn trace_of(peak: Peak) -> List<Reading> { peak.before + peak.readings + peak.after }
 
-// A point for each reading that `height` places, with a break wherever readings are missing.
+// A point for each reading that `height` places, with a break at each step that's too long for the
+// usual spacing of these readings. So a meter that steadily loses most of its readings is drawn
+// unbroken, though its peaks have a Gap.
 pub fn points(readings: [Reading], times: Axis, height: fn(Reading) -> F64?) -> List<Point?> {
   longest_step = if readings.size < 2 { 0 } else { detection.longest_normal_step(readings) }
   var found = List<Point?>()

@@ -2,8 +2,8 @@
 .segmented { margin: 0.75rem; display: flex; }
 .segmented button { flex: 1 1 auto; padding-inline: 0.4rem; white-space: nowrap; }
 .segmented small { color: var(--muted-foreground); }
-.sweep { flex: none; margin: 0.5rem 0.75rem; }
-.sweep ~ .sweep { margin-top: 0; }
+.bulk-action { flex: none; margin: 0.5rem 0.75rem; }
+.bulk-action ~ .bulk-action { margin-top: 0; }
 form p { margin: 0; }
 .nothing { margin: 1rem; color: var(--muted-foreground); text-align: center; }
 

@@ -68,7 +68,7 @@ pub view Queue() {
     </ol>
     if desk.unflagged_count > 0 { <AcceptUnflagged count={desk.unflagged_count}/> }
     if @strays > 1 {
-      <button class="small sweep" on.click={ask_to_reject_strays(@strays)}>
+      <button class="small bulk-action" on.click={ask_to_reject_strays(@strays)}>
         "Reject the {@strays} with no train…"
       </button>
     }
@@ -81,7 +81,7 @@ view AcceptUnflagged(count: Size) {
   var is_asking = false
   live left = desk.all_passes.count(pass => pass.verdict == :waiting) - count
 
-  <button class="small sweep" on.click={@is_asking = true}>"Accept the {count} unflagged…"</button>
+  <button class="small bulk-action" on.click={@is_asking = true}>"Accept the {count} unflagged…"</button>
   if @is_asking {
     <dialog.AlertDialog aria-label="Accept the unflagged peaks?" on.close={@is_asking = false}>
       <form on.submit={if desk.accept_unflagged(count) { @is_asking = false }}>

@@ -51,7 +51,7 @@ pub fn with_unflagged_accepted(
   trains: Str = train_file,
 ) -> BrowserTab {
   tab = unreviewed(readings: readings, trains: trains)
-  expect tab.texts(css(".sweep")) == ["Accept the {count} unflagged…"]
+  expect tab.texts(css(".bulk-action")) == ["Accept the {count} unflagged…"]
   _ = accept_unflagged(tab, count)
   tab
 }

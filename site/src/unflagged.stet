@@ -15,7 +15,7 @@ spec fn is_ruled_out(pass: Pass) -> Bool {
 }
 
 // A train supplies one pass, and only their traces can tell which of two peaks is its own.
-spec fn is_offered(all: [Pass], peak: Size) -> Bool {
+spec fn should_accept(all: [Pass], peak: Size) -> Bool {
   is_plain(all[peak]) and every i, other in all {
     i == peak or other.train != all[peak].train or is_ruled_out(other)
   }
@@ -31,9 +31,9 @@ fn may_be_its_train(pass: Pass) -> Bool {
 }
 
 // Says of each peak whether it would be accepted.
-fn offered(all: [Pass]) -> List<Bool> {
+fn which_to_accept(all: [Pass]) -> List<Bool> {
   claim result.size == all.size
-  claim every i in 0..all.size { result[i] == is_offered(all, i) }
+  claim every i in 0..all.size { result[i] == should_accept(all, i) }
 
   var candidates = Map<Size?, Int>()
   for done, pass in all {
@@ -53,7 +53,7 @@ fn offered(all: [Pass]) -> List<Bool> {
   })
 }
 
-pub fn count(all: [Pass]) -> Size { offered(all).count(it => it) }
+pub fn count(all: [Pass]) -> Size { which_to_accept(all).count(it => it) }
 
 pub fn accept(edit review: Review, recording: CorrectedRecording) {
   require review.fits(recording)
@@ -63,7 +63,7 @@ pub fn accept(edit review: Review, recording: CorrectedRecording) {
   claim review.rule == old review.rule and review.decisions.size == old review.decisions.size
   claim every i, earlier in old review.decisions {
     review.decisions[i]
-      == if is_offered(before, i) { Decision { ..earlier, verdict: :accepted } } else { earlier }
+      == if should_accept(before, i) { Decision { ..earlier, verdict: :accepted } } else { earlier }
   }
 
   // No match, trim or verdict that was given is changed, and no flagged peak is accepted.
@@ -88,13 +88,13 @@ pub fn accept(edit review: Review, recording: CorrectedRecording) {
     }
   }
 
-  // The number that's offered is the number that's accepted.
+  // The number that the button gives is the number that's accepted.
   claim review.decisions.count(it => it.verdict == :accepted)
     == (old review.decisions).count(it => it.verdict == :accepted) + count(before)
   claim review.decisions.count(it => it.verdict == :waiting)
     == (old review.decisions).count(it => it.verdict == :waiting) - count(before)
 
-  for peak, is_chosen in offered(assess_all(recording, review)) {
+  for peak, is_chosen in which_to_accept(assess_all(recording, review)) {
     if is_chosen { review.accept(peak) }
   }
 }

@@ -18,7 +18,8 @@ const all_accepted: List<Text> = [
   "C 72.0 09:05:05 In reserve",
 ]
 
-fn sweeps(tab: BrowserTab) -> List<Text> { tab.texts(css(".sweep")) }
+// The buttons under the queue.
+fn bulk_actions(tab: BrowserTab) -> List<Text> { tab.texts(css(".bulk-action")) }
 
 fn selected_time(tab: BrowserTab) -> Text { place(tab).first_bytes(8) }
 
@@ -42,14 +43,16 @@ test "the unflagged peaks are accepted in one step, and saved as if each had bee
   tab = three_trains.unreviewed(trains: down_trains)
   pick(tab, "09:03:05")
   _ = accept_unflagged(tab, 3)
-  expect selected_time(tab) == "09:03:05" and sweeps(tab) == [] and tab.count(css("dialog")) == 0
+  expect selected_time(tab) == "09:03:05"
+    and bulk_actions(tab) == []
+    and tab.count(css("dialog")) == 0
 
   // The keys still work, though the button that had the focus has gone.
   tab.press("j")
   expect selected_time(tab) == "09:05:05"
   expect queue(tab) == all_accepted and level(tab) == with_b
   tab.click("Undo")
-  expect queue(tab) == all_waiting and sweeps(tab) == ["Accept the 3 unflagged…"]
+  expect queue(tab) == all_waiting and bulk_actions(tab) == ["Accept the 3 unflagged…"]
   expect tab.count(css("dialog")) == 0
   tab.click("Redo")
   expect queue(tab) == all_accepted
@@ -83,7 +86,7 @@ test "a flagged peak is left and selected, whatever the rule and the filter" {
 test "a correction can unflag a peak, and stands when accepting is undone" {
   set_time_limit(120s)
   tab = three_trains.unreviewed(trains: with_d)
-  expect sweeps(tab) == ["Accept the 2 unflagged…"]
+  expect bulk_actions(tab) == ["Accept the 2 unflagged…"]
   _ = cancel_train(tab, "D", reason: "Didn't run")
   tab.click("Review")
   _ = accept_unflagged(tab, 3)
@@ -113,7 +116,8 @@ test "a trim can unflag a peak, which keeps it, and can then be rejected or reop
   set_time_limit(120s)
   readings = three_trains.meter_file().with_wind("7.5", "09:03:07")
   tab = three_trains.unreviewed(readings: readings, trains: down_trains)
-  expect queue(tab)[1] == "B 78.0 09:03:05 Windy" and sweeps(tab) == ["Accept the 2 unflagged…"]
+  expect queue(tab)[1] == "B 78.0 09:03:05 Windy"
+    and bulk_actions(tab) == ["Accept the 2 unflagged…"]
   pick(tab, "09:03:05")
   tab.press_in("Trim the end", "left")
   _ = accept_unflagged(tab, 3)
@@ -121,7 +125,7 @@ test "a trim can unflag a peak, which keeps it, and can then be rejected or reop
   decide(tab, "09:03:05", "Wind gust")
   expect queue(tab)[2] == "C 72.0 09:05:05 Counted" and level(tab) == without_b
   decide(tab, "09:01:05", "Reopen")
-  expect queue(tab)[0] == all_waiting[0] and sweeps(tab) == ["Accept the 1 unflagged…"]
+  expect queue(tab)[0] == all_waiting[0] and bulk_actions(tab) == ["Accept the 1 unflagged…"]
 }
 
 test "a truck that's a train's only match is accepted" {
@@ -135,25 +139,25 @@ test "a truck and a train that have the same match are both left, until one is r
   tab = three_trains.unreviewed(readings: readings, trains: down_trains)
   expect accept_unflagged(tab, 2) == "2 peaks will be accepted, and 2 will be left to review."
   expect queue(tab)[1..3] == ["B 64.0 09:02:35", "B 78.0 09:03:05"]
-  expect selected_time(tab) == "09:02:35" and level(tab) == awaiting_b and sweeps(tab) == []
+  expect selected_time(tab) == "09:02:35" and level(tab) == awaiting_b and bulk_actions(tab) == []
   tab.click("Truck or traffic")
   _ = accept_unflagged(tab, 1)
   expect level(tab) == with_b
 
   decide(tab, "09:02:35", "Reopen")
-  expect sweeps(tab) == []
+  expect bulk_actions(tab) == []
 }
 
 test "a truck is left while its train's own peak is flagged, and once that's rejected for its gust" {
   set_time_limit(120s)
   readings = three_trains.meter_file().with_peak(64.0, "09:02:35").with_wind("7.5", "09:03:07")
   tab = three_trains.unreviewed(readings: readings, trains: down_trains)
-  expect sweeps(tab) == ["Accept the 2 unflagged…"]
+  expect bulk_actions(tab) == ["Accept the 2 unflagged…"]
   expect accept_unflagged(tab, 2) == "2 peaks will be accepted, and 2 will be left to review."
   expect queue(tab)[1..3] == ["B 64.0 09:02:35", "B 78.0 09:03:05 Windy"]
   expect level(tab) == awaiting_b
   decide(tab, "09:03:05", "Wind gust")
-  expect sweeps(tab) == [] and level(tab) == awaiting_b
+  expect bulk_actions(tab) == [] and level(tab) == awaiting_b
   decide(tab, "09:02:35", "Truck or traffic")
   expect level(tab) == without_b
 }
@@ -162,7 +166,8 @@ test "a train is left until a faint peak with the same match is rejected as a tr
   set_time_limit(120s)
   readings = three_trains.meter_file().with_peak(53.0, "09:02:35")
   tab = three_trains.unreviewed(readings: readings, trains: down_trains)
-  expect queue(tab)[1] == "B 53.0 09:02:35 Faint" and sweeps(tab) == ["Accept the 2 unflagged…"]
+  expect queue(tab)[1] == "B 53.0 09:02:35 Faint"
+    and bulk_actions(tab) == ["Accept the 2 unflagged…"]
   _ = accept_unflagged(tab, 2)
   expect level(tab) == awaiting_b
   decide(tab, "09:02:35", "Truck or traffic")
@@ -206,9 +211,9 @@ test "the question closes for good if another tab accepts the peaks, or deletes 
 test "on a phone, both buttons and the question fit" {
   tab = open_page()
   tab.resize(320, 640)
-  expect sweeps(tab) == ["Accept the 25 unflagged…", "Reject the 7 with no train…"]
+  expect bulk_actions(tab) == ["Accept the 25 unflagged…", "Reject the 7 with no train…"]
   tab.click("Accept the 25 unflagged…")
-  for target in sweeps(tab) + [css("dialog")] {
+  for target in bulk_actions(tab) + [css("dialog")] {
     box = tab.bounding_box(target)
     expect box.x >= 0.0 and box.x + box.width <= 320.0 and not tab.overflows_horizontally(target)
   }
