@@ -1,6 +1,8 @@
-import test_tabs { BrowserTab, css }
+import test_tabs { css }
 import ./nine_peaks
-import ./page_steps { decide, download, load, pick, place, rows_of, set_rule, wait_for }
+import ./page_steps {
+  decide, download, load, pick, place, rows_of, set_rule, toggle_in_rule, wait_for,
+}
 import ./three_trains
 import ./units { Level }
 
@@ -89,11 +91,7 @@ test "the evidence lists a train that made no peak, but not one that wasn't reco
   expect rows_of(tab, "Trains with no peak") == ["09:03:05 B No peak"]
 }
 
-fn toggle_whole_decibels(tab: BrowserTab) {
-  tab.click("Edit the rule")
-  tab.click("Round the site's level to a whole decibel.")
-  tab.click("Apply")
-}
+const whole_decibels = "Round the site's level to a whole decibel."
 
 test "a whole decibel is rounded once, is shown and judged everywhere, and is said to be rounded" {
   (first, whole, verdict) = each(
@@ -104,7 +102,7 @@ test "a whole decibel is rounded once, is shown and judged everywhere, and is sa
   readings = three_trains.meter_file().with_peak(first, "09:01:05").with_peak(70.5, "09:03:05")
   tab = three_trains.accepted_by_hand(readings: readings)
   expect tab.texts(css(".site-level p")) == ["70.5 dB", "0.5 dB over the 70.0 dB limit"]
-  toggle_whole_decibels(tab)
+  toggle_in_rule(tab, whole_decibels)
   expect tab.texts(css(".site-level p")) == [whole, verdict]
   expect tab.count(css(".site-level .danger")) == if whole == "70 dB" { 0 } else { 1 }
   expect tab.texts(css(".news")) == ["The level was 70.5 dB."]
@@ -120,14 +118,14 @@ test "a whole decibel is rounded once, is shown and judged everywhere, and is sa
   expect rows_of(tab, "Passes that count")[0].starts_with("09:01:05 A {first} ")
 
   tab.click("Review")
-  toggle_whole_decibels(tab)
+  toggle_in_rule(tab, whole_decibels)
   expect tab.texts(css(".figure")) == ["70.5 dB"]
   expect tab.texts(css(".news")) == ["The level was {whole}."]
 }
 
 test "a provisional level is rounded too, and the choice is saved" {
   tab = three_trains.accepted_by_hand()
-  toggle_whole_decibels(tab)
+  toggle_in_rule(tab, whole_decibels)
   decide(tab, "09:03:05", "Reopen")
   expect tab.has_text(css(".news"), "The level was 76 dB.")
   tab.reload()

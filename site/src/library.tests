@@ -1,4 +1,5 @@
 import test_tabs { BrowserTab, css, role, wait }
+import ./meter_files { MeterFile }
 import ./nine_peaks
 import ./page_steps { decide, load, open_page, pick, set_rule, wait_for }
 import ./three_trains
@@ -98,17 +99,24 @@ test "Undo and Redo are forgotten just when another tab changes this survey" {
   expect first.is_disabled("Undo") and first.is_disabled("Redo")
 }
 
+// Loads the three trains, and opens them again with this text in place of the survey that was
+// saved.
+fn reopened_with(survey: Str, readings: MeterFile = three_trains.meter_file()) -> BrowserTab {
+  tab = open_page()
+  load(tab, "Atami", readings, three_trains.train_file)
+  tab.reload()
+  wait_for(tab, css("#surveys", text: "Atami"))
+  tab.store_file("surveys/{id_in(tab)}", survey.bytes)
+  tab.reload()
+  wait_for(tab, css("#surveys", text: "Fuji"))
+  tab
+}
+
 // These are the bytes that the page saved before its rule had a choice about unmeasured wind.
 const first_version = `{"site":"Fuji","review":{"decisions":[{"train":0,"trim":{"first":0,"last":4},"verdict":"accepted"},{"train":1,"trim":{"first":0,"last":4},"verdict":"accepted"},{"train":2,"trim":{"first":0,"last":4},"verdict":"accepted"}],"rule":{"passes_needed":2,"loudest_averaged":2,"least_margin":10.0,"most_wind":5.0,"overlap_seconds":10,"counts_overlaps":false,"limit":70.0}}}`
 
 test "an older survey opens with its decisions and its result, and lets unmeasured wind count" {
-  tab = open_page()
-  load(tab, "Atami", three_trains.meter_file_with_lost_wind(), three_trains.train_file)
-  tab.reload()
-  wait_for(tab, css("#surveys", text: "Atami"))
-  tab.store_file("surveys/{id_in(tab)}", first_version.bytes)
-  tab.reload()
-  wait_for(tab, css("#surveys", text: "Fuji"))
+  tab = reopened_with(first_version, readings: three_trains.meter_file_with_lost_wind())
   expect tab.texts(css(".site-level > *"))[..2] == ["Final site level", "75.6 dB"]
   expect tab.texts(css(".peak-row")) == [
     "A 70.0 09:01:05 Counted",
@@ -143,17 +151,6 @@ test "an older survey keeps every part of its rule" {
 // This is how the page saved a survey before it had corrections. B's peak is matched to C by
 // hand.
 const before_corrections = `{"site":"Fuji","review":{"decisions":[{"train":0,"trim":{"first":0,"last":4},"verdict":"accepted"},{"train":2,"trim":{"first":1,"last":4},"verdict":"accepted"},{"train":2,"trim":{"first":0,"last":4},"verdict":"waiting"}],"rule":{"stet_version":2,"passes_needed":2,"loudest_averaged":2,"least_margin":10.0,"most_wind":5.0,"overlap_seconds":10,"counts_overlaps":true,"counts_unmeasured_wind":false,"limit":70.0,"rounds_to_whole":false}}}`
-
-fn reopened_with(survey: Str) -> BrowserTab {
-  tab = open_page()
-  load(tab, "Atami", three_trains.meter_file(), three_trains.train_file)
-  tab.reload()
-  wait_for(tab, css("#surveys", text: "Atami"))
-  tab.store_file("surveys/{id_in(tab)}", survey.bytes)
-  tab.reload()
-  wait_for(tab, css("#surveys", text: "Fuji"))
-  tab
-}
 
 test "a survey from before there were corrections keeps its decisions and its result" {
   tab = reopened_with(before_corrections)

@@ -40,6 +40,13 @@ pub fn set_rule(tab: BrowserTab, needed: Int, averaged: Int) {
   tab.click("Apply")
 }
 
+// Checks or clears one of the rule's boxes.
+pub fn toggle_in_rule(tab: BrowserTab, choice: Str) {
+  tab.click("Edit the rule")
+  tab.click(choice)
+  tab.click("Apply")
+}
+
 // Selects the peak that the queue lists at this time.
 pub fn pick(tab: BrowserTab, time: Str) { tab.click(css(".peak-row", showing: time)) }
 

@@ -81,7 +81,9 @@ view AcceptUnflagged(count: Size) {
   var is_asking = false
   live left = desk.all_passes.count(pass => pass.verdict == :waiting) - count
 
-  <button class="small bulk-action" on.click={@is_asking = true}>"Accept the {count} unflagged…"</button>
+  <button class="small bulk-action" on.click={@is_asking = true}>
+    "Accept the {count} unflagged…"
+  </button>
   if @is_asking {
     <dialog.AlertDialog aria-label="Accept the unflagged peaks?" on.close={@is_asking = false}>
       <form on.submit={if desk.accept_unflagged(count) { @is_asking = false }}>

@@ -1,6 +1,6 @@
 import test_tabs { css, role }
 import ./nine_peaks
-import ./page_steps { load, set_rule }
+import ./page_steps { load, set_rule, toggle_in_rule }
 
 with test_tabs
 
@@ -55,9 +55,7 @@ test "a rule that makes no sense isn't applied" {
 test "a new survey takes the rule of the one that was open" {
   tab = nine_peaks.unreviewed()
   set_rule(tab, 5, 3)
-  tab.click("Edit the rule")
-  tab.click("Round the site's level to a whole decibel.")
-  tab.click("Apply")
+  toggle_in_rule(tab, "Round the site's level to a whole decibel.")
   load(tab, "Atami", nine_peaks.meter_file(), nine_peaks.train_file)
   expect tab.texts(css(".figure")) == ["0 of 5 valid passes"]
   expect tab.has_text(css(".result"), "rounded to a whole decibel")

@@ -3,7 +3,7 @@
 import test_tabs { BrowserTab, css }
 import ./page_steps {
   accept_every_peak, accept_unflagged, cancel_train, decide, delete_survey, download, level, load,
-  open_page, pick, place, question, queue, wait_for,
+  open_page, pick, place, question, queue, toggle_in_rule, wait_for,
 }
 import ./three_trains { awaiting_b, down_trains, with_b, without_b }
 
@@ -71,9 +71,7 @@ test "a flagged peak is left and selected, whatever the rule and the filter" {
   tab = three_trains.unreviewed(trains: with_d)
   (counts_overlaps, filter) = each((false, "All"), (true, "All"), (false, "Flagged"))
   if counts_overlaps {
-    tab.click("Edit the rule")
-    tab.click("Let overlapping trains count. They stay flagged.")
-    tab.click("Apply")
+    toggle_in_rule(tab, "Let overlapping trains count. They stay flagged.")
   }
 
   pick(tab, "09:05:05")

@@ -3,7 +3,7 @@
 import test_tabs { css }
 import ./meter_files { Row, quiet_rows, time_of }
 import ./page_steps {
-  accept_every_peak, download, facts, level, load, pick, queue, rows_of, wait_for,
+  accept_every_peak, download, facts, level, load, pick, queue, rows_of, toggle_in_rule, wait_for,
 }
 import ./three_trains { awaiting_b, with_b }
 import ./units { second }
@@ -58,9 +58,7 @@ test "the rule can let a pass with no wind reading count, but the next survey's 
   expect tab.texts(css(".remarks li"))
     == ["There's no wind reading, so it may have been windy. It won't count under your rule."]
 
-  tab.click("Edit the rule")
-  tab.click("Let passes with no wind reading count. They stay flagged.")
-  tab.click("Apply")
+  toggle_in_rule(tab, "Let passes with no wind reading count. They stay flagged.")
   expect tab.texts(css(".figure")) == ["75.6 dB"]
   expect tab.texts(css(".peak-row"))[1] == "B 78.0 09:03:05 Counted No wind reading"
   expect tab.has_text(css(".remarks"), "Your rule lets it count.")
