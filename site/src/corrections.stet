@@ -287,6 +287,9 @@ pub type CorrectedRecording {
   claim is_in_time_order(@peaks)
 
 pub fn Roster.applied_to(self, loaded: Recording) -> CorrectedRecording {
+  // No train is lost on its way to the screens, whether or not it runs.
+  claim result.trains == trains_of(@running) and result.cancelled == trains_of(@cancelled)
+
   CorrectedRecording {
     start: loaded.start,
     end: loaded.end,

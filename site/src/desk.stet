@@ -182,7 +182,10 @@ pub fn rematch(peak: Size, train: Size?) {
 }
 
 pub fn trim(peak: Size, kept: Trim) {
-  if kept.last >= @recording.peaks[peak].readings.size { panic("a trim can only narrow a peak") }
+  if kept.last >= library.open_recording.peaks[peak].readings.size {
+    panic("a trim can only narrow a peak")
+  }
+
   change(review => review.trim(peak, kept))
 }
 
