@@ -19,8 +19,16 @@ pub fn in_peak(trains: [Train], peak: Peak, matched: Size?, within: OverlapSecon
         or by_rough_times(trains, peak, within).has(i))
   }
 
+  likely = likely_train(trains, peak.at)
   around_match = by_given_times(trains, peak, matched, within)
-  around_likely = by_given_times(trains, peak, likely_train(trains, peak.at), within)
+
+  // This runs for every peak after each change, and most are matched to their likely train.
+  around_likely: List<Size> = if likely == matched {
+    []
+  } else {
+    by_given_times(trains, peak, likely, within)
+  }
+
   rough = by_rough_times(trains, peak, within)
   if around_match.is_empty() and around_likely.is_empty() and rough.is_empty() { return [] }
   positions_where(trains, i => around_match.has(i) or around_likely.has(i) or rough.has(i))
